@@ -1,0 +1,18 @@
+# Notes
+
+## Open questions about the spec
+- **May a mover enter a node on the tick that another leaves it?** The spec only forbids sharing a
+  node and swapping, so it may, and three or more movers may all step round a full ring at once.
+  Carts that need a gap between them would need a stricter rule.
+- **When has a mover arrived, if it leaves its goal to let another pass?** When it gets there for
+  the last time. The ticks that it spent there earlier count as travel.
+- **Do edges have lengths?** Each takes one tick, since everyone is on a node at every tick.
+
+## Rules that must always hold
+1. No two movers are on one node at the same tick, or swap across an edge, even if one has parked.
+2. Every mover goes from its start to its goal along edges, and keeps out of whatever is closed.
+3. No plan has a smaller total arrival time than the one that I'm given.
+4. I'm only told "impossible" if no plan exists, and never because the budget ran out.
+5. The checker accepts a plan made elsewhere if it keeps rules 1 and 2, and otherwise names a fault
+   that's really in it.
+6. The planner stops when its budget is spent, however hard the problem is.
