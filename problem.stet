@@ -1,5 +1,7 @@
 // What a user asks for: a graph, the movers on it, and the times when parts of it are closed.
 
+import ./rules { has_edge }
+
 // Nodes are numbered from 0, and a mover is known by its index in `movers`.
 pub data Problem {
   node_count: Size,
@@ -69,8 +71,16 @@ fn Problem.has_node(self, node: Int) -> Bool { 0 <= node < @node_count }
 
 // Every (from, to) that some edge allows, once each.
 internal fn Problem.moves(self) -> Set<(Int, Int)> {
+  claim every from: Int {
+    every to: Int { result.has((from, to)) == has_edge(@edges, from, to) }
+  }
+
   var moves = Set<(Int, Int)>()
-  for edge in @edges {
+  for index, edge in @edges {
+    invariant every from: Int {
+      every to: Int { moves.has((from, to)) == has_edge(@edges[..index], from, to) }
+    }
+
     moves.add((edge.from, edge.to))
     if not edge.is_one_way { moves.add((edge.to, edge.from)) }
   }

@@ -1,0 +1,45 @@
+// What makes a plan valid, in words that claims can use. Nothing here is compiled, and nothing here
+// calls the code that it judges.
+
+import ./clash { never_collide, node_at }
+import ./problem { Closure, Edge, Mover, Problem }
+
+pub spec fn is_valid_plan(problem: Problem, paths: [List<Int>]) -> Bool {
+  paths.size == problem.movers.size
+    and (every i in 0..paths.size { is_valid_path(problem, problem.movers[i], paths[i]) })
+    and never_collide(paths)
+}
+
+// Whether a path would do for a mover that had the graph to itself.
+pub spec fn is_valid_path(problem: Problem, mover: Mover, path: [Int]) -> Bool {
+  path.size > 0
+    and path[0] == mover.start
+    and path[path.size - 1] == mover.goal
+    and (every tick in 0..path.size - 1 {
+      path[tick] == path[tick + 1] or has_edge(problem.edges, path[tick], path[tick + 1])
+    })
+    and every tick: Int { tick < 0 or keeps_out(problem.closures, path, tick) }
+}
+
+pub spec fn has_edge(edges: [Edge], from: Int, to: Int) -> Bool {
+  any edge in edges {
+    (edge.from == from and edge.to == to)
+      or (edge.from == to and edge.to == from and not edge.is_one_way)
+  }
+}
+
+pub spec fn keeps_out(closures: [Closure], path: [Int], tick: Int) -> Bool {
+  every i in 0..closures.size { not trespasses(closures[i], path, tick) }
+}
+
+// Whether a mover is on a closed node at this tick, or sets off along a closed edge.
+pub spec fn trespasses(closure: Closure, path: [Int], tick: Int) -> Bool {
+  if tick < closure.from or (closure.until is some(until) and tick >= until) { return false }
+  here = node_at(path, tick)
+  next = node_at(path, tick + 1)
+  match closure.place {
+    :node(node) => here == node
+    :edge(a, b) => here != next and ((here == a and next == b) or (here == b and next == a))
+    :direction(a, b) => here != next and here == a and next == b
+  }
+}
