@@ -1,7 +1,7 @@
 // Checks a plan against a problem, wherever the plan came from.
 
 import ./clash { Clash, first_clash, is_real_clash, node_at }
-import ./problem { Closure, Place, Problem }
+import ./problem { Closure, Place, Problem, allowed_moves }
 import ./rules { has_edge, is_valid_path, is_valid_plan, keeps_out, trespasses }
 
 // Why a plan isn't valid. A move's tick is the one at which the mover sets off, and `closure` is an
@@ -33,7 +33,7 @@ pub fn find_fault(problem: Problem, paths: [List<Int>]) -> Fault? {
   claim if result is some(fault) { is_real_fault(problem, paths, fault) }
 
   if paths.size != problem.movers.size { return :wrong_path_count }
-  moves = problem.moves()
+  moves = allowed_moves(problem.edges)
   closures = ClosureIndex.new(problem.closures)
   for mover, path in paths {
     invariant every i in 0..mover { is_valid_path(problem, problem.movers[i], paths[i]) }

@@ -52,7 +52,7 @@ pub fn Problem.validate(self) fails InvalidProblem {
     if not (@has_node(mover.start) and @has_node(mover.goal)) { fail :mover_off_graph(index) }
   }
 
-  moves = @moves()
+  moves = allowed_moves(@edges)
   for index, closure in @closures {
     exists = match closure.place {
       :node(node) => @has_node(node)
@@ -70,15 +70,15 @@ pub fn Problem.validate(self) fails InvalidProblem {
 fn Problem.has_node(self, node: Int) -> Bool { 0 <= node < @node_count }
 
 // Every (from, to) that some edge allows, once each.
-internal fn Problem.moves(self) -> Set<(Int, Int)> {
+pub fn allowed_moves(edges: [Edge]) -> Set<(Int, Int)> {
   claim every from: Int {
-    every to: Int { result.has((from, to)) == has_edge(@edges, from, to) }
+    every to: Int { result.has((from, to)) == has_edge(edges, from, to) }
   }
 
   var moves = Set<(Int, Int)>()
-  for index, edge in @edges {
+  for index, edge in edges {
     invariant every from: Int {
-      every to: Int { moves.has((from, to)) == has_edge(@edges[..index], from, to) }
+      every to: Int { moves.has((from, to)) == has_edge(edges[..index], from, to) }
     }
 
     moves.add((edge.from, edge.to))

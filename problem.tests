@@ -9,7 +9,7 @@ fn ramp(take closures: List<Closure> = []) -> Problem {
 }
 
 test "a one-way edge gives one move, and any other gives two" {
-  expect ramp().moves() == Set.of([(0, 1), (1, 0), (1, 2)])
+  expect allowed_moves(ramp().edges) == Set.of([(0, 1), (1, 0), (1, 2)])
 }
 
 test "an edge or a mover has to be on the graph" {

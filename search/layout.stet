@@ -1,0 +1,57 @@
+// A problem, arranged for searching.
+
+import ../problem { Mover, Problem, allowed_moves }
+import ./budget { Budget }
+import ./timetable { Timetable }
+
+pub type Layout {
+  pub readonly movers: List<Mover>,
+  pub readonly successors: List<List<Int>>,
+  pub readonly closures: Timetable,
+  distances: List<List<Int>>,  // For each mover, from each node to its goal.
+}
+
+const unreachable = -1
+
+// The problem has to be valid.
+pub fn Layout.new(problem: Problem, edit budget: Budget) -> Layout {
+  budget.spend(problem.node_count + problem.edges.size + problem.closures.size)
+  var successors = List.filled(problem.node_count, List<Int>())
+  var predecessors = List.filled(problem.node_count, List<Int>())
+  for (from, to) in allowed_moves(problem.edges) {
+    if from == to { continue }  // That's only a wait, which every node allows.
+    successors[from].push(to)
+    predecessors[to].push(from)
+  }
+
+  distances = problem.movers.map(mover => distances_to(mover.goal, predecessors, edit budget))
+  Layout {
+    movers: problem.movers,
+    successors,
+    closures: Timetable.new(problem.closures),
+    distances,
+  }
+}
+
+// The fewest moves from a node to a mover's goal if nothing were closed, or none if there's no way.
+pub fn Layout.distance(self, mover: Int, node: Int) -> Int? {
+  distance = @distances[mover][node]
+  if distance == unreachable { none } else { distance }
+}
+
+fn distances_to(goal: Int, predecessors: [List<Int>], edit budget: Budget) -> List<Int> {
+  budget.spend(predecessors.size)
+  var distances = List.filled(predecessors.size, unreachable), queue = Deque<Int>()
+  distances[goal] = 0
+  queue.push_back(goal)
+  while queue.pop_front() is some(node) {
+    for previous in predecessors[node] {
+      if distances[previous] == unreachable {
+        distances[previous] = distances[node] + 1
+        queue.push_back(previous)
+      }
+    }
+  }
+
+  distances
+}

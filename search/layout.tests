@@ -1,0 +1,24 @@
+import ../problem { Edge }
+import ./budget { OutOfBudget }
+
+test "distances follow the direction of edges, and loops and repeats are dropped" {
+  edges: List<Edge> = [
+    Edge { from: 0, to: 1 },
+    Edge { from: 1, to: 0 },
+    Edge { from: 1, to: 1 },
+    Edge { from: 1, to: 2, is_one_way: true },
+    Edge { from: 2, to: 3, is_one_way: true },
+  ]
+
+  var budget = Budget.new(100)
+  layout =
+    Layout.new(Problem { node_count: 4, edges, movers: [Mover { start: 0, goal: 2 }] }, edit budget)
+  expect List.filled_by(4, node => layout.distance(0, node)) == [2, 1, 0, none]
+  expect layout.successors[1] == [0, 2]
+}
+
+test "a graph that's too large for the budget is never allocated" {
+  var budget = Budget.new(100)
+  problem = Problem { node_count: 1 << 56, edges: [], movers: [] }
+  expect Layout.new(problem, edit budget) fails OutOfBudget {}
+}
