@@ -1,0 +1,44 @@
+import ../checker { find_fault }
+import ../problem { Closure, Problem }
+import ../tests/model { corridor, least_total, small_problem }
+import ./access { Ban }
+import ./budget { OutOfBudget }
+
+fn path_for(problem: Problem, bans: [Ban] = [], steps: Size = 10_000) -> List<Int>? {
+  var budget = Budget.new(steps)
+  layout = Layout.new(problem, edit budget)
+  quickest_path(layout, Access.new(layout, 0, bans), edit budget)
+}
+
+fn with_closure(closure: Closure) -> Problem {
+  Problem { ..corridor(4, [], [(0, 3)]), closures: [closure] }
+}
+
+test "a path is valid, and as quick as the model's" (seed: u64) {
+  problem = small_problem(seed, 1)
+  path = path_for(problem)
+  expect path.map(nodes => nodes.size - 1) == least_total(problem)
+  if path is some(nodes) { expect find_fault(problem, [nodes]) is none }
+}
+
+test "a ban works like a closure" (seed: u64) {
+  problem = small_problem(seed, 1)
+  bans = problem.closures.map(closure => Ban.keep_out(closure))
+  expect path_for(Problem { ..problem, closures: [] }, bans) == path_for(problem)
+}
+
+test "a mover waits for a door to open" {
+  expect path_for(with_closure(Closure { place: :node(2), until: 4 })) == [0, 1, 1, 1, 2, 3]
+}
+
+test "a mover doesn't park until it may stay" {
+  expect path_for(with_closure(Closure { place: :node(3), from: 5, until: 6 }))?.size == 7
+  expect path_for(corridor(4, [], [(0, 3)]), [:park_after(5)])?.size == 7
+  expect path_for(with_closure(Closure { place: :node(3), from: 1 << 56 })) is none
+}
+
+test "a long wait costs a step for each tick of the path, and little else" {
+  problem = with_closure(Closure { place: :edge(1, 2), until: 100_000 })
+  expect path_for(problem, steps: 100_100)?.size == 100_003
+  expect path_for(problem, steps: 100_000) fails OutOfBudget {}
+}

@@ -1,0 +1,139 @@
+// A slow, plain planner that's written from the spec's words, and small problems to try on it. It
+// calls nothing of the package's.
+
+import random
+import ../problem { Closure, Edge, Mover, Place, Problem }
+
+// Ticks are counted only up to the last one that a closure names, since the rest are all alike.
+type World { tick: Int, nodes: List<Int>, has_parked: List<Bool> }
+
+// Tries everything that the movers could do together, cheapest first. Each tick costs one for every
+// mover that hasn't parked. Returns none if there's no plan.
+pub fn least_total(problem: Problem) -> Int? {
+  last_tick = problem.closures.map(closure => closure.until else closure.from).max() else 0
+  starts = problem.movers.map(mover => mover.start)
+  if Set.of(starts).size < starts.size or starts.any(node => is_closed(problem, :node(node), 0)) {
+    return none
+  }
+
+  var seen = Set<World>(), queue = Heap<(Int, World)>()
+  queue.push((0, World { tick: 0, nodes: starts, has_parked: starts.map(_ => false) }), is_cheaper)
+  while queue.pop(is_cheaper) is some((total, world)) {
+    if seen.has(world) { continue }
+    seen.add(world)
+    moving = world.has_parked.count(has_parked => not has_parked)
+    if moving == 0 { return total }
+
+    for i, mover in problem.movers {
+      if world.nodes[i] == mover.goal and stays_open(problem, mover.goal, world.tick, last_tick) {
+        var parked = world
+        parked.has_parked[i] = true
+        queue.push((total, parked), is_cheaper)
+      }
+    }
+
+    for nodes in next_nodes(problem, world) {
+      next = World { ..world, tick: min(world.tick + 1, last_tick), nodes }
+      if not seen.has(next) { queue.push((total + moving, next), is_cheaper) }
+    }
+  }
+
+  none
+}
+
+fn is_cheaper(a: (Int, World), b: (Int, World)) -> Bool { a.0 < b.0 }
+
+// Every way to place the movers at the next tick.
+fn next_nodes(problem: Problem, world: World) -> List<List<Int>> {
+  var ways: List<List<Int>> = [[]]
+  for i, from in world.nodes {
+    var longer = List<List<Int>>()
+    for to in 0..problem.node_count {
+      if is_closed(problem, :node(to), world.tick + 1) { continue }
+      if to != from and (world.has_parked[i] or not can_cross(problem, from, to, world.tick)) {
+        continue
+      }
+
+      for way in ways {
+        swaps = world.nodes[..i].find(to) is some(other) and way[other] == from
+        if not way.has(to) and not swaps { longer.push(way + [to]) }
+      }
+    }
+
+    ways = longer
+  }
+
+  ways
+}
+
+fn can_cross(problem: Problem, from: Int, to: Int, tick: Int) -> Bool {
+  problem.edges.any(edge => {
+    (edge.from, edge.to) == (from, to)
+      or (not edge.is_one_way and (edge.to, edge.from) == (from, to))
+  })
+    and not is_closed(problem, :direction(from, to), tick)
+    and not is_closed(problem, :edge(from, to), tick)
+    and not is_closed(problem, :edge(to, from), tick)
+}
+
+fn stays_open(problem: Problem, node: Int, from: Int, last_tick: Int) -> Bool {
+  for tick in from..=last_tick {
+    if is_closed(problem, :node(node), tick) { return false }
+  }
+
+  true
+}
+
+fn is_closed(problem: Problem, place: Place, tick: Int) -> Bool {
+  problem.closures.any(closure => {
+    closure.place == place and closure.from <= tick < (closure.until else tick + 1)
+  })
+}
+
+// A cramped, connected graph of up to seven nodes. Movers have distinct starts and distinct goals.
+pub fn small_problem(seed: u64, mover_count: Size) -> Problem {
+  var rng = random.new(seed)
+  node_count = rng.between(max(mover_count, 2), 7)
+  var edges = List<Edge>()
+  for node in 1..node_count { edges.push(Edge { from: rng.below(node), to: node }) }
+  for _ in 0..rng.below(4) {
+    from = rng.below(node_count)
+    edges.push(Edge { from, to: rng.below(node_count), is_one_way: rng.chance(0.5) })
+  }
+
+  nodes = List.filled_by(node_count, node => Int(node))
+  starts = rng.sample(nodes, mover_count)
+  goals = rng.sample(nodes, mover_count)
+  movers = List.filled_by(mover_count, i => Mover { start: starts[i], goal: goals[i] })
+
+  var closures = List<Closure>()
+  for _ in 0..rng.below(5) {
+    edge = edges[rng.below(edges.size)]
+    place: Place = match rng.below(4) {
+      0 => :edge(edge.to, edge.from)
+      1 => :direction(edge.from, edge.to)
+      else => :node(rng.below(node_count))
+    }
+
+    from = rng.below(7)
+    until: Size? = if rng.chance(0.1) { none } else { from + rng.below(5) }
+    closures.push(Closure { place, from, until })
+  }
+
+  Problem { node_count, edges, movers, closures }
+}
+
+// The nodes from 0 to `length - 1` in a row, and after them a dead end beside each of `bays`.
+pub fn corridor(length: Size, bays: [Int], trips: [(Int, Int)]) -> Problem {
+  var edges = List.filled_by(length - 1, node => Edge { from: node, to: node + 1 })
+  for i, node in bays { edges.push(Edge { from: node, to: length + i }) }
+  movers = trips.map(((start, goal)) => Mover { start, goal })
+  Problem { node_count: length + bays.size, edges, movers }
+}
+
+test "the model agrees with cases that were worked out by hand" {
+  expect least_total(corridor(4, [], [(0, 3)])) == 3
+  expect least_total(corridor(3, [], [(0, 2), (2, 0)])) is none
+  expect least_total(corridor(3, [1], [(0, 2), (2, 0)])) == 3 + 4
+  expect least_total(corridor(4, [2], [(0, 3), (2, 2)])) == 3 + 3
+}
