@@ -1,0 +1,62 @@
+// Splits a clash into two cases, one for each mover that could give way.
+
+import ../clash { Clash, is_real_clash, never_collide, node_at, collide_at }
+import ../problem { Closure, Place }
+import ../rules { trespasses }
+import ./access { Ban }
+
+pub data Concession { mover: Size, ban: Ban }
+
+pub fn concessions(paths: [List<Int>], clash: Clash) -> [Concession; 2] {
+  // Neither case allows this clash again.
+  claim if is_real_clash(paths, clash) and paths.all(path => path.size > 0) {
+    not is_kept(paths, result[0]) and not is_kept(paths, result[1])
+  }
+
+  // No plan is lost between the two cases, so neither is the best one.
+  claim every plan: List<List<Int>> {
+    if is_real_clash(paths, clash) and has_same_goals(plan, paths) and never_collide(plan) {
+      is_kept(plan, result[0]) or is_kept(plan, result[1])
+    }
+  }
+
+  Clash { first, second, tick, kind } = clash
+  match kind {
+    :head_on(from, to) => [
+      keep_out_once(first, :direction(from, to), tick),
+      keep_out_once(second, :direction(to, from), tick),
+    ]
+    :same_node(node) if paths[first].size - 1 <= tick => over_a_goal(first, second, node, tick)
+    :same_node(node) if paths[second].size - 1 <= tick => over_a_goal(second, first, node, tick)
+    :same_node(node) => [
+      keep_out_once(first, :node(node), tick),
+      keep_out_once(second, :node(node), tick),
+    ]
+  }
+}
+
+fn keep_out_once(mover: Size, place: Place, tick: Size) -> Concession {
+  Concession { mover, ban: :keep_out(Closure { place, from: tick, until: tick + 1 }) }
+}
+
+// Either the parked mover parks later, or the passing one stays off its goal from now on. A ban of
+// just one tick would bring the passing mover back a tick later, again and again.
+fn over_a_goal(parked: Size, passing: Size, goal: Int, tick: Size) -> [Concession; 2] {
+  [
+    Concession { mover: parked, ban: :park_after(tick) },
+    Concession { mover: passing, ban: :keep_out(Closure { place: :node(goal), from: tick }) },
+  ]
+}
+
+spec fn is_kept(paths: [List<Int>], concession: Concession) -> Bool {
+  if concession.mover >= paths.size { return false }
+  path = paths[concession.mover]
+  match concession.ban {
+    :keep_out(closure) => every tick: Int { not trespasses(closure, path, tick) }
+    :park_after(tick) => path.size - 1 > tick
+  }
+}
+
+spec fn has_same_goals(a: [List<Int>], b: [List<Int>]) -> Bool {
+  a.size == b.size and every i in 0..a.size { a[i].size > 0 and a[i].last() == b[i].last() }
+}
