@@ -5,8 +5,11 @@ pub module
 
 import ./checker
 import ./clash
+import ./plan as output
 import ./problem as input
 import ./rules { is_valid_plan }
+import ./search/budget { Budget, OutOfBudget, has_run_out }
+import ./search/planner
 
 pub type Problem = input.Problem
 pub type Edge = input.Edge
@@ -17,6 +20,40 @@ pub type InvalidProblem = input.InvalidProblem
 pub type Fault = checker.Fault
 pub type Clash = clash.Clash
 pub type ClashKind = clash.ClashKind
+pub type Plan = output.Plan
+pub type Obstacle = planner.Obstacle
+
+// `:out_of_budget` says nothing about whether a plan exists. A larger budget may settle it.
+pub type Outcome = planned(Plan) | impossible(Obstacle) | out_of_budget
+
+pub const default_budget = 20_000_000
+
+// Finds a valid plan with the least total arrival time, in at most `budget` steps of work. The same
+// problem and budget always give the same outcome.
+pub fn plan(problem: Problem, budget: Size = default_budget) -> Outcome fails InvalidProblem {
+  claim if succeeds and result is :planned(made) { is_valid_plan(problem, made.paths) }
+
+  // Running out of budget is reported as just that, and nothing else is.
+  claim if succeeds { (result is :out_of_budget) == has_run_out() }
+
+  problem.validate()
+  plan_within(problem, budget) catch OutOfBudget(_) { :out_of_budget }
+}
+
+fn plan_within(problem: Problem, steps: Size) -> Outcome {
+  var budget = Budget.new(steps)
+  made = match planner.search(problem, edit budget) {
+    :paths(paths) => output.from_paths(paths, edit budget)
+    :impossible(obstacle) => return :impossible(obstacle)
+  }
+
+  // The search isn't proved, so its answer goes through the checker, which is.
+  if checker.find_fault(problem, made.paths) is some(fault) {
+    panic("the search made an invalid plan: {fault}")
+  }
+
+  :planned(made)
+}
 
 // Checks a plan that was made elsewhere. It returns none if the plan is valid, even if a quicker
 // one exists. `paths[mover][tick]` is a node, and a mover stays on its last node for good, so the

@@ -16,3 +16,6 @@ pub fn Budget.spend(edit self, steps: Int) fails OutOfBudget {
   if steps > @steps_left { fail OutOfBudget {} }
   @steps_left -= steps
 }
+
+// Whether some spending was refused during the call that a claim is about.
+pub spec fn has_run_out() -> Bool { Budget.spend failed OutOfBudget {} }

@@ -5,7 +5,7 @@
 // entry matters, and a closure costs the same to plan around however long it lasts.
 
 import ./access { Access }
-import ./budget { Budget }
+import ./budget { Budget, has_run_out }
 import ./layout { Layout }
 import ./timetable { forever }
 
@@ -25,6 +25,8 @@ type Search {
 
 // Returns the mover's node at each tick until it parks, or none if it has no path at all.
 pub fn quickest_path(layout: Layout, access: Access, edit budget: Budget) -> List<Int>? {
+  claim fails == has_run_out()
+
   if access.earliest_parking == forever { return none }
   mover = layout.movers[access.mover]
   var search = Search { layout, access }
@@ -53,6 +55,8 @@ fn Search.is_dominated(self, visit: Visit) -> Bool {
 
 // Queues the earliest entry to each window that can be reached from a visit.
 fn Search.expand(edit self, index: Int, edit budget: Budget) {
+  claim fails == has_run_out()
+
   visit = @visits[index]
   budget.spend(1)
   if visit.until < forever { _ = @enter(visit.node, visit.until, index) }

@@ -1,0 +1,46 @@
+// A finished plan, with a position for every mover at every tick.
+
+import ./clash
+import ./search/budget { Budget }
+
+// `paths[mover][tick]` is a node. The paths all run from tick 0 until the last mover arrives.
+pub type Plan { pub readonly paths: List<List<Int>> }
+
+// Makes the paths one length, by keeping each mover on its last node.
+pub fn from_paths(take paths: List<List<Int>>, edit budget: Budget) -> Plan {
+  require paths.all(path => path.size > 0)
+
+  tick_count = paths.map(path => path.size).max() else 0
+  for edit path in paths {
+    budget.spend(tick_count)
+    path.grow_to(tick_count, path[path.size - 1])
+  }
+
+  Plan { paths }
+}
+
+// Where a mover is at any tick, however late.
+pub fn Plan.position(self, mover: Size, tick: Size) -> Int {
+  require mover < @paths.size
+
+  clash.position(@paths[mover], tick)
+}
+
+// The tick from which a mover stays on its goal.
+pub fn Plan.arrival_time(self, mover: Size) -> Size {
+  require mover < @paths.size
+
+  path = @paths[mover]
+  path.find_last_where(node => node != path[path.size - 1]).map(tick => tick + 1) else 0
+}
+
+pub fn Plan.total_arrival_time(self) -> Int {
+  var total = 0
+  for mover in 0..@paths.size { total += @arrival_time(mover) }
+  total
+}
+
+// The tick at which the last mover arrives.
+pub fn Plan.last_tick(self) -> Size {
+  if @paths.first() is some(path) { path.size - 1 } else { 0 }
+}

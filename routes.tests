@@ -1,0 +1,63 @@
+import ./tests/model { corridor, least_total, small_problem }
+
+fn plan_for(problem: Problem) -> Plan {
+  :planned(made) = plan(problem) else panic("expected a plan")
+  made
+}
+
+test "one of two movers steps aside to let the other by" {
+  made = plan_for(corridor(4, [1], [(0, 3), (3, 0)]))
+  expect made.paths == [[0, 1, 4, 1, 2, 3], [3, 2, 1, 0, 0, 0]]
+  expect (made.arrival_time(0), made.arrival_time(1), made.total_arrival_time()) == (5, 3, 8)
+  expect made.last_tick() == 5
+  expect made.position(0, 2) == 4 and made.position(0, 1 << 56) == 3
+}
+
+test "a mover leaves its goal to let another pass, and arrives when it's back" {
+  made = plan_for(corridor(4, [2], [(0, 3), (2, 2)]))
+  expect made.paths[0] == [0, 1, 2, 3] and made.position(1, 2) == 4
+  expect made.arrival_time(1) == 3
+}
+
+test "there may be nothing to do" {
+  expect plan_for(Problem { node_count: 0, edges: [], movers: [] }).last_tick() == 0
+  made = plan_for(corridor(2, [], [(0, 0), (1, 1)]))
+  expect made.paths == [[0], [1]] and made.total_arrival_time() == 0
+}
+
+test "an impossible problem names the movers that are stuck" {
+  expect plan(corridor(4, [], [(0, 1), (3, 3), (0, 2)])) == :impossible(:same_start(0, 2))
+  expect plan(corridor(4, [], [(0, 1), (2, 3), (3, 3)])) == :impossible(:same_goal(1, 2))
+  closures: List<Closure> = [Closure { place: :edge(2, 3) }]
+  expect plan(Problem { ..corridor(4, [], [(0, 1), (2, 3)]), closures })
+    == :impossible(:no_route(1))
+}
+
+test "both calls refuse a problem that has a mistake in it" {
+  problem = corridor(2, [], [(0, 2)])
+  expect plan(problem) fails :mover_off_graph(0)
+  expect find_fault(problem, [[0, 1, 2]]) fails :mover_off_graph(0)
+}
+
+test "every budget gives either the one answer or out_of_budget" {
+  problem = corridor(4, [1], [(0, 3), (3, 0)])
+  outcomes = List.filled_by(2_000, budget => plan(problem, budget))
+  enough = outcomes.partition_point(outcome => outcome is :out_of_budget)
+  expect 0 < enough < outcomes.size
+  expect outcomes[..enough].all(outcome => outcome is :out_of_budget)
+  expect outcomes[enough..].all(outcome => outcome == :planned(plan_for(problem)))
+}
+
+test "a plan that's too long to write out is out of budget, and not impossible" {
+  closures: List<Closure> = [Closure { place: :node(1), until: 1 << 56 }]
+  expect plan(Problem { ..corridor(3, [], [(0, 2)]), closures }) == :out_of_budget
+}
+
+test "what's decided agrees with the model" (seed: u64) {
+  problem = small_problem(seed, each(2, 3))
+  match plan(problem, 20_000) {
+    :planned(made) => expect made.total_arrival_time() == least_total(problem)
+    :impossible(_) => expect least_total(problem) is none
+    :out_of_budget => {}
+  }
+}

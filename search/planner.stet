@@ -1,0 +1,58 @@
+// The whole search: it plans each mover separately, and then resolves their clashes.
+
+import ../problem { Problem }
+import ./access { Access }
+import ./budget { Budget }
+import ./conflicts
+import ./layout { Layout }
+import ./solo { quickest_path }
+
+// Why no plan exists. The movers that it names would be stuck even if the others weren't there.
+pub type Obstacle = same_start(Int, Int) | same_goal(Int, Int) | no_route(Int) | deadlock(List<Int>)
+
+Obstacle is Shown {
+  fn text(self) -> Text {
+    match self {
+      :same_start(a, b) => "movers {a} and {b} have the same start"
+      :same_goal(a, b) => "movers {a} and {b} have the same goal"
+      :no_route(mover) => "mover {mover} has no way to reach its goal and stay there"
+      :deadlock(movers) => "movers {movers} can't all get past one another"
+    }
+  }
+}
+
+// Each path ends on the tick that its mover parks.
+pub type Answer = paths(List<List<Int>>) | impossible(Obstacle)
+
+// The problem has to be valid.
+pub fn search(problem: Problem, edit budget: Budget) -> Answer {
+  if first_repeat(problem.movers.map(mover => mover.start)) is some((a, b)) {
+    return :impossible(:same_start(a, b))
+  }
+
+  if first_repeat(problem.movers.map(mover => mover.goal)) is some((a, b)) {
+    return :impossible(:same_goal(a, b))
+  }
+
+  layout = Layout.new(problem, edit budget)
+  var paths = List<List<Int>>()
+  for mover in 0..layout.movers.size {
+    path = quickest_path(layout, Access.new(layout, mover, []), edit budget)
+      else return :impossible(:no_route(mover))
+
+    paths.push(path)
+  }
+
+  if conflicts.resolve(layout, paths, edit budget) is some(resolved) { return :paths(resolved) }
+  :impossible(:deadlock(List.filled_by(paths.size, mover => Int(mover))))
+}
+
+// The indexes of two equal nodes, if there are any.
+fn first_repeat(nodes: [Int]) -> (Int, Int)? {
+  var seen = Map<Int, Int>()
+  for index, node in nodes {
+    if seen.put(node, index) is some(earlier) { return (earlier, index) }
+  }
+
+  none
+}
