@@ -8,43 +8,50 @@ import ./budget { Budget, has_run_out }
 import ./giving_way { Concession, concessions }
 import ./layout { Layout }
 import ./solo { quickest_path }
+import ./traffic { Traffic }
 
 // A branch has its parent's bans and paths, apart from those of the mover that gave way.
 type Branch { parent: Int?, concession: Concession, path: List<Int> }
 
-// The root of the tree has no branch.
-type Candidate { total: Int, branch: Int? }
+// The root of the tree has no branch. `clashes` is how many more it has than the root.
+type Candidate { total: Int, clashes: Int, branch: Int? }
 
-type Tree { root_paths: [List<Int>], branches: List<Branch> = [] }
+type Tree { root_paths: List<List<Int>>, branches: List<Branch> = [] }
 
-// Takes each mover's quickest path alone. Returns paths that never clash and have the least total,
-// or none if every way of giving way has been ruled out.
-pub fn resolve(layout: Layout, paths: [List<Int>], edit budget: Budget) -> List<List<Int>>? {
+// Starts from each mover's quickest path alone, and changes them to paths that never clash and have
+// the least total. Returns false if every way of giving way has been ruled out.
+pub fn resolve(layout: Layout, edit traffic: Traffic, edit budget: Budget) -> Bool {
   claim fails == has_run_out()
 
-  var tree = Tree { root_paths: paths }, queue = Heap<Candidate>()
-  queue.push(Candidate { total: paths.sum(path => path.size - 1), branch: none }, is_better)
+  var tree = Tree { root_paths: traffic.paths }, queue = Heap<Candidate>()
+  root_total = traffic.paths.sum(path => path.size - 1)
+  queue.push(Candidate { total: root_total, clashes: 0, branch: none }, is_better)
   while queue.pop(is_better) is some(candidate) {
-    budget.spend(candidate.total + paths.size)
+    budget.spend(candidate.total + traffic.paths.size)
     current = tree.paths_at(candidate.branch)
-    clash = first_clash(current) else return current
+    for mover, path in current { traffic.set_path(mover, path) }
+    clash = first_clash(current) else return true
     for concession in concessions(current, clash) {
-      bans = tree.bans_at(candidate.branch, concession.mover) + [concession.ban]
+      mover = concession.mover
+      bans = tree.bans_at(candidate.branch, mover) + [concession.ban]
       budget.spend(bans.size)
-      access = Access.new(layout, concession.mover, bans)
-      path = quickest_path(layout, access, edit budget) else continue
-      total = candidate.total + path.size - current[concession.mover].size
-      queue.push(Candidate { total, branch: tree.branches.size }, is_better)
+      path =
+        quickest_path(layout, Access.new(layout, mover, bans), traffic, edit budget) else continue
+      total = candidate.total + path.size - current[mover].size
+      clashes = candidate.clashes
+        + traffic.clash_count(mover, path)
+        - traffic.clash_count(mover, current[mover])
+      queue.push(Candidate { total, clashes, branch: tree.branches.size }, is_better)
       tree.branches.push(Branch { parent: candidate.branch, concession, path })
     }
   }
 
-  none
+  false
 }
 
-// Of two equal totals, the newer branch has usually settled more of its clashes.
+// Of two equal totals, the one with fewer clashes is likely to be nearer a plan, as is the newer.
 fn is_better(a: Candidate, b: Candidate) -> Bool {
-  (a.total, -(a.branch else -1)) < (b.total, -(b.branch else -1))
+  (a.total, a.clashes, -(a.branch else -1)) < (b.total, b.clashes, -(b.branch else -1))
 }
 
 // The branches that lead from the root to this one.

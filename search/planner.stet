@@ -6,6 +6,7 @@ import ./budget { Budget }
 import ./conflicts
 import ./layout { Layout }
 import ./solo { quickest_path }
+import ./traffic { Traffic }
 
 // Why no plan exists. The movers that it names would be stuck even if the others weren't there.
 pub type Obstacle = same_start(Int, Int) | same_goal(Int, Int) | no_route(Int) | deadlock(List<Int>)
@@ -35,16 +36,14 @@ pub fn search(problem: Problem, edit budget: Budget) -> Answer {
   }
 
   layout = Layout.new(problem, edit budget)
-  var paths = List<List<Int>>()
-  for mover in 0..layout.movers.size {
-    path = quickest_path(layout, Access.new(layout, mover, []), edit budget)
-      else return :impossible(:no_route(mover))
-
-    paths.push(path)
+  var traffic = Traffic.new(problem.node_count, problem.movers.size)
+  for mover in 0..problem.movers.size {
+    path = quickest_path(layout, Access.new(layout, mover, []), traffic, edit budget)
+    traffic.set_path(mover, path else return :impossible(:no_route(mover)))
   }
 
-  if conflicts.resolve(layout, paths, edit budget) is some(resolved) { return :paths(resolved) }
-  :impossible(:deadlock(List.filled_by(paths.size, mover => Int(mover))))
+  if conflicts.resolve(layout, edit traffic, edit budget) { return :paths(traffic.paths) }
+  :impossible(:deadlock(List.filled_by(problem.movers.size, mover => Int(mover))))
 }
 
 // The indexes of two equal nodes, if there are any.

@@ -1,4 +1,4 @@
-// Finds the path on which one mover parks soonest.
+// Finds the path on which one mover parks soonest, and prefers one that's clear of other movers.
 //
 // This is A* over windows and not ticks, which is known as safe-interval path planning. A window is
 // a run of ticks in which nothing changes at a node. A mover can wait there, so only its earliest
@@ -8,81 +8,105 @@ import ./access { Access }
 import ./budget { Budget, has_run_out }
 import ./layout { Layout }
 import ./timetable { forever }
+import ./traffic { Traffic }
 
-// The mover is on a node from `tick`, in a window that ends just before `until`.
-type Visit { node: Int, tick: Int, until: Int, previous: Int? }
+// The mover is on a node from `tick`, in a window that ends just before `until`. `clashes` counts
+// those on its way there.
+type Visit { node: Int, tick: Int, until: Int, clashes: Int, previous: Int? }
 
 // `estimate` is never later than the mover could really park by way of this visit.
-type Candidate { estimate: Int, distance: Int, visit: Int }
+type Candidate { estimate: Int, clashes: Int, distance: Int, visit: Int }
+
+// The earliest tick and the fewest clashes among a window's expanded visits.
+type Best { tick: Int, clashes: Int }
 
 type Search {
   layout: read Layout,
   access: read Access,
+  traffic: read Traffic,
   visits: List<Visit> = [],
   queue: Heap<Candidate> = Heap(),
-  expanded: Map<(Int, Int), Int> = Map(),  // The earliest tick for each node and `until`.
+  expanded: Map<(Int, Int), Best> = Map(),  // By node and `until`.
 }
 
 // Returns the mover's node at each tick until it parks, or none if it has no path at all.
-pub fn quickest_path(layout: Layout, access: Access, edit budget: Budget) -> List<Int>? {
+pub fn quickest_path(
+  layout: Layout,
+  access: Access,
+  traffic: Traffic,
+  edit budget: Budget,
+) -> List<Int>? {
   claim fails == has_run_out()
 
   if access.earliest_parking == forever { return none }
   mover = layout.movers[access.mover]
-  var search = Search { layout, access }
-  _ = search.enter(mover.start, 0, none)
+  var search = Search { layout, access, traffic }
+  _ = search.enter(mover.start, 0, 0, none)
   while search.queue.pop(is_better) is some(candidate) {
     visit = search.visits[candidate.visit]
     if visit.node == mover.goal and visit.until > access.earliest_parking {
       return search.path_to(candidate.visit, max(visit.tick, access.earliest_parking), edit budget)
     }
 
-    if search.is_dominated(visit) { continue }
-    search.expanded[(visit.node, visit.until)] = visit.tick
-    search.expand(candidate.visit, edit budget)
+    if not search.is_dominated(visit) { search.expand(candidate.visit, edit budget) }
   }
 
   none
 }
 
 fn is_better(a: Candidate, b: Candidate) -> Bool {
-  (a.estimate, a.distance, a.visit) < (b.estimate, b.distance, b.visit)
+  (a.estimate, a.clashes, a.distance, a.visit) < (b.estimate, b.clashes, b.distance, b.visit)
 }
 
 fn Search.is_dominated(self, visit: Visit) -> Bool {
-  @expanded.get((visit.node, visit.until)) is some(earliest) and earliest <= visit.tick
+  best = @expanded.get((visit.node, visit.until)) else return false
+  best.tick <= visit.tick and best.clashes <= visit.clashes
 }
 
 // Queues the earliest entry to each window that can be reached from a visit.
 fn Search.expand(edit self, index: Int, edit budget: Budget) {
   claim fails == has_run_out()
 
-  visit = @visits[index]
+  Visit { node, tick, until, clashes, .. } = @visits[index]
   budget.spend(1)
-  if visit.until < forever { _ = @enter(visit.node, visit.until, index) }
+  edit best = @expanded.get_or_insert((node, until), Best { tick, clashes })
+  best = Best { tick: min(best.tick, tick), clashes: min(best.clashes, clashes) }
 
-  for next in @layout.successors[visit.node] {
-    var arrival = visit.tick + 1
-    while arrival <= visit.until and arrival < forever {
+  if until < forever { _ = @enter(node, until, clashes, index) }
+  for next in @layout.successors[node] {
+    var arrival = tick + 1
+    while arrival <= until and arrival < forever {
       budget.spend(1)
-      move = @access.move_at(visit.node, next, arrival - 1)
-      arrival = if move.is_closed { move.until + 1 } else { @enter(next, arrival, index) }
+      move = @access.move_at(node, next, arrival - 1)
+      if move.is_closed {
+        arrival = move.until + 1
+      } else {
+        oncoming = @traffic.oncoming(@access.mover, node, next, arrival - 1)
+        arrival = @enter(next, arrival, clashes + oncoming, index)
+      }
     }
   }
 }
 
 // Queues a visit if it's allowed and could be of use. Returns the next tick that's worth trying.
-fn Search.enter(edit self, node: Int, tick: Int, previous: Int?) -> Int {
+fn Search.enter(edit self, node: Int, tick: Int, clashes: Int, previous: Int?) -> Int {
   distance = @layout.distance(@access.mover, node) else return forever
-  window = @access.node_at(node, tick)
-  visit = Visit { node, tick, until: window.until, previous }
-  if not window.is_closed and not @is_dominated(visit) {
+  stretch = @access.node_at(node, tick)
+  if stretch.is_closed { return stretch.until }
+
+  crowd = @traffic.crowd_at(@access.mover, node, tick)
+  until = min(stretch.until, crowd.until)
+  visit = Visit { node, tick, until, clashes: clashes + crowd.count, previous }
+  if not @is_dominated(visit) {
     estimate = max(tick + distance, @access.earliest_parking)
-    @queue.push(Candidate { estimate, distance, visit: @visits.size }, is_better)
+    @queue.push(
+      Candidate { estimate, clashes: visit.clashes, distance, visit: @visits.size },
+      is_better,
+    )
     @visits.push(visit)
   }
 
-  window.until
+  until
 }
 
 fn Search.path_to(self, last: Int, parking: Int, edit budget: Budget) -> List<Int> {

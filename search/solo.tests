@@ -1,22 +1,33 @@
 import ../checker { find_fault }
-import ../problem { Closure, Problem }
+import ../problem { Closure, Edge, Problem }
 import ../tests/model { corridor, least_total, small_problem }
 import ./access { Ban }
 import ./budget { OutOfBudget }
 
-fn path_for(problem: Problem, bans: [Ban] = [], steps: Size = 10_000) -> List<Int>? {
+fn path_for(
+  problem: Problem,
+  bans: [Ban] = [],
+  steps: Size = 10_000,
+  others: [List<Int>] = [],
+) -> List<Int>? {
   var budget = Budget.new(steps)
   layout = Layout.new(problem, edit budget)
-  quickest_path(layout, Access.new(layout, 0, bans), edit budget)
+  var traffic = Traffic.new(problem.node_count, others.size + 1)
+  for index, path in others { traffic.set_path(index + 1, path) }
+  quickest_path(layout, Access.new(layout, 0, bans), traffic, edit budget)
 }
 
 fn with_closure(closure: Closure) -> Problem {
   Problem { ..corridor(4, [], [(0, 3)]), closures: [closure] }
 }
 
-test "a path is valid, and as quick as the model's" (seed: u64) {
+test "a path is valid, and as quick as the model's in any traffic" (
+  seed: u64,
+  walks: List<List<u8>>,
+) {
   problem = small_problem(seed, 1)
-  path = path_for(problem)
+  others = walks.map(walk => walk.map(node => Int(node) % problem.node_count))
+  path = path_for(problem, steps: 1_000_000, others: others)
   expect path.map(nodes => nodes.size - 1) == least_total(problem)
   if path is some(nodes) { expect find_fault(problem, [nodes]) is none }
 }
@@ -29,6 +40,14 @@ test "a ban works like a closure" (seed: u64) {
 
 test "a mover waits for a door to open" {
   expect path_for(with_closure(Closure { place: :node(2), until: 4 })) == [0, 1, 1, 1, 2, 3]
+}
+
+test "of two equally quick paths, a mover takes the one that's clear" {
+  row = corridor(4, [], [(0, 2)])
+  ring = Problem { ..row, edges: row.edges + [Edge { from: 3, to: 0 }] }
+  (taken, clear) = each((1, 3), (3, 1))
+  expect path_for(ring, others: [[taken]]) == [0, clear, 2]
+  expect path_for(ring, others: [[taken, 0]]) == [0, clear, 2]
 }
 
 test "a mover doesn't park until it may stay" {
