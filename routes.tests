@@ -33,6 +33,22 @@ test "an impossible problem names the movers that are stuck" {
     == :impossible(:no_route(1))
 }
 
+test "separate jams add to the work, and don't multiply it" {
+  one = corridor(4, [1], [(0, 3), (3, 0)])
+  var problem = Problem { node_count: 40 * one.node_count, edges: [], movers: [] }
+  for shift in 0..problem.node_count by one.node_count {
+    for edge in one.edges {
+      problem.edges.push(Edge { from: edge.from + shift, to: edge.to + shift })
+    }
+
+    for mover in one.movers {
+      problem.movers.push(Mover { start: mover.start + shift, goal: mover.goal + shift })
+    }
+  }
+
+  expect plan(problem, 100_000) is :planned(made) and made.total_arrival_time() == 40 * 8
+}
+
 test "both calls refuse a problem that has a mistake in it" {
   problem = corridor(2, [], [(0, 2)])
   expect plan(problem) fails :mover_off_graph(0)

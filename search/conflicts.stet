@@ -1,6 +1,8 @@
-// Conflict-based search. Each branch of its tree has some bans, and each mover's quickest path
-// under them. So no plan that keeps those bans beats the branch's total, and if branches are taken
-// cheapest first, the first that has no clash is the best plan.
+// Conflict-based search, for one group of movers. Each branch of its tree has some bans, and each
+// mover's quickest path under them. So no plan that keeps those bans beats the branch's total, and
+// if branches are taken cheapest first, the first that has no clash is the best plan.
+//
+// A member is an index in the group. Clashes and concessions here name members, and not movers.
 
 import ../clash { first_clash }
 import ./access { Access, Ban }
@@ -18,29 +20,36 @@ type Candidate { total: Int, clashes: Int, branch: Int? }
 
 type Tree { root_paths: List<List<Int>>, branches: List<Branch> = [] }
 
-// Starts from each mover's quickest path alone, and changes them to paths that never clash and have
-// the least total. Returns false if every way of giving way has been ruled out.
-pub fn resolve(layout: Layout, edit traffic: Traffic, edit budget: Budget) -> Bool {
+// Gives a group paths that never clash with one another and have the least total. Returns false if
+// there are none.
+pub fn resolve(layout: Layout, group: [Int], edit traffic: Traffic, edit budget: Budget) -> Bool {
   claim fails == has_run_out()
 
-  var tree = Tree { root_paths: traffic.paths }, queue = Heap<Candidate>()
-  root_total = traffic.paths.sum(path => path.size - 1)
+  for mover in group {
+    path = quickest_path(layout, Access.new(layout, mover, []), traffic, edit budget)
+    traffic.set_path(mover, path else return false)
+  }
+
+  var tree = Tree { root_paths: group.map(mover => traffic.paths[mover]) }
+  var queue = Heap<Candidate>()
+  root_total = tree.root_paths.sum(path => path.size - 1)
   queue.push(Candidate { total: root_total, clashes: 0, branch: none }, is_better)
   while queue.pop(is_better) is some(candidate) {
-    budget.spend(candidate.total + traffic.paths.size)
+    budget.spend(candidate.total + group.size)
     current = tree.paths_at(candidate.branch)
-    for mover, path in current { traffic.set_path(mover, path) }
+    for member, path in current { traffic.set_path(group[member], path) }
     clash = first_clash(current) else return true
     for concession in concessions(current, clash) {
-      mover = concession.mover
-      bans = tree.bans_at(candidate.branch, mover) + [concession.ban]
+      member = concession.mover
+      mover = group[member]
+      bans = tree.bans_at(candidate.branch, member) + [concession.ban]
       budget.spend(bans.size)
       path =
         quickest_path(layout, Access.new(layout, mover, bans), traffic, edit budget) else continue
-      total = candidate.total + path.size - current[mover].size
+      total = candidate.total + path.size - current[member].size
       clashes = candidate.clashes
         + traffic.clash_count(mover, path)
-        - traffic.clash_count(mover, current[mover])
+        - traffic.clash_count(mover, current[member])
       queue.push(Candidate { total, clashes, branch: tree.branches.size }, is_better)
       tree.branches.push(Branch { parent: candidate.branch, concession, path })
     }

@@ -1,10 +1,16 @@
 // The whole search: it plans each mover separately, and then resolves their clashes.
+//
+// Movers are only put in one group once their paths clash, so jams that have nothing to do with one
+// another add to the work, and don't multiply it. Each group has the least total that it could have
+// alone, so once no groups clash, the whole plan has the least total too.
 
+import ../clash { first_clash }
 import ../problem { Problem }
 import ./access { Access }
 import ./budget { Budget }
 import ./conflicts
 import ./layout { Layout }
+import ./partition { Partition }
 import ./solo { quickest_path }
 import ./traffic { Traffic }
 
@@ -42,8 +48,16 @@ pub fn search(problem: Problem, edit budget: Budget) -> Answer {
     traffic.set_path(mover, path else return :impossible(:no_route(mover)))
   }
 
-  if conflicts.resolve(layout, edit traffic, edit budget) { return :paths(traffic.paths) }
-  :impossible(:deadlock(List.filled_by(problem.movers.size, mover => Int(mover))))
+  var groups = Partition.new(problem.movers.size)
+  loop {
+    budget.spend(traffic.paths.sum(path => path.size))
+    clash = first_clash(traffic.paths) else return :paths(traffic.paths)
+    groups.join(clash.first, clash.second)
+    group = groups.part_of(clash.first)
+    if not conflicts.resolve(layout, group, edit traffic, edit budget) {
+      return :impossible(:deadlock(group))
+    }
+  }
 }
 
 // The indexes of two equal nodes, if there are any.
