@@ -41,3 +41,9 @@ pub fn Access.node_at(self, node: Int, tick: Int) -> Stretch {
 pub fn Access.move_at(self, from: Int, to: Int, tick: Int) -> Stretch {
   @closures.move_at(from, to, tick).combined(@bans.move_at(from, to, tick))
 }
+
+// What the mover may do doesn't change after this tick and before the one that's returned.
+pub fn Access.next_change(self, tick: Int) -> Int {
+  change = min(@closures.next_change(tick), @bans.next_change(tick))
+  if tick < @earliest_parking { min(change, @earliest_parking) } else { change }
+}

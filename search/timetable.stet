@@ -17,15 +17,21 @@ pub fn Stretch.combined(self, other: Stretch) -> Stretch {
 }
 
 // Each place's spans are in order, and neither overlap nor touch.
-pub type Timetable { nodes: Map<Int, List<Span>>, moves: Map<(Int, Int), List<Span>> }
+pub type Timetable {
+  nodes: Map<Int, List<Span>>,
+  moves: Map<(Int, Int), List<Span>>,
+  changes: List<Int>,  // The ticks at which closures start or end, in order.
+}
 
 type Span { from: Int, until: Int }
 
 pub fn Timetable.new(closures: [Closure]) -> Timetable {
   var nodes = Map<Int, List<Span>>(), moves = Map<(Int, Int), List<Span>>()
+  var changes = List<Int>()
   for closure in closures.sorted_by(closure => closure.from) {
     span = Span { from: closure.from, until: closure.until else forever }
     if span.from >= span.until { continue }
+    changes.extend([span.from, span.until])
     match closure.place {
       :node(node) => add_span(edit nodes.get_or_insert(node, []), span)
       :direction(a, b) => add_span(edit moves.get_or_insert((a, b), []), span)
@@ -36,7 +42,8 @@ pub fn Timetable.new(closures: [Closure]) -> Timetable {
     }
   }
 
-  Timetable { nodes, moves }
+  changes.sort()
+  Timetable { nodes, moves, changes }
 }
 
 // Spans have to be added in the order that they start.
@@ -63,6 +70,11 @@ pub fn Timetable.move_at(self, from: Int, to: Int, tick: Int) -> Stretch {
 pub fn Timetable.open_for_good(self, node: Int) -> Int {
   spans = @nodes.get(node) else return 0
   spans[spans.size - 1].until
+}
+
+// Nothing at all opens or closes after this tick and before the one that's returned.
+pub fn Timetable.next_change(self, tick: Int) -> Int {
+  @changes.get(@changes.partition_point(change => change <= tick)) else forever
 }
 
 const always_open = Stretch { is_closed: false, until: forever }

@@ -1,0 +1,59 @@
+import ../checker { find_fault }
+import ../problem { Closure, Problem }
+import ../tests/model { corridor, least_total, small_problem }
+import ./access { Ban }
+
+// Plans all of a problem's movers as one team, each with the same bans.
+fn verdict_for(problem: Problem, allowance: Int = forever, bans: [Ban] = []) -> Verdict {
+  var budget = Budget.new(100_000_000)
+  layout = Layout.new(problem, edit budget)
+  team = List.filled_by(problem.movers.size, mover => Access.new(layout, mover, bans))
+  traffic = Traffic.new(problem.node_count, team.size)
+  quickest_paths(layout, team, traffic, allowance, edit budget)
+}
+
+fn Verdict.total(self) -> Int? {
+  match self {
+    :paths(paths) => paths.sum(path => path.size - 1)
+    :no_paths => none
+    :gave_up => panic("it had no reason to give up")
+  }
+}
+
+test "a team's paths are valid, and as quick as the model's" (seed: u64) {
+  problem = small_problem(seed, each(1, 2, 3))
+  verdict = verdict_for(problem)
+  expect verdict.total() == least_total(problem)
+  if verdict is :paths(paths) { expect find_fault(problem, paths) is none }
+}
+
+test "a ban works like a closure" (seed: u64) {
+  problem = small_problem(seed, 2)
+  bans = problem.closures.map(closure => Ban.keep_out(closure))
+  expect verdict_for(Problem { ..problem, closures: [] }, bans: bans) == verdict_for(problem)
+}
+
+test "a member can't start on a closed node" {
+  closures: List<Closure> = [Closure { place: :node(3), until: 1 }]
+  expect verdict_for(Problem { ..corridor(4, [], [(0, 1), (3, 2)]), closures }) == :no_paths
+}
+
+test "a team can be told to park late" {
+  expect verdict_for(corridor(4, [], [(0, 1), (3, 2)]), bans: [:park_after(8)]).total() == 9 + 9
+}
+
+test "a closure that's far in the future doesn't hide a deadlock" {
+  closures: List<Closure> = [Closure { place: :node(1), from: 1 << 55, until: 1 << 56 }]
+  expect verdict_for(Problem { ..corridor(3, [], [(0, 2), (2, 0)]), closures }, 10_000) == :no_paths
+}
+
+test "a team waits out a long closure without trying each tick" {
+  closures: List<Closure> = [Closure { place: :node(3), until: 100_000 }]
+  problem = Problem { ..corridor(3, [1], [(0, 2), (2, 0)]), closures }
+  expect verdict_for(problem, 10_000).total() == 100_001 + 100_002
+}
+
+test "giving up isn't reported as having no paths" {
+  expect verdict_for(corridor(3, [], [(0, 2), (2, 0)]), 10) == :gave_up
+  expect verdict_for(corridor(3, [1], [(0, 2), (2, 0)]), 10) == :gave_up
+}
