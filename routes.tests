@@ -69,11 +69,26 @@ test "a plan that's too long to write out is out of budget, and not impossible" 
   expect plan(Problem { ..corridor(3, [], [(0, 2)]), closures }) == :out_of_budget
 }
 
-test "what's decided agrees with the model" (seed: u64) {
-  problem = small_problem(seed, each(2, 3))
-  match plan(problem, 20_000) {
+test "two movers that can't pass are a deadlock, and those that aren't to blame aren't named" {
+  expect plan(corridor(5, [], [(0, 4), (4, 0)])) == :impossible(:deadlock([0, 1]))
+  expect plan(corridor(6, [], [(0, 1), (3, 5), (5, 3)])) == :impossible(:deadlock([1, 2]))
+}
+
+test "two movers get past each other in a long corridor" {
+  expect plan_for(corridor(60, [1], [(0, 59), (59, 0)])).total_arrival_time() == 59 + 117
+}
+
+// The same problem, with only these movers.
+fn only(problem: Problem, movers: [Int]) -> Problem {
+  Problem { ..problem, movers: movers.map(mover => problem.movers[mover]) }
+}
+
+test "every small problem is decided as the model decides it" (seed: u64) {
+  problem = small_problem(seed, each(2, 3, 4))
+  match plan(problem, 1_000_000_000) {
     :planned(made) => expect made.total_arrival_time() == least_total(problem)
-    :impossible(_) => expect least_total(problem) is none
-    :out_of_budget => {}
+    :impossible(:no_route(mover)) => expect least_total(only(problem, [mover])) is none
+    :impossible(:deadlock(movers)) => expect least_total(only(problem, movers)) is none
+    else => panic("these problems are small, and their starts and goals are distinct")
   }
 }

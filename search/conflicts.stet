@@ -1,90 +1,109 @@
-// Conflict-based search, for one group of movers. Each branch of its tree has some bans, and each
-// mover's quickest path under them. So no plan that keeps those bans beats the branch's total, and
-// if branches are taken cheapest first, the first that has no clash is the best plan.
+// Conflict-based search, for one group of movers. Each branch of its tree has some concessions, and
+// each team's quickest routes under them. So no plan that keeps those concessions beats the
+// branch's total, and if branches are taken cheapest first, the first with no clash is the best.
 //
-// A member is an index in the group. Clashes and concessions here name members, and not movers.
+// Two movers can have endless ways to clash, as they do if they can't pass at all. So each time the
+// work doubles, it tries planning the two that have clashed most as one team, and starts again if
+// that was cheap. With enough budget, it therefore always comes to an answer.
 
-import ../clash { first_clash }
-import ./access { Access, Ban }
+import ../clash { Clash, first_clash }
 import ./budget { Budget, has_run_out }
+import ./fleet { Fleet, Route }
 import ./giving_way { Concession, concessions }
-import ./layout { Layout }
-import ./solo { quickest_path }
-import ./traffic { Traffic }
+import ./tree { Leaf, Tree }
 
-// A branch has its parent's bans and paths, apart from those of the mover that gave way.
-type Branch { parent: Int?, concession: Concession, path: List<Int> }
+// A team is first tried after this many steps, and may take this fraction of the work so far. Both
+// were tuned on the benchmark, and neither affects a plan's total.
+const steps_before_trial = 10_000
+const work_per_trial_step = 8
 
-// The root of the tree has no branch. `clashes` is how many more it has than the root.
-type Candidate { total: Int, clashes: Int, branch: Int? }
+// The movers that are stuck have no plan even without the others.
+pub type Resolution = resolved | stuck(List<Int>)
 
-type Tree { root_paths: List<List<Int>>, branches: List<Branch> = [] }
-
-// Gives a group paths that never clash with one another and have the least total. Returns false if
-// there are none.
-pub fn resolve(layout: Layout, group: [Int], edit traffic: Traffic, edit budget: Budget) -> Bool {
+// Gives a group paths that never clash with one another and have the least total.
+pub fn resolve(group: [Int], edit fleet: Fleet, edit budget: Budget) -> Resolution {
   claim fails == has_run_out()
 
-  for mover in group {
-    path = quickest_path(layout, Access.new(layout, mover, []), traffic, edit budget)
-    traffic.set_path(mover, path else return false)
+  loop {
+    if search_tree(group, edit fleet, edit budget) is some(resolution) { return resolution }
   }
+}
 
-  var tree = Tree { root_paths: group.map(mover => traffic.paths[mover]) }
-  var queue = Heap<Candidate>()
-  root_total = tree.root_paths.sum(path => path.size - 1)
-  queue.push(Candidate { total: root_total, clashes: 0, branch: none }, is_better)
-  while queue.pop(is_better) is some(candidate) {
-    budget.spend(candidate.total + group.size)
-    current = tree.paths_at(candidate.branch)
-    for member, path in current { traffic.set_path(group[member], path) }
-    clash = first_clash(current) else return true
-    for concession in concessions(current, clash) {
-      member = concession.mover
-      mover = group[member]
-      bans = tree.bans_at(candidate.branch, member) + [concession.ban]
-      budget.spend(bans.size)
-      path =
-        quickest_path(layout, Access.new(layout, mover, bans), traffic, edit budget) else continue
-      total = candidate.total + path.size - current[member].size
-      clashes = candidate.clashes
-        + traffic.clash_count(mover, path)
-        - traffic.clash_count(mover, current[member])
-      queue.push(Candidate { total, clashes, branch: tree.branches.size }, is_better)
-      tree.branches.push(Branch { parent: candidate.branch, concession, path })
+// Returns none if it joined two teams, which makes its tree out of date.
+fn search_tree(group: [Int], edit fleet: Fleet, edit budget: Budget) -> Resolution? {
+  claim fails == has_run_out()
+
+  var tree = plan_separately(group, edit fleet, edit budget)
+  var clash_counts = Map<(Int, Int), Int>(), next_trial = steps_before_trial
+  steps_at_start = budget.steps_left
+  while tree.next_leaf() is some(leaf) {
+    fleet.follow(tree.routes(leaf))
+    pair = branch(group, leaf, edit tree, edit fleet, edit budget) else return :resolved
+    clash_counts.increment(pair)
+
+    work = steps_at_start - budget.steps_left
+    if work < next_trial { continue }
+    next_trial = 2 * work
+    (a, b) = most_frequent(clash_counts)
+    team = (fleet.teams.part_of(a) + fleet.teams.part_of(b)).sorted()
+    match fleet.try_team(team, work / work_per_trial_step, edit budget) {
+      :paths(_) => {
+        fleet.teams.join(a, b)
+        return none
+      }
+      :no_paths => return :stuck(team)
+      :gave_up => {}
     }
   }
 
-  false
+  :stuck(group)
 }
 
-// Of two equal totals, the one with fewer clashes is likely to be nearer a plan, as is the newer.
-fn is_better(a: Candidate, b: Candidate) -> Bool {
-  (a.total, a.clashes, -(a.branch else -1)) < (b.total, b.clashes, -(b.branch else -1))
-}
+// Makes the root of the tree, where nobody has given way.
+fn plan_separately(group: [Int], edit fleet: Fleet, edit budget: Budget) -> Tree {
+  claim fails == has_run_out()
 
-// The branches that lead from the root to this one.
-fn Tree.lineage(self, branch: Int?) -> List<Int> {
-  var lineage = List<Int>(), next = branch
-  while next is some(index) {
-    lineage.push(index)
-    next = @branches[index].parent
+  var routes = List<Route>()
+  for mover in group {
+    if routes.any(route => route.mover == mover) { continue }  // It was planned with its team.
+    proposal = fleet.propose(mover, [], edit budget) else panic("a team had routes when it formed")
+    fleet.follow(proposal.routes)
+    routes.extend(proposal.routes)
   }
 
-  lineage.reverse()
-  lineage
+  Tree.new(routes)
 }
 
-fn Tree.paths_at(self, branch: Int?) -> List<List<Int>> {
-  var paths = copy @root_paths
-  for index in @lineage(branch) {
-    paths[@branches[index].concession.mover] = @branches[index].path
+// Finds the first clash at a leaf whose routes the fleet is following, and adds a branch for each
+// mover that can give way. Returns the two that clashed, or none if nobody did.
+fn branch(
+  group: [Int],
+  leaf: Leaf,
+  edit tree: Tree,
+  edit fleet: Fleet,
+  edit budget: Budget,
+) -> (Int, Int)? {
+  claim fails == has_run_out()
+
+  // A clash and its concessions name movers by their index in these paths.
+  paths = group.map(mover => fleet.paths()[mover])
+  clash = try find_clash(paths, edit budget)
+  for offered in concessions(paths, clash) {
+    concession = Concession { ..offered, mover: group[offered.mover] }
+    made = tree.concessions(leaf) + [concession]
+    proposal = fleet.propose(concession.mover, made, edit budget) else continue
+    tree.grow(leaf, concession, proposal)
   }
 
-  paths
+  (group[clash.first], group[clash.second])
 }
 
-fn Tree.bans_at(self, branch: Int?, mover: Int) -> List<Ban> {
-  made = @lineage(branch).map(index => @branches[index].concession)
-  made.filter(concession => concession.mover == mover).map(concession => concession.ban)
+// Pays for looking at every mover until the last has parked.
+pub fn find_clash(paths: [List<Int>], edit budget: Budget) -> Clash? {
+  budget.spend(paths.size * (paths.map(path => path.size).max() else 0))
+  first_clash(paths)
+}
+
+fn most_frequent(counts: Map<(Int, Int), Int>) -> (Int, Int) {
+  counts.entry_list().max_by(entry => entry.value)?.key else panic("a clash has been counted")
 }

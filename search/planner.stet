@@ -4,15 +4,12 @@
 // another add to the work, and don't multiply it. Each group has the least total that it could have
 // alone, so once no groups clash, the whole plan has the least total too.
 
-import ../clash { first_clash }
 import ../problem { Problem }
-import ./access { Access }
 import ./budget { Budget }
 import ./conflicts
+import ./fleet { Fleet }
 import ./layout { Layout }
 import ./partition { Partition }
-import ./solo { quickest_path }
-import ./traffic { Traffic }
 
 // Why no plan exists. The movers that it names would be stuck even if the others weren't there.
 pub type Obstacle = same_start(Int, Int) | same_goal(Int, Int) | no_route(Int) | deadlock(List<Int>)
@@ -42,20 +39,18 @@ pub fn search(problem: Problem, edit budget: Budget) -> Answer {
   }
 
   layout = Layout.new(problem, edit budget)
-  var traffic = Traffic.new(problem.node_count, problem.movers.size)
+  var fleet = Fleet.new(layout)
   for mover in 0..problem.movers.size {
-    path = quickest_path(layout, Access.new(layout, mover, []), traffic, edit budget)
-    traffic.set_path(mover, path else return :impossible(:no_route(mover)))
+    proposal = fleet.propose(mover, [], edit budget) else return :impossible(:no_route(mover))
+    fleet.follow(proposal.routes)
   }
 
   var groups = Partition.new(problem.movers.size)
   loop {
-    budget.spend(traffic.paths.sum(path => path.size))
-    clash = first_clash(traffic.paths) else return :paths(traffic.paths)
+    clash = conflicts.find_clash(fleet.paths(), edit budget) else return :paths(fleet.paths())
     groups.join(clash.first, clash.second)
-    group = groups.part_of(clash.first)
-    if not conflicts.resolve(layout, group, edit traffic, edit budget) {
-      return :impossible(:deadlock(group))
+    if conflicts.resolve(groups.part_of(clash.first), edit fleet, edit budget) is :stuck(movers) {
+      return :impossible(:deadlock(movers))
     }
   }
 }
