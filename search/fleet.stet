@@ -108,8 +108,7 @@ fn Fleet.compare(self, before: [Route], paths: [List<Int>]) -> Proposal {
     Route { mover, path: old_path } = before[member]
     proposal.routes.push(Route { mover, path })
     proposal.added_ticks += path.size - old_path.size
-    proposal.added_clashes += @traffic.clash_count(mover, path)
-      - @traffic.clash_count(mover, old_path)
+    proposal.added_clashes += @traffic.clash_count(path) - @traffic.clash_count(old_path)
   }
 
   proposal

@@ -92,14 +92,13 @@ fn Search.expand(edit self, index: Int, edit budget: Budget) {
 
   whole = if state.turn == 0 { index } else { state.previous else panic("a search starts whole") }
   from = state.spots[state.turn].node
-  mover = @team[state.turn].mover
   for spot in @choices(state) {
     budget.spend(1)
     if is_blocked(@states[whole].spots, state, spot.node) { continue }
     var next = State { ..state, turn: (state.turn + 1) % @team.size, previous: whole }
     next.spots[state.turn] = spot
-    next.clashes += @traffic.crowd_at(mover, spot.node, state.tick + 1).count
-      + @traffic.oncoming(mover, from, spot.node, state.tick)
+    next.clashes += @traffic.crowd_at(spot.node, state.tick + 1).count
+      + @traffic.oncoming(from, spot.node, state.tick)
     if next.turn == 0 { next.tick += 1 }
     @offer(next, edit budget)
   }

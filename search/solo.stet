@@ -81,7 +81,7 @@ fn Search.expand(edit self, index: Int, edit budget: Budget) {
       if move.is_closed {
         arrival = move.until + 1
       } else {
-        oncoming = @traffic.oncoming(@access.mover, node, next, arrival - 1)
+        oncoming = @traffic.oncoming(node, next, arrival - 1)
         arrival = @enter(next, arrival, clashes + oncoming, index)
       }
     }
@@ -94,7 +94,7 @@ fn Search.enter(edit self, node: Int, tick: Int, clashes: Int, previous: Int?) -
   stretch = @access.node_at(node, tick)
   if stretch.is_closed { return stretch.until }
 
-  crowd = @traffic.crowd_at(@access.mover, node, tick)
+  crowd = @traffic.crowd_at(node, tick)
   until = min(stretch.until, crowd.until)
   visit = Visit { node, tick, until, clashes: clashes + crowd.count, previous }
   if not @is_dominated(visit) {
