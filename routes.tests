@@ -78,6 +78,13 @@ test "two movers get past each other in a long corridor" {
   expect plan_for(corridor(60, [1], [(0, 59), (59, 0)])).total_arrival_time() == 59 + 117
 }
 
+test "movers queue at a door that's closed for a long time" {
+  closures: List<Closure> = [Closure { place: :edge(3, 4), until: 5_000 }]
+  problem = Problem { ..corridor(7, [2, 5], [(0, 6), (1, 8), (7, 5)]), closures }
+  expect plan(problem, 2_000_000) is :planned(made)
+    and made.total_arrival_time() == 5_003 + 5_004 + 5_004
+}
+
 // The same problem, with only these movers.
 fn only(problem: Problem, movers: [Int]) -> Problem {
   Problem { ..problem, movers: movers.map(mover => problem.movers[mover]) }

@@ -1,6 +1,6 @@
 // Splits a clash into two cases, one for each mover that could give way.
 
-import ../clash { Clash, is_real_clash, never_collide, node_at, collide_at }
+import ../clash { Clash, is_real_clash, never_collide, position }
 import ../problem { Closure, Place }
 import ../rules { trespasses }
 import ./access { Ban }
@@ -8,7 +8,7 @@ import ./access { Ban }
 pub data Concession { mover: Size, ban: Ban }
 
 pub fn concessions(paths: [List<Int>], clash: Clash) -> [Concession; 2] {
-  // Neither case allows this clash again.
+  // Neither case allows these paths again.
   claim if is_real_clash(paths, clash) and paths.all(path => path.size > 0) {
     not is_kept(paths, result[0]) and not is_kept(paths, result[1])
   }
@@ -20,7 +20,7 @@ pub fn concessions(paths: [List<Int>], clash: Clash) -> [Concession; 2] {
     }
   }
 
-  Clash { first, second, tick, kind } = clash
+  Clash { first, second, tick, kind } = last_tick_of(paths, clash)
   match kind {
     :head_on(from, to) => [
       keep_out_once(first, :direction(from, to), tick),
@@ -33,6 +33,24 @@ pub fn concessions(paths: [List<Int>], clash: Clash) -> [Concession; 2] {
       keep_out_once(second, :node(node), tick),
     ]
   }
+}
+
+// Two movers that wait on one node, as they do at a closed door, clash at every tick of the wait.
+// Splitting at its first would only delay one of them by a tick, and the wait would still clash.
+fn last_tick_of(paths: [List<Int>], clash: Clash) -> Clash {
+  claim if is_real_clash(paths, clash) { is_real_clash(paths, result) }
+
+  :same_node(node) = clash.kind else return clash
+  a = paths[clash.first]
+  b = paths[clash.second]
+  var tick = clash.tick
+  while tick + 1 < max(a.size, b.size)
+      and position(a, tick + 1) == node
+      and position(b, tick + 1) == node {
+    tick += 1
+  }
+
+  Clash { ..clash, tick }
 }
 
 fn keep_out_once(mover: Size, place: Place, tick: Size) -> Concession {
