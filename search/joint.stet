@@ -92,8 +92,8 @@ fn Search.expand(edit self, index: Int, edit budget: Budget) {
 
   whole = if state.turn == 0 { index } else { state.previous else panic("a search starts whole") }
   from = state.spots[state.turn].node
+  budget.spend(1 + @layout.successors[from].size)
   for spot in @choices(state) {
-    budget.spend(1)
     if is_blocked(@states[whole].spots, state, spot.node) { continue }
     var next = State { ..state, turn: (state.turn + 1) % @team.size, previous: whole }
     next.spots[state.turn] = spot

@@ -13,6 +13,9 @@ pub type Layout {
 
 const unreachable = -1
 
+// Looking along this many edges takes about as long as a step of a search.
+const edges_per_step = 16
+
 // The problem has to be valid.
 pub fn Layout.new(problem: Problem, edit budget: Budget) -> Layout {
   budget.spend(problem.node_count + problem.edges.size + problem.closures.size)
@@ -24,7 +27,11 @@ pub fn Layout.new(problem: Problem, edit budget: Budget) -> Layout {
     predecessors[to].push(from)
   }
 
-  distances = problem.movers.map(mover => distances_to(mover.goal, predecessors, edit budget))
+  distances = problem.movers.map(mover => {
+    budget.spend(problem.node_count + problem.edges.size / edges_per_step)
+    distances_to(mover.goal, predecessors)
+  })
+
   Layout {
     movers: problem.movers,
     successors,
@@ -39,8 +46,7 @@ pub fn Layout.distance(self, mover: Int, node: Int) -> Int? {
   if distance == unreachable { none } else { distance }
 }
 
-fn distances_to(goal: Int, predecessors: [List<Int>], edit budget: Budget) -> List<Int> {
-  budget.spend(predecessors.size)
+fn distances_to(goal: Int, predecessors: [List<Int>]) -> List<Int> {
   var distances = List.filled(predecessors.size, unreachable), queue = Deque<Int>()
   distances[goal] = 0
   queue.push_back(goal)

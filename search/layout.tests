@@ -22,3 +22,10 @@ test "a graph that's too large for the budget is never allocated" {
   problem = Problem { node_count: 1 << 56, edges: [], movers: [] }
   expect Layout.new(problem, edit budget) fails OutOfBudget {}
 }
+
+test "every mover pays for looking along a dense graph's edges" {
+  edges = List.filled_by(10_000, i => Edge { from: i / 100, to: i % 100 })
+  movers = List.filled_by(100, node => Mover { start: node, goal: node })
+  var budget = Budget.new(50_000)
+  expect Layout.new(Problem { node_count: 100, edges, movers }, edit budget) fails OutOfBudget {}
+}
