@@ -5,6 +5,7 @@ import ./search/budget { Budget }
 
 // `paths[mover][tick]` is a node. The paths all run from tick 0 until the last mover arrives.
 pub type Plan { pub readonly paths: List<List<Int>> }
+  claim every path in @paths { path.size > 0 and path.size == @paths[0].size }
 
 // Makes the paths one length, by keeping each mover on its last node.
 pub fn from_paths(take paths: List<List<Int>>, edit budget: Budget) -> Plan {
@@ -29,6 +30,10 @@ pub fn Plan.position(self, mover: Size, tick: Size) -> Int {
 // The tick from which a mover stays on its goal.
 pub fn Plan.arrival_time(self, mover: Size) -> Size {
   require mover < @paths.size
+  claim every tick in 0..@paths[mover].size {
+    (tick >= result)
+      == every later in tick..@paths[mover].size { @paths[mover][later] == @paths[mover].last() }
+  }
 
   path = @paths[mover]
   path.find_last_where(node => node != path[path.size - 1]).map(tick => tick + 1) else 0

@@ -1,6 +1,6 @@
 // What a user asks for: a graph, the movers on it, and the times when parts of it are closed.
 
-import ./rules { has_edge }
+import ./rules { has_edge, is_well_formed }
 
 // Nodes are numbered from 0, and a mover is known by its index in `movers`.
 pub data Problem {
@@ -44,6 +44,8 @@ InvalidProblem is Shown {
 // Fails at the first mistake. A closure of a place that doesn't exist is one, since ignoring it
 // would send movers through the place that the user meant to close.
 pub fn Problem.validate(self) fails InvalidProblem {
+  claim succeeds == is_well_formed(self)
+
   for index, edge in @edges {
     if not (@has_node(edge.from) and @has_node(edge.to)) { fail :edge_off_graph(index) }
   }

@@ -7,7 +7,7 @@ import ./checker
 import ./clash
 import ./plan as output
 import ./problem as input
-import ./rules { is_valid_plan }
+import ./rules { is_valid_plan, is_well_formed }
 import ./search/budget { Budget, OutOfBudget, has_run_out }
 import ./search/planner
 
@@ -31,7 +31,11 @@ pub const default_budget = 20_000_000
 // Finds a valid plan with the least total arrival time, in at most `budget` steps of work. The same
 // problem and budget always give the same outcome.
 pub fn plan(problem: Problem, budget: Size = default_budget) -> Outcome fails InvalidProblem {
+  claim succeeds == is_well_formed(problem)
   claim if succeeds and result is :planned(made) { is_valid_plan(problem, made.paths) }
+
+  // Whatever `is_valid_plan` says, movers that go where the plan tells them never touch.
+  claim if succeeds and result is :planned(made) { keeps_apart(made, problem.movers.size) }
 
   // Running out of budget is reported as just that, and nothing else is.
   claim if succeeds { (result is :out_of_budget) == has_run_out() }
@@ -59,9 +63,23 @@ fn plan_within(problem: Problem, steps: Size) -> Outcome {
 // one exists. `paths[mover][tick]` is a node, and a mover stays on its last node for good, so the
 // paths may differ in length.
 pub fn find_fault(problem: Problem, paths: [List<Int>]) -> Fault? fails InvalidProblem {
+  claim succeeds == is_well_formed(problem)
   claim if succeeds { (result is none) == is_valid_plan(problem, paths) }
   claim if succeeds and result is some(fault) { checker.is_real_fault(problem, paths, fault) }
 
   problem.validate()
   checker.find_fault(problem, paths)
+}
+
+spec fn keeps_apart(made: Plan, mover_count: Size) -> Bool {
+  made.paths.size == mover_count and every a in 0..mover_count {
+    every b in 0..mover_count {
+      every tick in 0..1 << 56 {
+        a == b
+          or (made.position(a, tick) != made.position(b, tick)
+            and (made.position(a, tick), made.position(a, tick + 1))
+              != (made.position(b, tick + 1), made.position(b, tick)))
+      }
+    }
+  }
 }

@@ -1,8 +1,26 @@
-// What makes a plan valid, in words that claims can use. Nothing here is compiled, and nothing here
-// calls the code that it judges.
+// What makes a problem and a plan valid, in words that claims can use. Nothing here is compiled,
+// and nothing here calls the code that it judges.
 
 import ./clash { never_collide, node_at }
-import ./problem { Closure, Edge, Mover, Problem }
+import ./problem { Closure, Edge, Mover, Place, Problem }
+
+// Whether a problem names only places that it has, and its closures run forward.
+pub spec fn is_well_formed(problem: Problem) -> Bool {
+  count = problem.node_count
+  (every edge in problem.edges { 0 <= edge.from < count and 0 <= edge.to < count })
+    and (every mover in problem.movers { 0 <= mover.start < count and 0 <= mover.goal < count })
+    and every closure in problem.closures {
+      has_place(problem, closure.place) and closure.from <= (closure.until else closure.from)
+    }
+}
+
+spec fn has_place(problem: Problem, place: Place) -> Bool {
+  match place {
+    :node(node) => 0 <= node < problem.node_count
+    :edge(a, b) => has_edge(problem.edges, a, b) or has_edge(problem.edges, b, a)
+    :direction(a, b) => has_edge(problem.edges, a, b)
+  }
+}
 
 pub spec fn is_valid_plan(problem: Problem, paths: [List<Int>]) -> Bool {
   paths.size == problem.movers.size
