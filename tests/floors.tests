@@ -1,0 +1,48 @@
+// Tests on floors that are too large for the model, by rules that every best plan has to keep.
+
+import random
+import routes { Closure, Edge, Mover, Problem }
+
+fn open_floor(side: Size, take movers: List<Mover>, take closures: List<Closure> = []) -> Problem {
+  var edges = List<Edge>()
+  for node in 0..side * side {
+    if (node + 1) % side != 0 { edges.push(Edge { from: node, to: node + 1 }) }
+    if node + side < side * side { edges.push(Edge { from: node, to: node + side }) }
+  }
+
+  Problem { node_count: side * side, edges, movers, closures }
+}
+
+// One of the random floors below is a jam that takes more than the default budget.
+fn total_for(problem: Problem) -> Int {
+  :planned(plan) = routes.plan(problem, 1_000_000_000) else panic("expected a plan")
+  plan.total_arrival_time()
+}
+
+test "the total doesn't depend on the movers' order, and opening a closure never adds to it" {
+  set_time_limit(120s)
+  var rng = random.new(u64(each(0..30)))
+  nodes = List.filled_by(36, node => Int(node))
+  starts = rng.sample(nodes, 8)
+  goals = rng.sample(nodes, 8)
+  movers = List.filled_by(8, i => Mover { start: starts[i], goal: goals[i] })
+  closures = rng.sample(nodes, 6).map(node => Closure { place: :node(node), from: 3, until: 7 })
+
+  total = total_for(open_floor(6, movers, closures))
+  expect total_for(open_floor(6, movers.reversed(), closures)) == total
+  expect total_for(open_floor(6, movers)) <= total
+}
+
+// Every pair of their shortest paths clashes, and there are too many to try one by one.
+test "two movers that cross a wide floor lose just one tick" {
+  movers: List<Mover> = [
+    Mover { start: 1, goal: 19 * 20 + 18 },
+    Mover { start: 20, goal: 18 * 20 + 19 },
+  ]
+  expect total_for(open_floor(20, movers)) == 36 + 36 + 1
+}
+
+test "a hundred movers cross a large floor in lanes" {
+  movers = List.filled_by(100, x => Mover { start: x, goal: 99 * 100 + x })
+  expect total_for(open_floor(100, movers)) == 100 * 99
+}
