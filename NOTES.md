@@ -16,3 +16,14 @@
 5. The checker accepts a plan made elsewhere if it keeps rules 1 and 2, and otherwise names a fault
    that's really in it.
 6. The planner stops when its budget is spent, however hard the problem is.
+
+## Other rules
+- A shared start or goal is `:impossible`, and not a mistake in the problem. It's reported whatever
+  the budget.
+- The movers that an obstacle names would be stuck even without the others. A deadlock may name more
+  movers than it needs to.
+- A larger budget never changes an answer, and only settles problems that were `:out_of_budget`.
+- Which of several equally quick plans is returned may change between versions.
+- The checker reports one fault. It looks at each path alone, in order, and then for the earliest clash.
+- Repeated edges count as one. An edge from a node to itself does nothing, and nor does closing it.
+- A closure whose `until` equals its `from` is allowed, and closes nothing.

@@ -1,3 +1,98 @@
 # routes
 
-Plans timed paths for several movers on one graph, so that they never share a node or meet head-on.
+A Stet package that plans timed paths for several movers on one graph, such as carts on a warehouse
+floor. It adds waits and detours so that they never share a node or meet head-on, and it finds the
+plan with the least total arrival time. It can also check a plan that was made elsewhere.
+
+## Using it
+Add this folder to your project with `stet add FOLDER local/routes`.
+
+```stet
+import local/routes { Closure, Edge, Mover, Problem }
+
+fn main() {
+  // 0 - 1 - 2, with a passing place, 3, beside 1. The way to it is closed until tick 2.
+  problem = Problem {
+    node_count: 4,
+    edges: [Edge { from: 0, to: 1 }, Edge { from: 1, to: 2 }, Edge { from: 1, to: 3 }],
+    movers: [Mover { start: 0, goal: 2 }, Mover { start: 2, goal: 0 }],
+    closures: [Closure { place: :edge(1, 3), from: 0, until: 2 }],
+  }
+
+  match routes.plan(problem) {
+    :planned(plan) => Console.print("{plan.paths}")
+    :impossible(obstacle) => Console.print("no plan exists: {obstacle}")
+    :out_of_budget => Console.print("undecided, so try a larger budget")
+  }
+
+  if routes.find_fault(problem, [[0, 1, 2], [2, 1, 0]]) is some(fault) { Console.print("{fault}") }
+}
+```
+```text
+[[0, 1, 1, 3, 1, 2], [2, 2, 2, 1, 0, 0]]
+movers 0 and 1 are both on node 1 at tick 1
+```
+demo/ is a longer program, which turns a drawing of a floor into a graph and draws each tick. Build
+it with `stet build demo/main.stet -o tmp/demo`, and run `tmp/demo`.
+
+| Call | What it gives |
+|-|-|
+| `plan(problem, budget)` | `:planned(plan)`, `:impossible(obstacle)` or `:out_of_budget`. The budget may be left out. |
+| `plan.paths[mover][tick]` | A node, for each tick up to `plan.last_tick()`. |
+| `plan.position(mover, tick)` | The same, for any tick however late. |
+| `plan.arrival_time(mover)`, `plan.total_arrival_time()` | When a mover reaches its goal for the last time, and the sum of those. |
+| `find_fault(problem, paths)` | none if the paths are a valid plan, even a slow one, and otherwise a `Fault`. A mover stays on its last node, so paths may differ in length. |
+
+Both `plan` and `find_fault` fail with `InvalidProblem` if the problem names a node or an edge that
+it doesn't have, or a closure ends before it starts.
+
+## The rules
+- Nodes are numbered from 0, and a mover is known by its index. At each tick a mover waits or
+  crosses one edge. An edge goes both ways unless it has `is_one_way: true`.
+- A mover may enter a node as another leaves it, but two may not trade nodes.
+- A mover that has arrived stays on its goal, in the way of others. It may step off to let one pass,
+  and then it hasn't arrived until it's back.
+- A closure lasts from the tick `from` up to, but not including, `until`, or for good without one.
+  Nobody may be on a closed `:node(n)`, even parked, or set off along a closed `:edge(a, b)`.
+  `:direction(a, b)` closes an edge one way.
+
+## The budget
+The search plans each mover separately, finds the first clash, and branches on who gives way. Movers
+that keep clashing are planned together as a team, which is also how it finds a deadlock.
+
+That can take exponential time, so a budget limits it. The budget counts steps of work and not
+seconds, so the outcome is the same on every machine. The default of 20 million steps usually runs
+out within 3 seconds and 500 MB. A step takes longer if hundreds of movers share the same nodes.
+
+Within the default budget, bench/ decides this many of ten random problems:
+
+| Floor | Movers | Decided | Median time |
+|-|-:|-:|-:|
+| 32 × 32, open | 60 | 10 | 60 ms |
+| 32 × 32, a fifth of it walls | 20 | 10 | 2 ms |
+| | 40 | 8 | 80 ms |
+| 100 × 100, aisles one cart wide | 20 | 10 | 3 ms |
+| | 40 | 5 | 900 ms |
+| 256 × 256, a fifth of it walls | 100 | 9 | 280 ms |
+
+Tight jams cost far more than size does. Five movers that all queue at one door can use up the
+default budget. So can merely setting out, which takes a step for each node for each mover, or
+writing out the plan, which takes one for each tick for each mover.
+
+## What's proved and what's tested
+**Proved,** for every call that returns:
+- `find_fault` accepts exactly the plans in which every mover goes from its start to its goal along
+  edges, keeps out of closures, and never shares a node or trades nodes with another, even when
+  parked. Any fault that it names is really there. rules.stet and clash.stet have the definitions.
+- `plan` answers `:out_of_budget` exactly when a request for steps was refused. So running out is
+  never reported as impossibility, and never gives a plan.
+- Both calls refuse a problem only if it has one of the mistakes above, and always do then.
+- When the search splits a clash in two, every plan that has no collisions is in one of the halves.
+
+**Checked on every call:** each plan goes through the proved checker before it's returned, so an
+invalid one can't get out. The package would panic instead.
+
+**Only tested:** that a plan has the least total arrival time, that `:impossible` is true, and that
+the search charges its work to the budget. The first two are compared with a brute-force planner on
+random problems of up to four movers and seven nodes, with one-way edges and closures. Larger floors
+have cases that were worked out by hand.

@@ -1,0 +1,15 @@
+import routes { Closure, Edge, Mover, Problem }
+
+test "the example in README.md gives what it shows" {
+  problem = Problem {
+    node_count: 4,
+    edges: [Edge { from: 0, to: 1 }, Edge { from: 1, to: 2 }, Edge { from: 1, to: 3 }],
+    movers: [Mover { start: 0, goal: 2 }, Mover { start: 2, goal: 0 }],
+    closures: [Closure { place: :edge(1, 3), from: 0, until: 2 }],
+  }
+
+  expect routes.plan(problem) is :planned(plan)
+    and plan.paths == [[0, 1, 1, 3, 1, 2], [2, 2, 2, 1, 0, 0]]
+  expect routes.find_fault(problem, [[0, 1, 2], [2, 1, 0]])?.text()
+    == "movers 0 and 1 are both on node 1 at tick 1"
+}
