@@ -58,23 +58,39 @@ fn first_jump(moves: Set<(Int, Int)>, path: [Int]) -> Size? {
   none
 }
 
-// A problem's closures, and the indexes of those that each place has.
+// A problem's closures, and the indexes of those that each place has. One that closes nothing, or
+// lies inside another, is left out. So a place's closures start and end in the same order, and a
+// binary search finds the one that matters.
 type ClosureIndex { closures: [Closure], by_place: Map<Place, List<Size>> }
-  claim every place, indexes in @by_place {
-    every index in indexes { index < @closures.size and @closures[index].place == place }
-  }
-
-  claim every index, closure in @closures {
-    @by_place.get(closure.place) is some(indexes) and indexes.has(index)
-  }
+  claim every place, indexes in @by_place { is_staircase(@closures, place, indexes) }
+  claim every closure in @closures { is_listed(@closures, @by_place, closure) }
 
 type Trespass { tick: Size, closure: Size }
 
 fn ClosureIndex.new(closures: [Closure]) -> ClosureIndex {
   var by_place = Map<Place, List<Size>>()
-  for index, closure in closures { by_place.get_or_insert(closure.place, []).push(index) }
+  order = List.filled_by(closures.size, index => index).sorted_by(index => closures[index].from)
+  prove every index in 0..closures.size { order.has(index) }
+  for done, index in order {
+    invariant every place, indexes in by_place { is_staircase(closures, place, indexes) }
+    invariant every earlier in 0..done { is_listed(closures, by_place, closures[order[earlier]]) }
+    invariant every _, indexes in by_place {
+      every listed in indexes {
+        every later in done..order.size { closures[listed].from <= closures[order[later]].from }
+      }
+    }
+
+    closure = closures[index]
+    if end_of(closure) <= closure.from { continue }
+    edit indexes = by_place.get_or_insert(closure.place, [])
+    if indexes.last() is some(last) and end_of(closure) <= end_of(closures[last]) { continue }
+    indexes.push(index)
+  }
+
   ClosureIndex { closures, by_place }
 }
+
+fn end_of(closure: Closure) -> Int { closure.until else Int.max_value() }
 
 // Goes through a path one stay at a time, so that a long wait costs no more than a short one.
 fn ClosureIndex.find_trespass(self, path: [Int]) -> Trespass? {
@@ -119,19 +135,39 @@ fn ClosureIndex.find_overlap(self, place: Place, from: Size, until: Size?) -> Tr
     }
   }
 
-  for index in try @by_place.get(place) {
-    closure = @closures[index]
-    tick = max(from, closure.from)
-    if is_before(tick, until) and is_before(tick, closure.until) {
-      return Trespass { tick, closure: index }
-    }
-  }
-
-  none
+  indexes = try @by_place.get(place)
+  index = try indexes.get(indexes.partition_point(listed => end_of(@closures[listed]) <= from))
+  tick = max(from, @closures[index].from)
+  if is_before(tick, until) { Trespass { tick, closure: index } } else { none }
 }
 
 fn is_before(tick: Int, end: Size?) -> Bool {
   if end is some(end_tick) { tick < end_tick } else { true }
+}
+
+// Whether these are closures of one place, which each close something, and start and end in order.
+spec fn is_staircase(closures: [Closure], place: Place, indexes: [Size]) -> Bool {
+  (every index in indexes {
+    index < closures.size
+      and closures[index].place == place
+      and closures[index].from < end_of(closures[index])
+  })
+    and every later in 0..indexes.size {
+      every earlier in 0..later {
+        closures[indexes[earlier]].from <= closures[indexes[later]].from
+          and end_of(closures[indexes[earlier]]) < end_of(closures[indexes[later]])
+      }
+    }
+}
+
+// Whether some listed closure closes all that this one does.
+spec fn is_listed(closures: [Closure], by_place: Map<Place, List<Size>>, closure: Closure) -> Bool {
+  end_of(closure) <= closure.from
+    or (by_place.get(closure.place) is some(indexes) and any index in indexes {
+      index < closures.size
+        and closures[index].from <= closure.from
+        and end_of(closure) <= end_of(closures[index])
+    })
 }
 
 pub spec fn is_real_fault(problem: Problem, paths: [List<Int>], fault: Fault) -> Bool {

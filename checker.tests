@@ -62,3 +62,11 @@ test "paths that are valid alone can still clash" {
   fault = find_fault(yard(), [[0, 1, 2], [4, 1, 4]])
   expect fault?.text() == "movers 0 and 1 are both on node 1 at tick 1"
 }
+
+test "a short closure doesn't hide a long one round it, whichever is listed first" {
+  long = Closure { place: :node(1), from: 0, until: 9 }
+  short = Closure { place: :node(1), from: 1, until: 2 }
+  paths: List<List<Int>> = [[0, 0, 0, 0, 1, 2], [4]]
+  expect find_fault(yard([long, short]), paths) == :closed(0, 4, 0)
+  expect find_fault(yard([short, long]), paths) == :closed(0, 4, 1)
+}

@@ -1,0 +1,26 @@
+// Problems that are large in one way. Work that grew with the square of their size would take many
+// minutes, so each of these tests would run out of time.
+
+import routes { Closure, Edge, Mover, Problem }
+
+// Two nodes that take turns to close, so that a mover has to cross between them at every tick.
+fn seesaw(turns: Size) -> Problem {
+  var closures = List<Closure>()
+  for turn in 0..turns {
+    closures.push(Closure { place: :node(1), from: 2 * turn, until: 2 * turn + 1 })
+    closures.push(Closure { place: :node(0), from: 2 * turn + 1, until: 2 * turn + 2 })
+  }
+
+  edges: List<Edge> = [Edge { from: 0, to: 1 }]
+  Problem { node_count: 2, edges, movers: [Mover { start: 0, goal: 1 }], closures }
+}
+
+test "a place may have very many closures" {
+  set_time_limit(60s)
+  problem = seesaw(200_000)
+  var path = List.filled_by(400_000, tick => tick % 2)
+  expect routes.plan(problem) is :planned(plan) and plan.paths == [path]
+  expect routes.find_fault(problem, [path]) is none
+  path[399_998] = 1
+  expect routes.find_fault(problem, [path]) == :closed(0, 399_998, 399_998)
+}
