@@ -1,6 +1,6 @@
 // Checks a plan against a problem, wherever the plan came from.
 
-import ./clash { Clash, first_clash, is_real_clash, node_at }
+import ./clash { Clash, first_clash, is_earliest_clash, is_real_clash, node_at }
 import ./problem { Closure, Place, Problem, allowed_moves }
 import ./rules { has_edge, is_valid_path, is_valid_plan, keeps_out, trespasses }
 
@@ -31,6 +31,7 @@ Fault is Shown {
 pub fn find_fault(problem: Problem, paths: [List<Int>]) -> Fault? {
   claim (result is none) == is_valid_plan(problem, paths)
   claim if result is some(fault) { is_real_fault(problem, paths, fault) }
+  claim if result is some(fault) { is_first_fault(problem, paths, fault) }
 
   if paths.size != problem.movers.size { return :wrong_path_count }
   moves = allowed_moves(problem.edges)
@@ -186,4 +187,20 @@ pub spec fn is_real_fault(problem: Problem, paths: [List<Int>], fault: Fault) ->
       and trespasses(problem.closures[closure], paths[mover], tick)
     :clash(clash) => is_real_clash(paths, clash)
   }
+}
+
+// Whether nothing is wrong that the checker should have looked at before this fault.
+pub spec fn is_first_fault(problem: Problem, paths: [List<Int>], fault: Fault) -> Bool {
+  match fault {
+    :wrong_path_count => true
+    :wrong_start(mover) | :wrong_goal(mover) | :no_edge(mover, _) | :closed(mover, _, _) =>
+      are_valid_before(problem, paths, mover)
+    :clash(clash) =>
+      are_valid_before(problem, paths, paths.size) and is_earliest_clash(paths, clash)
+  }
+}
+
+spec fn are_valid_before(problem: Problem, paths: [List<Int>], mover: Int) -> Bool {
+  mover <= paths.size == problem.movers.size
+    and every i in 0..mover { is_valid_path(problem, problem.movers[i], paths[i]) }
 }

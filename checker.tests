@@ -70,3 +70,8 @@ test "a short closure doesn't hide a long one round it, whichever is listed firs
   expect find_fault(yard([long, short]), paths) == :closed(0, 4, 0)
   expect find_fault(yard([short, long]), paths) == :closed(0, 4, 1)
 }
+
+test "the first path's fault comes before a later path's, and both before any clash" {
+  expect find_fault(yard(), [[0, 1, 1, 0, 2], [1, 1, 4]]) == :no_edge(0, 3)
+  expect find_fault(yard(), [[0, 1, 2], [4, 1, 4, 0, 4]]) == :no_edge(1, 2)
+}

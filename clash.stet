@@ -31,7 +31,7 @@ pub fn first_clash(paths: [List<Int>]) -> Clash? {
   require paths.all(path => path.size > 0)
   claim if result is none { never_collide(paths) }
   claim if result is some(clash) {
-    is_real_clash(paths, clash) and every tick in 0..clash.tick { are_apart(paths, tick) }
+    is_real_clash(paths, clash) and is_earliest_clash(paths, clash)
   }
 
   // Nothing changes once the longest path has ended.
@@ -51,6 +51,7 @@ fn clash_at(paths: [List<Int>], tick: Size, edit occupants: Map<Int, Size>) -> C
   require paths.all(path => path.size > 0)
   claim if result is none { are_apart(paths, tick) }
   claim if result is some(clash) { clash.tick == tick and is_real_clash(paths, clash) }
+  claim if result is some(clash) and clash.kind is :head_on(_, _) { share_no_node(paths, tick) }
 
   occupants.clear()
   for second, path in paths {
@@ -106,6 +107,19 @@ spec fn are_apart(paths: [List<Int>], tick: Int) -> Bool {
 
 pub spec fn never_collide(paths: [List<Int>]) -> Bool {
   every tick: Int { tick < 0 or are_apart(paths, tick) }
+}
+
+spec fn share_no_node(paths: [List<Int>], tick: Int) -> Bool {
+  every a in 0..paths.size {
+    every b in a + 1..paths.size { node_at(paths[a], tick) != node_at(paths[b], tick) }
+  }
+}
+
+// Movers that meet head-on do so after their tick, so two that share a node on that tick come
+// first.
+pub spec fn is_earliest_clash(paths: [List<Int>], clash: Clash) -> Bool {
+  (every tick in 0..clash.tick { are_apart(paths, tick) })
+    and (clash.kind is :same_node(_) or share_no_node(paths, clash.tick))
 }
 
 pub spec fn is_real_clash(paths: [List<Int>], clash: Clash) -> Bool {

@@ -66,6 +66,7 @@ pub fn find_fault(problem: Problem, paths: [List<Int>]) -> Fault? fails InvalidP
   claim succeeds == is_well_formed(problem)
   claim if succeeds { (result is none) == is_valid_plan(problem, paths) }
   claim if succeeds and result is some(fault) { checker.is_real_fault(problem, paths, fault) }
+  claim if succeeds and result is some(fault) { checker.is_first_fault(problem, paths, fault) }
 
   problem.validate()
   checker.find_fault(problem, paths)
