@@ -40,6 +40,10 @@ pub fn plan(problem: Problem, budget: Size = default_budget) -> Outcome fails In
   // Running out of budget is reported as just that, and nothing else is.
   claim if succeeds { (result is :out_of_budget) == has_run_out() }
 
+  // All the work is charged to one budget, which is the caller's.
+  claim Budget.new.calls.size <= 1
+  claim before Budget.new(steps) { steps == budget }
+
   problem.validate()
   plan_within(problem, budget) catch OutOfBudget(_) { :out_of_budget }
 }

@@ -1,21 +1,31 @@
 // Limits a search's work. Running out is a failure, while finding that there's no plan is a result,
 // so a search can't mistake one for the other unless it catches the failure.
 
-pub type Budget { pub readonly steps_left: Size }
+// A search can see what it has spent, but not its limit. So it takes the same steps whatever the
+// limit is, and a larger one can't change an answer. It's unique so that no work is charged to a
+// copy.
+pub unique type Budget { limit: Size, pub readonly spent: Size }
+  claim @spent <= @limit
 
 pub data OutOfBudget {}
 
-pub fn Budget.new(steps: Size) -> Budget { Budget { steps_left: steps } }
+pub fn Budget.new(steps: Size) -> Budget {
+  claim result.steps_left() == steps
+
+  Budget { limit: steps, spent: 0 }
+}
 
 // Call this before the work that it pays for, so that a huge allocation is never attempted.
 pub fn Budget.spend(edit self, steps: Int) fails OutOfBudget {
   require steps >= 0
-  claim fails == (steps > old @steps_left)
-  claim if succeeds { @steps_left == old @steps_left - steps }
+  claim fails == (steps > (old self).steps_left())
+  claim if succeeds { @steps_left() == (old self).steps_left() - steps }
 
-  if steps > @steps_left { fail OutOfBudget {} }
-  @steps_left -= steps
+  if steps > @limit - @spent { fail OutOfBudget {} }
+  @spent += steps
 }
+
+pub spec fn Budget.steps_left(self) -> Int { @limit - @spent }
 
 // Whether some spending was refused during the call that a claim is about.
 pub spec fn has_run_out() -> Bool { Budget.spend failed OutOfBudget {} }

@@ -35,13 +35,13 @@ fn search_tree(group: [Int], edit fleet: Fleet, edit budget: Budget) -> Resoluti
 
   var tree = plan_separately(group, edit fleet, edit budget)
   var clash_counts = Map<(Int, Int), Int>(), next_trial = steps_before_trial
-  steps_at_start = budget.steps_left
+  spent_at_start = budget.spent
   while tree.next_leaf() is some(leaf) {
     fleet.follow(tree.routes(leaf))
     pair = branch(group, leaf, edit tree, edit fleet, edit budget) else return :resolved
     clash_counts.increment(pair)
 
-    work = steps_at_start - budget.steps_left
+    work = budget.spent - spent_at_start
     if work < next_trial { continue }
     next_trial = 2 * work
     (a, b) = most_frequent(clash_counts)

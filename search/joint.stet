@@ -54,7 +54,7 @@ pub fn quickest_paths(
 ) -> Verdict {
   claim fails == has_run_out()
 
-  steps_at_start = budget.steps_left
+  spent_at_start = budget.spent
   var search = Search { layout, team, traffic }
   spots = team.map(access => Spot { node: layout.movers[access.mover].start })
   for member, access in team {
@@ -67,7 +67,7 @@ pub fn quickest_paths(
       return :paths(search.paths_to(candidate.state, edit budget))
     }
 
-    if steps_at_start - budget.steps_left > allowance { return :gave_up }
+    if budget.spent - spent_at_start > allowance { return :gave_up }
     search.expand(candidate.state, edit budget)
   }
 
