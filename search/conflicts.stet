@@ -37,7 +37,7 @@ fn search_tree(group: [Int], edit fleet: Fleet, edit budget: Budget) -> Resoluti
   var clash_counts = Map<(Int, Int), Int>(), next_trial = steps_before_trial
   spent_at_start = budget.spent
   while tree.next_leaf() is some(leaf) {
-    fleet.follow(tree.routes(leaf))
+    fleet.follow(tree.routes(leaf), edit budget)
     pair = branch(group, leaf, edit tree, edit fleet, edit budget) else return :resolved
     clash_counts.increment(pair)
 
@@ -67,7 +67,7 @@ fn plan_separately(group: [Int], edit fleet: Fleet, edit budget: Budget) -> Tree
   for mover in group {
     if routes.any(route => route.mover == mover) { continue }  // It was planned with its team.
     proposal = fleet.propose(mover, [], edit budget) else panic("a team had routes when it formed")
-    fleet.follow(proposal.routes)
+    fleet.follow(proposal.routes, edit budget)
     routes.extend(proposal.routes)
   }
 

@@ -28,8 +28,10 @@ pub fn Fleet.new(layout: Layout) -> Fleet {
 
 pub fn Fleet.paths(self) -> [List<Int>] { @traffic.paths }
 
-pub fn Fleet.follow(edit self, routes: [Route]) {
-  for route in routes { @traffic.set_path(route.mover, route.path) }
+pub fn Fleet.follow(edit self, routes: [Route], edit budget: Budget) {
+  claim fails == has_run_out()
+
+  for route in routes { @traffic.set_path(route.mover, route.path, edit budget) }
 }
 
 // Finds the quickest routes for a mover's team that keep some concessions, or none if there are
@@ -43,15 +45,15 @@ pub fn Fleet.propose(
   claim fails == has_run_out()
 
   team = @teams.part_of(mover)
-  before = @lift(team)
+  before = @lift(team, edit budget)
   verdict = @search(team, concessions, forever, edit budget)
   proposal = match take verdict {
-    :paths(paths) => some(@compare(before, paths))
+    :paths(paths) => some(@compare(before, paths, edit budget))
     :no_paths => none
     :gave_up => panic("a search with no allowance gave up")
   }
 
-  @follow(before)
+  @follow(before, edit budget)
   proposal
 }
 
@@ -64,16 +66,16 @@ pub fn Fleet.try_team(
 ) -> joint.Verdict {
   claim fails == has_run_out()
 
-  before = @lift(team)
+  before = @lift(team, edit budget)
   verdict = @search(team, [], allowance, edit budget)
-  @follow(before)
+  @follow(before, edit budget)
   verdict
 }
 
 // Takes a team out of the traffic, so that it doesn't steer round the paths that it's replacing.
-fn Fleet.lift(edit self, team: [Int]) -> List<Route> {
+fn Fleet.lift(edit self, team: [Int], edit budget: Budget) -> List<Route> {
   routes = team.map(mover => Route { mover, path: @traffic.paths[mover] })
-  for mover in team { @traffic.set_path(mover, []) }
+  for mover in team { @traffic.set_path(mover, [], edit budget) }
   routes
 }
 
@@ -102,13 +104,14 @@ fn Fleet.search(
   :paths([path])
 }
 
-fn Fleet.compare(self, before: [Route], paths: [List<Int>]) -> Proposal {
+fn Fleet.compare(self, before: [Route], paths: [List<Int>], edit budget: Budget) -> Proposal {
   var proposal = Proposal { routes: [], added_ticks: 0, added_clashes: 0 }
   for member, path in paths {
     Route { mover, path: old_path } = before[member]
     proposal.routes.push(Route { mover, path })
     proposal.added_ticks += path.size - old_path.size
-    proposal.added_clashes += @traffic.clash_count(path) - @traffic.clash_count(old_path)
+    proposal.added_clashes += @traffic.clash_count(path, edit budget)
+      - @traffic.clash_count(old_path, edit budget)
   }
 
   proposal

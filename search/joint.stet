@@ -97,8 +97,8 @@ fn Search.expand(edit self, index: Int, edit budget: Budget) {
     if is_blocked(@states[whole].spots, state, spot.node) { continue }
     var next = State { ..state, turn: (state.turn + 1) % @team.size, previous: whole }
     next.spots[state.turn] = spot
-    next.clashes += @traffic.crowd_at(spot.node, state.tick + 1).count
-      + @traffic.oncoming(from, spot.node, state.tick)
+    next.clashes += @traffic.crowd_at(spot.node, state.tick + 1, edit budget).count
+      + @traffic.oncoming(from, spot.node, state.tick, edit budget)
     if next.turn == 0 { next.tick += 1 }
     @offer(next, edit budget)
   }

@@ -5,7 +5,7 @@
 // alone, so once no groups clash, the whole plan has the least total too.
 
 import ../problem { Problem }
-import ./budget { Budget }
+import ./budget { Budget, has_run_out }
 import ./conflicts
 import ./fleet { Fleet }
 import ./layout { Layout }
@@ -30,6 +30,8 @@ pub type Answer = paths(List<List<Int>>) | impossible(Obstacle)
 
 // The problem has to be valid.
 pub fn search(problem: Problem, edit budget: Budget) -> Answer {
+  claim fails == has_run_out()
+
   if first_repeat(problem.movers.map(mover => mover.start)) is some((a, b)) {
     return :impossible(:same_start(a, b))
   }
@@ -42,7 +44,7 @@ pub fn search(problem: Problem, edit budget: Budget) -> Answer {
   var fleet = Fleet.new(layout)
   for mover in 0..problem.movers.size {
     proposal = fleet.propose(mover, [], edit budget) else return :impossible(:no_route(mover))
-    fleet.follow(proposal.routes)
+    fleet.follow(proposal.routes, edit budget)
   }
 
   var groups = Partition.new(problem.movers.size)

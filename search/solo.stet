@@ -41,7 +41,7 @@ pub fn quickest_path(
   if access.earliest_parking == forever { return none }
   mover = layout.movers[access.mover]
   var search = Search { layout, access, traffic }
-  _ = search.enter(mover.start, 0, 0, none)
+  _ = search.enter(mover.start, 0, 0, none, edit budget)
   while search.queue.pop(is_better) is some(candidate) {
     visit = search.visits[candidate.visit]
     if visit.node == mover.goal and visit.until > access.earliest_parking {
@@ -72,7 +72,7 @@ fn Search.expand(edit self, index: Int, edit budget: Budget) {
   edit best = @expanded.get_or_insert((node, until), Best { tick, clashes })
   best = Best { tick: min(best.tick, tick), clashes: min(best.clashes, clashes) }
 
-  if until < forever { _ = @enter(node, until, clashes, index) }
+  if until < forever { _ = @enter(node, until, clashes, index, edit budget) }
   for next in @layout.successors[node] {
     var arrival = tick + 1
     while arrival <= until and arrival < forever {
@@ -81,20 +81,27 @@ fn Search.expand(edit self, index: Int, edit budget: Budget) {
       if move.is_closed {
         arrival = move.until + 1
       } else {
-        oncoming = @traffic.oncoming(node, next, arrival - 1)
-        arrival = @enter(next, arrival, clashes + oncoming, index)
+        oncoming = @traffic.oncoming(node, next, arrival - 1, edit budget)
+        arrival = @enter(next, arrival, clashes + oncoming, index, edit budget)
       }
     }
   }
 }
 
 // Queues a visit if it's allowed and could be of use. Returns the next tick that's worth trying.
-fn Search.enter(edit self, node: Int, tick: Int, clashes: Int, previous: Int?) -> Int {
+fn Search.enter(
+  edit self,
+  node: Int,
+  tick: Int,
+  clashes: Int,
+  previous: Int?,
+  edit budget: Budget,
+) -> Int {
   distance = @layout.distance(@access.mover, node) else return forever
   stretch = @access.node_at(node, tick)
   if stretch.is_closed { return stretch.until }
 
-  crowd = @traffic.crowd_at(node, tick)
+  crowd = @traffic.crowd_at(node, tick, edit budget)
   until = min(stretch.until, crowd.until)
   visit = Visit { node, tick, until, clashes: clashes + crowd.count, previous }
   if not @is_dominated(visit) {

@@ -13,7 +13,7 @@ fn path_for(
   var budget = Budget.new(steps)
   layout = Layout.new(problem, edit budget)
   var traffic = Traffic.new(problem.node_count, others.size + 1)
-  for index, path in others { traffic.set_path(index + 1, path) }
+  for index, path in others { traffic.set_path(index + 1, path, edit budget) }
   quickest_path(layout, Access.new(layout, 0, bans), traffic, edit budget)
 }
 

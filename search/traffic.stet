@@ -1,6 +1,7 @@
 // Where the movers are planning to be. A search uses this only to choose among equally quick paths,
 // so it affects how much work a plan takes, and never its total.
 
+import ./budget { Budget, has_run_out }
 import ./timetable { forever }
 
 pub type Traffic {
@@ -14,6 +15,9 @@ type Stay { node: Int, from: Int, until: Int, next: Int? }
 // This many movers are on a node, and none comes or goes before `until`.
 pub data Crowd { count: Int, until: Int }
 
+// Looking through this many stays takes about as long as a step of a search.
+const stays_per_step = 64
+
 pub fn Traffic.new(node_count: Size, mover_count: Size) -> Traffic {
   Traffic {
     paths: List.filled(mover_count, List<Int>()),
@@ -21,10 +25,13 @@ pub fn Traffic.new(node_count: Size, mover_count: Size) -> Traffic {
   }
 }
 
-pub fn Traffic.set_path(edit self, mover: Int, path: [Int]) {
+pub fn Traffic.set_path(edit self, mover: Int, path: [Int], edit budget: Budget) {
+  claim fails == has_run_out()
+
   if @paths[mover] == path { return }
   for stay in stays_of(@paths[mover]) {
-    at = @stays[stay.node].find(stay) else panic("a path's stays were added with it")
+    at = @stays_at(stay.node, edit budget).find(stay)
+      else panic("a path's stays were added with it")
     _ = @stays[stay.node].swap_remove(at)
   }
 
@@ -32,9 +39,9 @@ pub fn Traffic.set_path(edit self, mover: Int, path: [Int]) {
   @paths[mover] = path
 }
 
-pub fn Traffic.crowd_at(self, node: Int, tick: Int) -> Crowd {
+pub fn Traffic.crowd_at(self, node: Int, tick: Int, edit budget: Budget) -> Crowd {
   var crowd = Crowd { count: 0, until: forever }
-  for stay in @stays[node] {
+  for stay in @stays_at(node, edit budget) {
     if stay.until <= tick { continue }
     is_there = stay.from <= tick
     crowd.count += Int(is_there)
@@ -45,20 +52,31 @@ pub fn Traffic.crowd_at(self, node: Int, tick: Int) -> Crowd {
 }
 
 // How many movers one would meet head-on by setting off from one node to another at this tick.
-pub fn Traffic.oncoming(self, from: Int, to: Int, tick: Int) -> Int {
-  @stays[to].count(stay => stay.until == tick + 1 and stay.next == from)
+pub fn Traffic.oncoming(self, from: Int, to: Int, tick: Int, edit budget: Budget) -> Int {
+  @stays_at(to, edit budget).count(stay => stay.until == tick + 1 and stay.next == from)
 }
 
 // Counts the times that a path runs into a mover, however long each one lasts.
-pub fn Traffic.clash_count(self, path: [Int]) -> Int {
+pub fn Traffic.clash_count(self, path: [Int], edit budget: Budget) -> Int {
+  claim fails == has_run_out()
+
   var count = 0
   for stay in stays_of(path) {
-    count += @stays[stay.node].count(other => other.from < stay.until and stay.from < other.until)
+    others = @stays_at(stay.node, edit budget)
+    count += others.count(other => other.from < stay.until and stay.from < other.until)
 
-    if stay.next is some(next) { count += @oncoming(stay.node, next, stay.until - 1) }
+    if stay.next is some(next) {
+      count += @oncoming(stay.node, next, stay.until - 1, edit budget)
+    }
   }
 
   count
+}
+
+// Pays for looking through a node's stays. There's one for each time that any mover comes to it.
+fn Traffic.stays_at(self, node: Int, edit budget: Budget) -> [Stay] {
+  budget.spend(@stays[node].size / stays_per_step)
+  @stays[node]
 }
 
 fn stays_of(path: [Int]) -> List<Stay> {
