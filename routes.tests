@@ -99,3 +99,17 @@ test "every small problem is decided as the model decides it" (seed: u64) {
     else => panic("these problems are small, and their starts and goals are distinct")
   }
 }
+
+test "an earlier way into a window is tried, though a later one had fewer clashes" {
+  pairs = [(0, 1), (0, 2), (1, 3), (2, 3), (2, 5), (3, 4), (5, 6), (6, 7), (7, 8)]
+  problem = Problem {
+    node_count: 9,
+    edges: pairs.map(((from, to)) => Edge { from, to }),
+    movers: [(1, 8), (7, 1), (6, 5)].map(((start, goal)) => Mover { start, goal }),
+    closures: [(8, 12, 15), (5, 9, 13), (1, 2, 4), (6, 7, 10)].map(((node, from, until)) => {
+      Closure { place: :node(node), from, until }
+    }),
+  }
+
+  expect plan_for(problem).total_arrival_time() == 33
+}

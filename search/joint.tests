@@ -1,5 +1,5 @@
 import ../checker { find_fault }
-import ../problem { Closure, Problem }
+import ../problem { Closure, Edge, Problem }
 import ../tests/model { corridor, least_total, small_problem }
 import ./access { Ban }
 
@@ -56,4 +56,16 @@ test "a team waits out a long closure without trying each tick" {
 test "giving up isn't reported as having no paths" {
   expect verdict_for(corridor(3, [], [(0, 2), (2, 0)]), 10) == :gave_up
   expect verdict_for(corridor(3, [1], [(0, 2), (2, 0)]), 10) == :gave_up
+}
+
+// Mover 1 can wait a tick for mover 0 to cross its goal, or park at once and send it the long way
+// round. The first is quicker to the door, but the door is closed, so the second has the least
+// total.
+test "a state that's later isn't dropped if its members parked sooner" {
+  var problem = corridor(6, [1], [(0, 5), (6, 1)])
+  problem.node_count = 10
+  for (from, to) in [(0, 7), (7, 8), (8, 9), (9, 2)] { problem.edges.push(Edge { from, to }) }
+  problem.closures.push(Closure { place: :edge(4, 5), until: 20 })
+  expect verdict_for(problem).total() == 21 + 1
+  expect least_total(problem) == 21 + 1
 }

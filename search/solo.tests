@@ -61,3 +61,13 @@ test "a long wait costs a step for each tick of the path, and little else" {
   expect path_for(problem, steps: 100_100)?.size == 100_003
   expect path_for(problem, steps: 100_000) fails OutOfBudget {}
 }
+
+// Node 2 is three moves away by 0-4-5-2, and two by 0-1-2, where another mover is in the way. The
+// goal opens late, so the two ways seem as good, and the clear one is tried first.
+test "a late, clear way into a window doesn't hide an early one that has a clash" {
+  var problem = corridor(4, [0], [(0, 3)])
+  problem.node_count = 6
+  problem.edges.extend([Edge { from: 4, to: 5 }, Edge { from: 5, to: 2 }])
+  problem.closures.push(Closure { place: :edge(2, 3), from: 3 })
+  expect path_for(problem, [:park_after(8)], others: [[1]])?.size == 10
+}
