@@ -10,6 +10,9 @@ pub type Plan { pub readonly paths: List<List<Int>> }
 // Makes the paths one length, by keeping each mover on its last node.
 pub fn from_paths(take paths: List<List<Int>>, edit budget: Budget) -> Plan {
   require paths.all(path => path.size > 0)
+  claim if succeeds {
+    budget.has_paid(old budget, result.paths.sum(path => path.size))
+  }
 
   tick_count = paths.map(path => path.size).max() else 0
   for edit path in paths {

@@ -31,6 +31,7 @@ pub const default_budget = 20_000_000
 // Finds a valid plan with the least total arrival time, in at most `budget` steps of work. The same
 // problem and budget always give the same outcome.
 pub fn plan(problem: Problem, budget: Size = default_budget) -> Outcome fails InvalidProblem {
+  claim terminates
   claim succeeds == is_well_formed(problem)
   claim if succeeds and result is :planned(made) { is_valid_plan(problem, made.paths) }
 
@@ -67,6 +68,7 @@ fn plan_within(problem: Problem, steps: Size) -> Outcome {
 // one exists. `paths[mover][tick]` is a node, and a mover stays on its last node for good, so the
 // paths may differ in length.
 pub fn find_fault(problem: Problem, paths: [List<Int>]) -> Fault? fails InvalidProblem {
+  claim terminates
   claim succeeds == is_well_formed(problem)
   claim if succeeds { (result is none) == is_valid_plan(problem, paths) }
   claim if succeeds and result is some(fault) { checker.is_real_fault(problem, paths, fault) }

@@ -27,5 +27,10 @@ pub fn Budget.spend(edit self, steps: Int) fails OutOfBudget {
 
 pub spec fn Budget.steps_left(self) -> Int { @limit - @spent }
 
+// Whether at least this many steps have been spent since an earlier state of the budget.
+pub spec fn Budget.has_paid(self, earlier: Budget, steps: Int) -> Bool {
+  @steps_left() <= earlier.steps_left() - steps
+}
+
 // Whether some spending was refused during the call that a claim is about.
 pub spec fn has_run_out() -> Bool { Budget.spend failed OutOfBudget {} }

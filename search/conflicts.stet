@@ -23,8 +23,11 @@ pub type Resolution = resolved | stuck(List<Int>)
 // Gives a group paths that never clash with one another and have the least total.
 pub fn resolve(group: [Int], edit fleet: Fleet, edit budget: Budget) -> Resolution {
   claim fails == has_run_out()
+  claim if succeeds { budget.has_paid(old budget, 0) }
 
   loop {
+    decreases budget.steps_left()
+
     if search_tree(group, edit fleet, edit budget) is some(resolution) { return resolution }
   }
 }
@@ -32,11 +35,14 @@ pub fn resolve(group: [Int], edit fleet: Fleet, edit budget: Budget) -> Resoluti
 // Returns none if it joined two teams, which makes its tree out of date.
 fn search_tree(group: [Int], edit fleet: Fleet, edit budget: Budget) -> Resolution? {
   claim fails == has_run_out()
+  claim if succeeds { budget.has_paid(old budget, Int(result is none)) }
 
   var tree = plan_separately(group, edit fleet, edit budget)
   var clash_counts = Map<(Int, Int), Int>(), next_trial = steps_before_trial
   spent_at_start = budget.spent
   while tree.next_leaf() is some(leaf) {
+    decreases budget.steps_left()
+
     fleet.follow(tree.routes(leaf), edit budget)
     pair = branch(group, leaf, edit tree, edit fleet, edit budget) else return :resolved
     clash_counts.increment(pair)
@@ -62,6 +68,7 @@ fn search_tree(group: [Int], edit fleet: Fleet, edit budget: Budget) -> Resoluti
 // Makes the root of the tree, where nobody has given way.
 fn plan_separately(group: [Int], edit fleet: Fleet, edit budget: Budget) -> Tree {
   claim fails == has_run_out()
+  claim if succeeds { budget.has_paid(old budget, 0) }
 
   var routes = List<Route>()
   for mover in group {
@@ -84,6 +91,7 @@ fn branch(
   edit budget: Budget,
 ) -> (Int, Int)? {
   claim fails == has_run_out()
+  claim if succeeds { budget.has_paid(old budget, Int(result is not none)) }
 
   // A clash and its concessions name movers by their index in these paths.
   paths = group.map(mover => fleet.paths()[mover])
@@ -100,6 +108,11 @@ fn branch(
 
 // Pays for looking at every mover until the last has parked.
 pub fn find_clash(paths: [List<Int>], edit budget: Budget) -> Clash? {
+  claim if succeeds {
+    budget.has_paid(old budget, Int(result is not none))
+      and every path in paths { budget.has_paid(old budget, paths.size * path.size) }
+  }
+
   budget.spend(paths.size * (paths.map(path => path.size).max() else 0))
   first_clash(paths)
 }

@@ -30,6 +30,7 @@ pub fn Fleet.paths(self) -> [List<Int>] { @traffic.paths }
 
 pub fn Fleet.follow(edit self, routes: [Route], edit budget: Budget) {
   claim fails == has_run_out()
+  claim if succeeds { budget.has_paid(old budget, 0) }
 
   for route in routes { @traffic.set_path(route.mover, route.path, edit budget) }
 }
@@ -43,6 +44,7 @@ pub fn Fleet.propose(
   edit budget: Budget,
 ) -> Proposal? {
   claim fails == has_run_out()
+  claim if succeeds { budget.has_paid(old budget, 0) }
 
   team = @teams.part_of(mover)
   before = @lift(team, edit budget)
@@ -65,6 +67,7 @@ pub fn Fleet.try_team(
   edit budget: Budget,
 ) -> joint.Verdict {
   claim fails == has_run_out()
+  claim if succeeds { budget.has_paid(old budget, 0) }
 
   before = @lift(team, edit budget)
   verdict = @search(team, [], allowance, edit budget)
@@ -87,6 +90,7 @@ fn Fleet.search(
   edit budget: Budget,
 ) -> joint.Verdict {
   claim fails == has_run_out()
+  claim if succeeds { budget.has_paid(old budget, team.size * concessions.size) }
 
   budget.spend(team.size * concessions.size)
   accesses = team.map(mover => {

@@ -38,6 +38,7 @@ type Search {
   queue: Heap<Candidate> = Heap(),
   expanded: Map<Key, List<Score>> = Map(),
 }
+  claim every index, state in @states { (state.previous else -1) < index }
 
 // A state takes about this many times the memory and time of a step in the other searches, for each
 // member.
@@ -53,6 +54,7 @@ pub fn quickest_paths(
   edit budget: Budget,
 ) -> Verdict {
   claim fails == has_run_out()
+  claim if succeeds { budget.has_paid(old budget, 0) }
 
   spent_at_start = budget.spent
   var search = Search { layout, team, traffic }
@@ -63,6 +65,8 @@ pub fn quickest_paths(
 
   search.offer(State { spots, tick: 0, turn: 0, clashes: 0, previous: none }, edit budget)
   while search.queue.pop(is_better) is some(candidate) {
+    decreases (budget.steps_left(), search.queue.size)
+
     if search.states[candidate.state].spots.all(spot => spot.parked_at is not none) {
       return :paths(search.paths_to(candidate.state, edit budget))
     }
@@ -80,6 +84,12 @@ fn is_better(a: Candidate, b: Candidate) -> Bool {
 
 fn Search.expand(edit self, index: Int, edit budget: Budget) {
   claim fails == has_run_out()
+
+  // It pays for each state that it keeps.
+  claim if succeeds { budget.has_paid(old budget, @states.size - old @states.size) }
+  claim if succeeds {
+    @queue.size - old @queue.size == @states.size - old @states.size >= 0
+  }
 
   state = @states[index]
   if state.turn == 0 {
@@ -163,6 +173,14 @@ fn is_blocked(before: [Spot], state: State, to: Int) -> Bool {
 
 // Queues a state, unless some member can no longer reach its goal.
 fn Search.offer(edit self, take state: State, edit budget: Budget) {
+  proved require (state.previous else -1) < @states.size
+  claim if succeeds { @states == old @states or @states == old @states + [state] }
+  claim if succeeds {
+    @queue.size - old @queue.size == @states.size - old @states.size
+  }
+
+  claim if succeeds { budget.has_paid(old budget, steps_per_spot * @team.size) }
+
   budget.spend(steps_per_spot * @team.size)
   var candidate = Candidate {
     estimate: 0,
@@ -186,6 +204,7 @@ fn Search.offer(edit self, take state: State, edit budget: Budget) {
 // Each path ends on the tick that its member parks.
 fn Search.paths_to(self, last: Int, edit budget: Budget) -> List<List<Int>> {
   claim fails == has_run_out()
+  claim if succeeds { budget.has_paid(old budget, result.sum(path => path.size)) }
 
   var paths = List<List<Int>>()
   for member, spot in @states[last].spots {
@@ -193,6 +212,8 @@ fn Search.paths_to(self, last: Int, edit budget: Budget) -> List<List<Int>> {
     budget.spend(end)
     var path = List.filled(end, 0), index = @states[last].previous
     while index is some(at) {
+      decreases (index else -1) + 1
+
       state = @states[at]
       if state.tick < end {
         path[state.tick..end].fill(state.spots[member].node)

@@ -18,6 +18,13 @@ const edges_per_step = 16
 
 // The problem has to be valid.
 pub fn Layout.new(problem: Problem, edit budget: Budget) -> Layout {
+  claim if succeeds {
+    budget.has_paid(
+      old budget,
+      (problem.movers.size + 1) * problem.node_count + problem.edges.size + problem.closures.size,
+    )
+  }
+
   budget.spend(problem.node_count + problem.edges.size + problem.closures.size)
   var successors = List.filled(problem.node_count, List<Int>())
   var predecessors = List.filled(problem.node_count, List<Int>())
@@ -51,7 +58,14 @@ fn distances_to(goal: Int, predecessors: [List<Int>]) -> List<Int> {
   distances[goal] = 0
   queue.push_back(goal)
   while queue.pop_front() is some(node) {
+    invariant every queued in queue { 0 <= queued < distances.size and distances[queued] >= 0 }
+    decreases queue.size + distances.count_of(unreachable)
+
+    spec left = queue.size + distances.count_of(unreachable)
     for previous in predecessors[node] {
+      invariant 0 <= node < distances.size and distances[node] >= 0
+      invariant queue.size + distances.count_of(unreachable) == left
+
       if distances[previous] == unreachable {
         distances[previous] = distances[node] + 1
         queue.push_back(previous)

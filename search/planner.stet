@@ -49,6 +49,8 @@ pub fn search(problem: Problem, edit budget: Budget) -> Answer {
 
   var groups = Partition.new(problem.movers.size)
   loop {
+    decreases budget.steps_left()
+
     clash = conflicts.find_clash(fleet.paths(), edit budget) else return :paths(fleet.paths())
     groups.join(clash.first, clash.second)
     if conflicts.resolve(groups.part_of(clash.first), edit fleet, edit budget) is :stuck(movers) {

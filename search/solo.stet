@@ -28,6 +28,7 @@ type Search {
   queue: Heap<Candidate> = Heap(),
   expanded: Map<(Int, Int), Best> = Map(),  // By node and `until`.
 }
+  claim every index, visit in @visits { (visit.previous else -1) < index }
 
 // Returns the mover's node at each tick until it parks, or none if it has no path at all.
 pub fn quickest_path(
@@ -37,12 +38,15 @@ pub fn quickest_path(
   edit budget: Budget,
 ) -> List<Int>? {
   claim fails == has_run_out()
+  claim if succeeds { budget.has_paid(old budget, 0) }
 
   if access.earliest_parking == forever { return none }
   mover = layout.movers[access.mover]
   var search = Search { layout, access, traffic }
   _ = search.enter(mover.start, 0, 0, none, edit budget)
   while search.queue.pop(is_better) is some(candidate) {
+    decreases (budget.steps_left(), search.queue.size)
+
     visit = search.visits[candidate.visit]
     if visit.node == mover.goal and visit.until > access.earliest_parking {
       return search.path_to(candidate.visit, max(visit.tick, access.earliest_parking), edit budget)
@@ -67,6 +71,11 @@ fn Search.is_dominated(self, visit: Visit) -> Bool {
 fn Search.expand(edit self, index: Int, edit budget: Budget) {
   claim fails == has_run_out()
 
+  // It pays for itself, and for each visit that it keeps.
+  claim if succeeds {
+    budget.has_paid(old budget, max(1, @visits.size - old @visits.size))
+  }
+
   Visit { node, tick, until, clashes, .. } = @visits[index]
   budget.spend(1)
   edit best = @expanded.get_or_insert((node, until), Best { tick, clashes })
@@ -74,8 +83,13 @@ fn Search.expand(edit self, index: Int, edit budget: Budget) {
 
   if until < forever { _ = @enter(node, until, clashes, index, edit budget) }
   for next in @layout.successors[node] {
+    invariant budget.has_paid(old budget, max(1, @visits.size - old @visits.size))
+
     var arrival = tick + 1
     while arrival <= until and arrival < forever {
+      invariant budget.has_paid(old budget, max(1, @visits.size - old @visits.size))
+      decreases budget.steps_left()
+
       budget.spend(1)
       move = @access.move_at(node, next, arrival - 1)
       if move.is_closed {
@@ -97,6 +111,8 @@ fn Search.enter(
   previous: Int?,
   edit budget: Budget,
 ) -> Int {
+  proved require (previous else -1) < @visits.size
+
   distance = @layout.distance(@access.mover, node) else return forever
   stretch = @access.node_at(node, tick)
   if stretch.is_closed { return stretch.until }
@@ -117,9 +133,13 @@ fn Search.enter(
 }
 
 fn Search.path_to(self, last: Int, parking: Int, edit budget: Budget) -> List<Int> {
+  claim if succeeds { budget.has_paid(old budget, result.size) }
+
   budget.spend(parking + 1)
   var path = List.filled(parking + 1, 0), end = parking + 1, index: Int? = last
   while index is some(at) {
+    decreases (index else -1) + 1
+
     visit = @visits[at]
     path[visit.tick..end].fill(visit.node)
     end = visit.tick

@@ -71,3 +71,15 @@ test "a late, clear way into a window doesn't hide an early one that has a clash
   problem.closures.push(Closure { place: :edge(2, 3), from: 3 })
   expect path_for(problem, [:park_after(8)], others: [[1]])?.size == 10
 }
+
+// Setting out takes 612 steps. The search takes one for each of 199 nodes, and for each way out of
+// one.
+test "a search pays for everywhere that it looks, even if it finds no path" {
+  problem = Problem {
+    ..corridor(200, [], [(0, 199)]),
+    closures: [Closure { place: :edge(198, 199) }],
+  }
+
+  expect path_for(problem, steps: 612 + 199 + 397) is none
+  expect path_for(problem, steps: 612 + 199 + 396) fails OutOfBudget {}
+}

@@ -27,6 +27,7 @@ pub fn Traffic.new(node_count: Size, mover_count: Size) -> Traffic {
 
 pub fn Traffic.set_path(edit self, mover: Int, path: [Int], edit budget: Budget) {
   claim fails == has_run_out()
+  claim if succeeds { budget.has_paid(old budget, 0) }
 
   if @paths[mover] == path { return }
   for stay in stays_of(@paths[mover]) {
@@ -59,6 +60,7 @@ pub fn Traffic.oncoming(self, from: Int, to: Int, tick: Int, edit budget: Budget
 // Counts the times that a path runs into a mover, however long each one lasts.
 pub fn Traffic.clash_count(self, path: [Int], edit budget: Budget) -> Int {
   claim fails == has_run_out()
+  claim if succeeds { budget.has_paid(old budget, 0) }
 
   var count = 0
   for stay in stays_of(path) {
@@ -75,6 +77,8 @@ pub fn Traffic.clash_count(self, path: [Int], edit budget: Budget) -> Int {
 
 // Pays for looking through a node's stays. There's one for each time that any mover comes to it.
 fn Traffic.stays_at(self, node: Int, edit budget: Budget) -> [Stay] {
+  claim if succeeds { budget.has_paid(old budget, result.size / stays_per_step) }
+
   budget.spend(@stays[node].size / stays_per_step)
   @stays[node]
 }

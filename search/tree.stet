@@ -4,6 +4,7 @@ import ./fleet { Proposal, Route }
 import ./giving_way { Concession }
 
 pub type Tree { branches: List<Branch>, leaves: Heap<Leaf> }
+  claim every index, branch in @branches { (branch.parent else -1) < index }
 
 // A branch has its parent's concessions and one more, and its parent's routes apart from these.
 type Branch { parent: Int?, concession: Concession?, routes: List<Route> }
@@ -27,6 +28,8 @@ fn is_better(a: Leaf, b: Leaf) -> Bool {
 }
 
 pub fn Tree.grow(edit self, from: Leaf, concession: Concession, take proposal: Proposal) {
+  require from.branch < @branches.size
+
   leaf = Leaf {
     branch: @branches.size,
     ticks: from.ticks + proposal.added_ticks,
@@ -59,6 +62,11 @@ pub fn Tree.concessions(self, leaf: Leaf) -> List<Concession> {
 // The branches from a leaf back to the root.
 fn Tree.lineage(self, leaf: Leaf) -> List<Int> {
   var lineage: List<Int> = [leaf.branch]
-  while @branches[lineage[lineage.size - 1]].parent is some(parent) { lineage.push(parent) }
+  while @branches[lineage[lineage.size - 1]].parent is some(parent) {
+    decreases lineage[lineage.size - 1] + 1
+
+    lineage.push(parent)
+  }
+
   lineage
 }
