@@ -1,6 +1,7 @@
 // A problem, arranged for searching.
 
-import ../problem { Mover, Problem, allowed_moves }
+import ../problem { Edge, Mover, Problem, allowed_moves }
+import ../rules { has_edge, is_valid_path }
 import ./budget { Budget }
 import ./timetable { Timetable }
 
@@ -9,7 +10,13 @@ pub type Layout {
   pub readonly successors: List<List<Int>>,
   pub readonly closures: Timetable,
   distances: List<List<Int>>,  // For each mover, from each node to its goal.
+  pub readonly problem: ProofOnly<Problem>,
 }
+  claim @movers == @problem.movers and @closures.closures == @problem.closures
+  claim lists_every_edge(@successors, @problem.edges, false)
+  claim @distances.size == @movers.size and every mover, distances in @distances {
+    never_overestimates(distances, @problem.edges, @movers[mover].goal)
+  }
 
 const unreachable = -1
 
@@ -18,6 +25,7 @@ const edges_per_step = 16
 
 // The problem has to be valid.
 pub fn Layout.new(problem: Problem, edit budget: Budget) -> Layout {
+  claim if succeeds { result.problem == problem }
   claim if succeeds {
     budget.has_paid(
       old budget,
@@ -28,50 +36,162 @@ pub fn Layout.new(problem: Problem, edit budget: Budget) -> Layout {
   budget.spend(problem.node_count + problem.edges.size + problem.closures.size)
   var successors = List.filled(problem.node_count, List<Int>())
   var predecessors = List.filled(problem.node_count, List<Int>())
-  for (from, to) in allowed_moves(problem.edges) {
+  moves = allowed_moves(problem.edges)
+  for (from, to) in moves {
+    invariant successors.size == problem.node_count and predecessors.size == problem.node_count
+    invariant every move in moves {
+      _rest.has(move) or (links(successors, move.0, move.1) and links(predecessors, move.1, move.0))
+    }
+
     if from == to { continue }  // That's only a wait, which every node allows.
     successors[from].push(to)
     predecessors[to].push(from)
   }
 
-  distances = problem.movers.map(mover => {
+  prove lists_every_edge(predecessors, problem.edges, true)
+  var distances = List<List<Int>>()
+  for index, mover in problem.movers {
+    invariant distances.size == index
+    invariant every done in 0..index {
+      never_overestimates(distances[done], problem.edges, problem.movers[done].goal)
+    }
+
+    invariant budget.has_paid(
+      old budget,
+      (index + 1) * problem.node_count + problem.edges.size + problem.closures.size,
+    )
+
     budget.spend(problem.node_count + problem.edges.size / edges_per_step)
-    distances_to(mover.goal, predecessors)
-  })
+    distances.push(distances_to(mover.goal, predecessors))
+  }
 
   Layout {
     movers: problem.movers,
     successors,
     closures: Timetable.new(problem.closures),
     distances,
+    problem: proof_only(problem),
   }
 }
 
 // The fewest moves from a node to a mover's goal if nothing were closed, or none if there's no way.
 pub fn Layout.distance(self, mover: Int, node: Int) -> Int? {
+  claim (result else -1) == @moves_to_goal(mover, node)
+  claim if result is some(moves) { moves >= 0 }
+
   distance = @distances[mover][node]
   if distance == unreachable { none } else { distance }
 }
 
 fn distances_to(goal: Int, predecessors: [List<Int>]) -> List<Int> {
-  var distances = List.filled(predecessors.size, unreachable), queue = Deque<Int>()
-  distances[goal] = 0
-  queue.push_back(goal)
-  while queue.pop_front() is some(node) {
-    invariant every queued in queue { 0 <= queued < distances.size and distances[queued] >= 0 }
-    decreases queue.size + distances.count_of(unreachable)
+  claim result.size == predecessors.size and 0 <= goal < result.size and result[goal] == 0
+  claim every distance in result { distance >= unreachable }
+  claim every node in 0..result.size {
+    result[node] == unreachable or is_settled(result, node, predecessors[node])
+  }
 
-    spec left = queue.size + distances.count_of(unreachable)
-    for previous in predecessors[node] {
-      invariant 0 <= node < distances.size and distances[node] >= 0
-      invariant queue.size + distances.count_of(unreachable) == left
+  // The nodes before `next` have been looked behind, and the rest are waiting, nearest first.
+  var distances = List.filled(predecessors.size, unreachable), found: List<Int> = [goal], next = 0
+  distances[goal] = 0
+  while next < found.size {
+    invariant 0 <= next <= found.size
+    invariant distances.size == predecessors.size and distances[goal] == 0
+    invariant every distance in distances { distance >= unreachable }
+    invariant is_nearest_first(distances, found, next)
+    invariant every done in 0..next {
+      is_settled(distances, found[done], predecessors[found[done]])
+    }
+
+    decreases found.size - next + distances.count_of(unreachable)
+
+    node = found[next]
+    spec total = found.size + distances.count_of(unreachable)
+    for at, previous in predecessors[node] {
+      invariant next < found.size and found[next] == node
+      invariant distances.size == predecessors.size and distances[goal] == 0
+      invariant every distance in distances { distance >= unreachable }
+      invariant is_nearest_first(distances, found, next)
+      invariant every done in 0..next {
+        is_settled(distances, found[done], predecessors[found[done]])
+      }
+
+      invariant is_settled(distances, node, predecessors[node][..at])
+      invariant found.size + distances.count_of(unreachable) == total
 
       if distances[previous] == unreachable {
         distances[previous] = distances[node] + 1
-        queue.push_back(previous)
+        found.push(previous)
       }
     }
+
+    next += 1
   }
 
   distances
+}
+
+// What `distance` gives, or -1 for none.
+pub spec fn Layout.moves_to_goal(self, mover: Int, node: Int) -> Int {
+  if 0 <= mover < @distances.size and 0 <= node < @distances[mover].size {
+    @distances[mover][node]
+  } else {
+    unreachable
+  }
+}
+
+// No path gets from a node to its goal in fewer moves than the layout says.
+pub proof fn distance_is_least(layout: Layout, mover: Int, path: [Int], tick: Int) {
+  require 0 <= mover < layout.movers.size and 0 <= tick < path.size
+  require is_valid_path(layout.problem, layout.movers[mover], path)
+  claim 0 <= layout.moves_to_goal(mover, path[tick]) <= path.size - 1 - tick
+  decreases path.size - tick
+
+  if tick + 1 < path.size { distance_is_least(layout, mover, path, tick + 1) }
+}
+
+pub spec fn links(neighbors: [List<Int>], from: Int, to: Int) -> Bool {
+  from == to or (0 <= from < neighbors.size and neighbors[from].has(to))
+}
+
+spec fn lists_every_edge(neighbors: [List<Int>], edges: [Edge], is_backward: Bool) -> Bool {
+  every from: Int {
+    every to: Int {
+      if has_edge(edges, from, to) {
+        if is_backward { links(neighbors, to, from) } else { links(neighbors, from, to) }
+      }
+    }
+  }
+}
+
+spec fn never_overestimates(distances: [Int], edges: [Edge], goal: Int) -> Bool {
+  0 <= goal < distances.size
+    and distances[goal] == 0
+    and (every distance in distances { distance >= unreachable })
+    and every from: Int {
+      every to in 0..distances.size {
+        if has_edge(edges, from, to) and distances[to] >= 0 {
+          0 <= from < distances.size and 0 <= distances[from] <= distances[to] + 1
+        }
+      }
+    }
+}
+
+// Whether each of these neighbors is at most one move further away than a node.
+spec fn is_settled(distances: [Int], node: Int, neighbors: [Int]) -> Bool {
+  0 <= node < distances.size and every neighbor in neighbors {
+    0 <= neighbor < distances.size and 0 <= distances[neighbor] <= distances[node] + 1
+  }
+}
+
+// Whether `found` has just the nodes that have a distance, in its order, and none is more than one
+// move beyond those that are waiting.
+spec fn is_nearest_first(distances: [Int], found: [Int], next: Int) -> Bool {
+  (every node in found { 0 <= node < distances.size and distances[node] >= 0 })
+    and (every node in 0..distances.size { distances[node] == unreachable or found.has(node) })
+    and every a in 0..found.size {
+      every b in 0..found.size {
+        (b < a or distances[found[a]] <= distances[found[b]])
+          and (a < next or distances[found[b]] <= distances[found[a]] + 1)
+      }
+    }
 }
