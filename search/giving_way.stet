@@ -2,8 +2,7 @@
 
 import ../clash { Clash, is_real_clash, never_collide, position }
 import ../problem { Closure, Place }
-import ../rules { trespasses }
-import ./access { Ban }
+import ./access { Ban, keeps_ban }
 
 pub data Concession { mover: Size, ban: Ban }
 
@@ -67,12 +66,7 @@ fn over_a_goal(parked: Size, passing: Size, goal: Int, tick: Size) -> [Concessio
 }
 
 spec fn is_kept(paths: [List<Int>], concession: Concession) -> Bool {
-  if concession.mover >= paths.size { return false }
-  path = paths[concession.mover]
-  match concession.ban {
-    :keep_out(closure) => every tick: Int { not trespasses(closure, path, tick) }
-    :park_after(tick) => path.size - 1 > tick
-  }
+  concession.mover < paths.size and keeps_ban(paths[concession.mover], concession.ban)
 }
 
 spec fn has_same_goals(a: [List<Int>], b: [List<Int>]) -> Bool {
