@@ -4,6 +4,8 @@
 // a run of ticks in which nothing changes at a node. A mover can wait there, so only its earliest
 // entry matters, and a closure costs the same to plan around however long it lasts.
 
+part proofs/solo
+
 import ./access { Access }
 import ./budget { Budget, has_run_out }
 import ./layout { Layout }
@@ -29,6 +31,10 @@ type Search {
   expanded: Map<(Int, Int), Best> = Map(),  // By node and `until`.
 }
   claim every index, visit in @visits { (visit.previous else -1) < index }
+  claim is_ranked(@layout, @access, @visits, @queue.items())
+  claim every window, best in @expanded {
+    every tick in best.tick..window.1 { reaches(@visits, window.0, tick) }
+  }
 
 // Returns the mover's node at each tick until it parks, or none if it has no path at all.
 pub fn quickest_path(
@@ -39,23 +45,49 @@ pub fn quickest_path(
 ) -> List<Int>? {
   claim fails == has_run_out()
   claim if succeeds { budget.has_paid(old budget, 0) }
+  claim if succeeds and result is some(path) { path.last() == layout.movers[access.mover].goal }
+
+  // If the mover has any path, it's given one that's as quick.
+  claim every rival: List<Int> {
+    if succeeds and access.allows(layout, rival) {
+      result is some(path) and path.size <= rival.size
+    }
+  }
 
   if access.earliest_parking == forever { return none }
   mover = layout.movers[access.mover]
   var search = Search { layout, access, traffic }
   _ = search.enter(mover.start, 0, 0, none, edit budget)
-  while search.queue.pop(is_better) is some(candidate) {
+  loop {
+    invariant identical(search.layout, layout) and identical(search.access, access)
+    invariant is_covered(layout, access, search.visits, mover.start, 0)
+    invariant search.has_finished_windows()
+    invariant every index in 0..search.visits.size {
+      search.is_queued(index) or search.has_finished(index)
+    }
+
     decreases (budget.steps_left(), search.queue.size)
 
+    spec queued = search.queue.items()
+    prove every rival: List<Int> {
+      if access.allows(layout, rival) {
+        any waiting in queued { waiting.estimate < rival.size }
+      }
+    } by {
+      rival_is_queued(search, rival, 0)
+    }
+
+    candidate = try search.queue.pop(is_better)
+    prove every waiting in queued { candidate.estimate <= waiting.estimate }
     visit = search.visits[candidate.visit]
     if visit.node == mover.goal and visit.until > access.earliest_parking {
       return search.path_to(candidate.visit, max(visit.tick, access.earliest_parking), edit budget)
     }
 
+    spec visits = search.visits
     if not search.is_dominated(visit) { search.expand(candidate.visit, edit budget) }
+    proof finished_stays_finished(layout, access, visits, search.visits)
   }
-
-  none
 }
 
 fn is_better(a: Candidate, b: Candidate) -> Bool {
@@ -69,7 +101,12 @@ fn Search.is_dominated(self, visit: Visit) -> Bool {
 
 // Queues the earliest entry to each window that can be reached from a visit.
 fn Search.expand(edit self, index: Int, edit budget: Budget) {
+  proved require 0 <= index < @visits.size and @has_finished_windows()
+  proved require not can_park(@layout, @access, @visits[index].node, @visits[index].until)
   claim fails == has_run_out()
+  claim if succeeds {
+    @extends(old self) and @has_finished_windows() and @has_finished(index)
+  }
 
   // It pays for itself, and for each visit that it keeps.
   claim if succeeds {
@@ -81,13 +118,24 @@ fn Search.expand(edit self, index: Int, edit budget: Budget) {
   edit best = @expanded.get_or_insert((node, until), Best { tick, clashes })
   best = Best { tick: min(best.tick, tick), clashes: min(best.clashes, clashes) }
 
+  spec noted = self
   if until < forever { _ = @enter(node, until, clashes, index, edit budget) }
-  for next in @layout.successors[node] {
+  for done, next in @layout.successors[node] {
     invariant budget.has_paid(old budget, max(1, @visits.size - old @visits.size))
+    invariant @extends(noted) and identical(@expanded, noted.expanded)
+    invariant until >= forever or is_covered(@layout, @access, @visits, node, until)
+    invariant every tried in @layout.successors[node][..done] {
+      covers_moves(@layout, @access, @visits, node, tried, tick, until)
+    }
 
     var arrival = tick + 1
+    spec earlier = @visits
     while arrival <= until and arrival < forever {
       invariant budget.has_paid(old budget, max(1, @visits.size - old @visits.size))
+      invariant @extends(noted)
+        and identical(@expanded, noted.expanded)
+        and earlier.is_prefix_of(@visits)
+      invariant covers_moves(@layout, @access, @visits, node, next, tick, arrival - 1)
       decreases budget.steps_left()
 
       budget.spend(1)
@@ -100,6 +148,9 @@ fn Search.expand(edit self, index: Int, edit budget: Budget) {
       }
     }
   }
+
+  prove @has_finished(index)
+  proof finished_stays_finished(@layout, @access, old @visits, @visits)
 }
 
 // Queues a visit if it's allowed and could be of use. Returns the next tick that's worth trying.
@@ -112,6 +163,14 @@ fn Search.enter(
   edit budget: Budget,
 ) -> Int {
   proved require (previous else -1) < @visits.size
+  claim if succeeds { @extends(old self) and identical(@expanded, old @expanded) }
+  claim if succeeds {
+    @visits.size <= old @visits.size + 1 and budget.has_paid(old budget, 0)
+  }
+
+  claim if succeeds and tick < forever {
+    tick < result and every at in tick..result { is_covered(@layout, @access, @visits, node, at) }
+  }
 
   distance = @layout.distance(@access.mover, node) else return forever
   stretch = @access.node_at(node, tick)
@@ -133,11 +192,16 @@ fn Search.enter(
 }
 
 fn Search.path_to(self, last: Int, parking: Int, edit budget: Budget) -> List<Int> {
+  require parking >= 0
   claim if succeeds { budget.has_paid(old budget, result.size) }
+  claim if succeeds {
+    result.size == parking + 1 and result.last() == @visits[last].node
+  }
 
   budget.spend(parking + 1)
-  var path = List.filled(parking + 1, 0), end = parking + 1, index: Int? = last
+  var path = List.filled(parking + 1, @visits[last].node), end = parking, index: Int? = last
   while index is some(at) {
+    invariant end <= parking and path.size == parking + 1 and path[parking] == @visits[last].node
     decreases (index else -1) + 1
 
     visit = @visits[at]

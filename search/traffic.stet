@@ -41,6 +41,8 @@ pub fn Traffic.set_path(edit self, mover: Int, path: [Int], edit budget: Budget)
 }
 
 pub fn Traffic.crowd_at(self, node: Int, tick: Int, edit budget: Budget) -> Crowd {
+  claim if succeeds and tick < forever { tick < result.until }
+
   var crowd = Crowd { count: 0, until: forever }
   for stay in @stays_at(node, edit budget) {
     if stay.until <= tick { continue }
