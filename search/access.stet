@@ -55,7 +55,7 @@ pub fn Access.new(layout: Layout, mover: Int, bans: [Ban]) -> Access {
 pub fn Access.node_at(self, node: Int, tick: Int) -> Stretch {
   claim tick >= forever or tick < result.until
   claim if result.is_closed {
-    every at in tick..result.until { @forbids_node(node, at) }
+    tick < result.until and every at in tick..result.until { @forbids_node(node, at) }
   }
 
   @closures.node_at(node, tick).combined(@bans.node_at(node, tick))
@@ -63,7 +63,7 @@ pub fn Access.node_at(self, node: Int, tick: Int) -> Stretch {
 
 pub fn Access.move_at(self, from: Int, to: Int, tick: Int) -> Stretch {
   claim if result.is_closed {
-    every at in tick..result.until { @forbids_move(from, to, at) }
+    tick < result.until and every at in tick..result.until { @forbids_move(from, to, at) }
   }
 
   @closures.move_at(from, to, tick).combined(@bans.move_at(from, to, tick))

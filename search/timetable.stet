@@ -70,7 +70,7 @@ fn add_span(edit spans: List<Span>, span: Span) {
 pub fn Timetable.node_at(self, node: Int, tick: Int) -> Stretch {
   claim tick >= forever or tick < result.until
   claim if result.is_closed {
-    every at in tick..result.until { closes_node(@closures, node, at) }
+    tick < result.until and every at in tick..result.until { closes_node(@closures, node, at) }
   }
 
   spans = @nodes.get(node) else return always_open
@@ -80,7 +80,7 @@ pub fn Timetable.node_at(self, node: Int, tick: Int) -> Stretch {
 // Whether a mover may set off from one node to another at this tick.
 pub fn Timetable.move_at(self, from: Int, to: Int, tick: Int) -> Stretch {
   claim if result.is_closed {
-    every at in tick..result.until { closes_move(@closures, from, to, at) }
+    tick < result.until and every at in tick..result.until { closes_move(@closures, from, to, at) }
   }
 
   spans = @moves.get((from, to)) else return always_open
