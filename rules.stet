@@ -1,7 +1,7 @@
 // What makes a problem and a plan valid, in words that claims can use. Nothing here is compiled,
 // and nothing here calls the code that it judges.
 
-import ./clash { never_collide, node_at }
+import ./clash { collide_at, never_collide, node_at }
 import ./problem { Closure, Edge, Mover, Place, Problem }
 
 // Whether a problem names only places that it has, and its closures run forward.
@@ -26,6 +26,22 @@ pub spec fn is_valid_plan(problem: Problem, paths: [List<Int>]) -> Bool {
   paths.size == problem.movers.size
     and (every i in 0..paths.size { is_valid_path(problem, problem.movers[i], paths[i]) })
     and never_collide(paths)
+}
+
+// Whether a plan would be valid if only these movers were there. The others' paths don't matter.
+pub spec fn is_valid_for(problem: Problem, paths: [List<Int>], movers: [Int]) -> Bool {
+  opaque
+  paths.size == problem.movers.size
+    and (every i in movers {
+      0 <= i < paths.size and is_valid_path(problem, problem.movers[i], paths[i])
+    })
+    and every a in movers {
+      every b in movers {
+        every tick: Int {
+          a == b or tick < 0 or not collide_at(paths[a], paths[b], tick)
+        }
+      }
+    }
 }
 
 // Whether a path would do for a mover that had the graph to itself.

@@ -51,7 +51,9 @@ fn search_tree(group: [Int], edit fleet: Fleet, edit budget: Budget) -> Resoluti
     if work < next_trial { continue }
     next_trial = 2 * work
     (a, b) = most_frequent(clash_counts)
-    team = (fleet.teams.part_of(a) + fleet.teams.part_of(b)).sorted()
+    team = group.filter(
+      mover => fleet.teams.are_together(mover, a) or fleet.teams.are_together(mover, b)
+    )
     match fleet.try_team(team, work / work_per_trial_step, edit budget) {
       :paths(_) => {
         fleet.teams.join(a, b)
@@ -73,7 +75,8 @@ fn plan_separately(group: [Int], edit fleet: Fleet, edit budget: Budget) -> Tree
   var routes = List<Route>()
   for mover in group {
     if routes.any(route => route.mover == mover) { continue }  // It was planned with its team.
-    proposal = fleet.propose(mover, [], edit budget) else panic("a team had routes when it formed")
+    proposal = fleet.propose(fleet.teams.part_of(mover, group), [], edit budget)
+      else panic("a team had routes when it formed")
     fleet.follow(proposal.routes, edit budget)
     routes.extend(proposal.routes)
   }
@@ -99,7 +102,8 @@ fn branch(
   for offered in concessions(paths, clash) {
     concession = Concession { ..offered, mover: group[offered.mover] }
     made = tree.concessions(leaf) + [concession]
-    proposal = fleet.propose(concession.mover, made, edit budget) else continue
+    proposal =
+      fleet.propose(fleet.teams.part_of(concession.mover, group), made, edit budget) else continue
     tree.grow(leaf, concession, proposal)
   }
 

@@ -1,16 +1,22 @@
 // The paths that the movers have so far, and which of them are planned together as teams.
 
-import ./access { Access }
+part proofs/fleet
+
+import ../problem { Problem }
+import ../rules { is_valid_for, is_valid_path }
+import ./access { Access, keeps_ban }
 import ./budget { Budget, has_run_out }
-import ./giving_way { Concession }
+import ./giving_way { Concession, is_kept }
 import ./joint
 import ./layout { Layout }
 import ./partition { Partition }
 import ./solo
 import ./timetable { forever }
+import ./totals { are_movers, ends_at_goal, size_of, total_size }
 import ./traffic { Traffic }
 
-pub type Fleet { layout: read Layout, traffic: Traffic, pub teams: Partition }
+pub type Fleet { pub readonly layout: read Layout, traffic: Traffic, pub teams: Partition }
+  claim @traffic.paths.size == @layout.movers.size
 
 pub data Route { mover: Int, path: List<Int> }
 
@@ -31,22 +37,38 @@ pub fn Fleet.paths(self) -> [List<Int>] { @traffic.paths }
 pub fn Fleet.follow(edit self, routes: [Route], edit budget: Budget) {
   claim fails == has_run_out()
   claim if succeeds { budget.has_paid(old budget, 0) }
+  claim identical(@layout, old @layout) and identical(@teams, old @teams)
+  claim if succeeds { takes_routes(@paths(), (old self).paths(), routes) }
 
-  for route in routes { @traffic.set_path(route.mover, route.path, edit budget) }
+  for done, route in routes {
+    invariant takes_routes(@traffic.paths, old @traffic.paths, routes[..done])
+
+    @traffic.set_path(route.mover, route.path, edit budget)
+  }
 }
 
-// Finds the quickest routes for a mover's team that keep some concessions, or none if there are
+// Finds the quickest routes for a team that keep some concessions, or none if there are
 // none. It leaves every path as it was.
 pub fn Fleet.propose(
   edit self,
-  mover: Int,
+  team: [Int],
   concessions: [Concession],
   edit budget: Budget,
 ) -> Proposal? {
   claim fails == has_run_out()
   claim if succeeds { budget.has_paid(old budget, 0) }
+  claim if succeeds { @is_like(old self) }
+  claim if succeeds and are_movers(@layout.problem, team) and result is some(proposal) {
+    is_proposal_for(@layout.problem, @paths(), team, proposal)
+  }
 
-  team = @teams.part_of(mover)
+  claim every rival: List<List<Int>> {
+    if succeeds and is_rival(@layout.problem, rival, team, concessions) {
+      result is some(proposal)
+        and proposal.routes.sum(route => route.path.size) <= total_size(rival, team)
+    }
+  }
+
   before = @lift(team, edit budget)
   verdict = @search(team, concessions, forever, edit budget)
   proposal = match take verdict {
@@ -68,6 +90,10 @@ pub fn Fleet.try_team(
 ) -> joint.Verdict {
   claim fails == has_run_out()
   claim if succeeds { budget.has_paid(old budget, 0) }
+  claim if succeeds { @is_like(old self) }
+  claim every rival: List<List<Int>> {
+    if succeeds and is_rival(@layout.problem, rival, team, []) { result is not :no_paths }
+  }
 
   before = @lift(team, edit budget)
   verdict = @search(team, [], allowance, edit budget)
@@ -77,6 +103,17 @@ pub fn Fleet.try_team(
 
 // Takes a team out of the traffic, so that it doesn't steer round the paths that it's replacing.
 fn Fleet.lift(edit self, team: [Int], edit budget: Budget) -> List<Route> {
+  claim fails == has_run_out()
+  claim if succeeds { budget.has_paid(old budget, 0) }
+  claim identical(@layout, old @layout) and identical(@teams, old @teams)
+  claim if succeeds {
+    are_routes_of(result, team)
+      and agrees_with(result, (old self).paths())
+      and every mover in 0..@paths().size {
+        team.has(mover) or @paths()[mover] == (old self).paths()[mover]
+      }
+  }
+
   routes = team.map(mover => Route { mover, path: @traffic.paths[mover] })
   for mover in team { @traffic.set_path(mover, [], edit budget) }
   routes
@@ -91,15 +128,38 @@ fn Fleet.search(
 ) -> joint.Verdict {
   claim fails == has_run_out()
   claim if succeeds { budget.has_paid(old budget, team.size * concessions.size) }
+  claim if succeeds and result is :paths(paths) {
+    paths.size == team.size and every member, mover in team {
+      0 <= mover < @layout.movers.size and paths[member].last() == @layout.movers[mover].goal
+    }
+  }
+
+  claim every rival: List<List<Int>> {
+    if succeeds and is_rival(@layout.problem, rival, team, concessions) {
+      result is not :no_paths
+        and if result is :paths(paths) { paths.sum(path => path.size) <= total_size(rival, team) }
+    }
+  }
 
   budget.spend(team.size * concessions.size)
-  accesses = team.map(mover => {
-    Access.new(
-      @layout,
-      mover,
-      concessions.filter(made => made.mover == mover).map(made => made.ban),
-    )
-  })
+  var accesses = List<Access>()
+  for done, mover in team {
+    invariant accesses.size == done
+    invariant every member in 0..done {
+      is_access_for(@layout, accesses[member], team[member], concessions)
+    }
+
+    accesses.push(access_for(@layout, mover, concessions))
+  }
+
+  prove every rival: List<List<Int>> {
+    if is_rival(@layout.problem, rival, team, concessions) {
+      joint.allows_plan(@layout, accesses, rival)
+        and joint.team_total(accesses, rival) == total_size(rival, team)
+    }
+  } by {
+    rival_is_allowed(@layout, accesses, team, concessions, rival)
+  }
 
   [access] =
     accesses else return joint.quickest_paths(@layout, accesses, @traffic, allowance, edit budget)
@@ -108,9 +168,26 @@ fn Fleet.search(
   :paths([path])
 }
 
+fn access_for(layout: Layout, mover: Int, concessions: [Concession]) -> Access {
+  claim is_access_for(layout, result, mover, concessions)
+
+  bans = concessions.filter(made => made.mover == mover).map(made => made.ban)
+  prove every ban in bans {
+    any made in concessions { made.mover == mover and made.ban == ban }
+  }
+
+  Access.new(layout, mover, bans)
+}
+
 fn Fleet.compare(self, before: [Route], paths: [List<Int>], edit budget: Budget) -> Proposal {
+  claim fails == has_run_out()
+  claim if succeeds { budget.has_paid(old budget, 0) }
+  claim if succeeds and before.size == paths.size { replaces(result, before, paths) }
+
   var proposal = Proposal { routes: [], added_ticks: 0, added_clashes: 0 }
   for member, path in paths {
+    invariant member <= before.size and replaces(proposal, before[..member], paths[..member])
+
     Route { mover, path: old_path } = before[member]
     proposal.routes.push(Route { mover, path })
     proposal.added_ticks += path.size - old_path.size
@@ -119,4 +196,60 @@ fn Fleet.compare(self, before: [Route], paths: [List<Int>], edit budget: Budget)
   }
 
   proposal
+}
+
+// Whether a plan is one that a team could follow, if it were alone, while keeping some concessions.
+pub spec fn is_rival(
+  problem: Problem,
+  plan: [List<Int>],
+  team: [Int],
+  concessions: [Concession],
+) -> Bool {
+  are_movers(problem, team)
+    and is_valid_for(problem, plan, team)
+    and every made in concessions { is_kept(plan, made) }
+}
+
+pub spec fn Fleet.is_like(self, other: Fleet) -> Bool {
+  identical(@layout, other.layout) and identical(@teams, other.teams) and @paths() == other.paths()
+}
+
+// Whether each mover that has a route is on it, or on one of them, and the rest are as they were.
+pub spec fn takes_routes(after: [List<Int>], before: [List<Int>], routes: [Route]) -> Bool {
+  after.size == before.size and every mover in 0..after.size {
+    if has_route(routes, mover) {
+      any route in routes { route.mover == mover and route.path == after[mover] }
+    } else {
+      after[mover] == before[mover]
+    }
+  }
+}
+
+pub spec fn has_route(routes: [Route], mover: Int) -> Bool {
+  any route in routes { route.mover == mover }
+}
+
+pub spec fn agrees_with(routes: [Route], paths: [List<Int>]) -> Bool {
+  every route in routes {
+    0 <= route.mover < paths.size and route.path == paths[route.mover]
+  }
+}
+
+pub spec fn are_routes_of(routes: [Route], team: [Int]) -> Bool {
+  routes.size == team.size and every member, mover in team { routes[member].mover == mover }
+}
+
+pub spec fn is_proposal_for(
+  problem: Problem,
+  paths: [List<Int>],
+  team: [Int],
+  proposal: Proposal,
+) -> Bool {
+  are_routes_of(proposal.routes, team)
+    and (every route in proposal.routes {
+      0 <= route.mover < problem.movers.size
+        and route.path.last() == problem.movers[route.mover].goal
+    })
+    and proposal.added_ticks
+      == proposal.routes.sum(route => route.path.size) - total_size(paths, team)
 }

@@ -65,7 +65,7 @@ fn over_a_goal(parked: Size, passing: Size, goal: Int, tick: Size) -> [Concessio
   ]
 }
 
-spec fn is_kept(paths: [List<Int>], concession: Concession) -> Bool {
+pub spec fn is_kept(paths: [List<Int>], concession: Concession) -> Bool {
   concession.mover < paths.size and keeps_ban(paths[concession.mover], concession.ban)
 }
 

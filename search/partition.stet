@@ -8,15 +8,15 @@ pub fn Partition.new(size: Size) -> Partition {
 }
 
 pub fn Partition.join(edit self, a: Int, b: Int) {
-  for member in @part_of(b) { @labels[member] = @labels[a] }
+  (kept, dropped) = (@labels[a], @labels[b])
+  for edit label in @labels {
+    if label == dropped { label = kept }
+  }
 }
 
-// The numbers that share a part with this one, in order, including itself.
-pub fn Partition.part_of(self, member: Int) -> List<Int> {
-  var part = List<Int>()
-  for other, label in @labels {
-    if label == @labels[member] { part.push(other) }
-  }
+pub fn Partition.are_together(self, a: Int, b: Int) -> Bool { @labels[a] == @labels[b] }
 
-  part
+// Those of some numbers that share a part with this one.
+pub fn Partition.part_of(self, member: Int, among: [Int]) -> List<Int> {
+  among.filter(other => @are_together(other, member))
 }

@@ -43,17 +43,19 @@ pub fn search(problem: Problem, edit budget: Budget) -> Answer {
   layout = Layout.new(problem, edit budget)
   var fleet = Fleet.new(layout)
   for mover in 0..problem.movers.size {
-    proposal = fleet.propose(mover, [], edit budget) else return :impossible(:no_route(mover))
+    proposal = fleet.propose([mover], [], edit budget) else return :impossible(:no_route(mover))
     fleet.follow(proposal.routes, edit budget)
   }
 
+  everyone = List.filled_by(problem.movers.size, mover => Int(mover))
   var groups = Partition.new(problem.movers.size)
   loop {
     decreases budget.steps_left()
 
     clash = conflicts.find_clash(fleet.paths(), edit budget) else return :paths(fleet.paths())
     groups.join(clash.first, clash.second)
-    if conflicts.resolve(groups.part_of(clash.first), edit fleet, edit budget) is :stuck(movers) {
+    if conflicts.resolve(groups.part_of(clash.first, everyone), edit fleet, edit budget)
+        is :stuck(movers) {
       return :impossible(:deadlock(movers))
     }
   }

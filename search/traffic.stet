@@ -28,6 +28,9 @@ pub fn Traffic.new(node_count: Size, mover_count: Size) -> Traffic {
 pub fn Traffic.set_path(edit self, mover: Int, path: [Int], edit budget: Budget) {
   claim fails == has_run_out()
   claim if succeeds { budget.has_paid(old budget, 0) }
+  claim if succeeds {
+    0 <= mover < @paths.size and @paths == (old @paths).with_item_at(mover, path)
+  }
 
   if @paths[mover] == path { return }
   for stay in stays_of(@paths[mover]) {

@@ -1,0 +1,45 @@
+// Why a fleet's searches consider every plan that keeps its concessions.
+
+part of fleet
+
+spec fn is_access_for(
+  layout: Layout,
+  access: Access,
+  mover: Int,
+  concessions: [Concession],
+) -> Bool {
+  access.mover == mover and 0 <= mover < layout.movers.size and every path: List<Int> {
+    if is_valid_path(layout.problem, layout.movers[mover], path)
+        and every made in concessions { made.mover != mover or keeps_ban(path, made.ban) } {
+      access.allows(layout, path)
+    }
+  }
+}
+
+proof fn rival_is_allowed(
+  layout: Layout,
+  accesses: [Access],
+  team: [Int],
+  concessions: [Concession],
+  rival: List<List<Int>>,
+) {
+  require is_rival(layout.problem, rival, team, concessions) and accesses.size == team.size
+  require every path in rival {
+    path.size <= 1 << 56 and every node in path { Int.min_value() <= node <= Int.max_value() }
+  }
+
+  require every member in 0..team.size {
+    is_access_for(layout, accesses[member], team[member], concessions)
+  }
+
+  claim joint.allows_plan(layout, accesses, rival)
+  claim joint.team_total(accesses, rival) == total_size(rival, team)
+}
+
+spec fn replaces(proposal: Proposal, before: [Route], paths: [List<Int>]) -> Bool {
+  proposal.routes.size == before.size == paths.size
+    and (every member, route in proposal.routes {
+      route.mover == before[member].mover and route.path == paths[member]
+    })
+    and proposal.added_ticks == paths.sum(path => path.size) - before.sum(route => route.path.size)
+}
