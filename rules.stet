@@ -44,6 +44,12 @@ pub spec fn is_valid_for(problem: Problem, paths: [List<Int>], movers: [Int]) ->
     }
 }
 
+// Whether some of a problem's movers would have no plan even if the others weren't there.
+pub spec fn are_stuck(problem: Problem, movers: [Int]) -> Bool {
+  (every i in movers { 0 <= i < problem.movers.size })
+    and every paths: List<List<Int>> { not is_valid_for(problem, paths, movers) }
+}
+
 // Whether a path would do for a mover that had the graph to itself.
 pub spec fn is_valid_path(problem: Problem, mover: Mover, path: [Int]) -> Bool {
   path.size > 0

@@ -6,11 +6,17 @@
 // work doubles, it tries planning the two that have clashed most as one team, and starts again if
 // that was cheap. With enough budget, it therefore always comes to an answer.
 
-import ../clash { Clash, first_clash }
+part proofs/conflicts
+
+import ../clash { Clash, first_clash, is_real_clash, never_collide }
+import ../problem { Problem }
+import ../rules { are_stuck, is_valid_for }
 import ./budget { Budget, has_run_out }
-import ./fleet { Fleet, Route }
-import ./giving_way { Concession, concessions }
-import ./tree { Leaf, Tree }
+import ./fleet { Fleet, Proposal, agrees_with, is_proposal_for, is_rival, with_routes }
+import ./giving_way { Concession, concessions, has_same_goals, is_kept }
+import ./partition { Partition }
+import ./totals
+import ./tree { Case, Leaf, Tree }
 
 // A team is first tried after this many steps, and may take this fraction of the work so far. Both
 // were tuned on the benchmark, and neither affects a plan's total.
@@ -22,10 +28,16 @@ pub type Resolution = resolved | stuck(List<Int>)
 
 // Gives a group paths that never clash with one another and have the least total.
 pub fn resolve(group: [Int], edit fleet: Fleet, edit budget: Budget) -> Resolution {
+  proved require totals.are_movers(fleet.layout.problem, group)
   claim fails == has_run_out()
   claim if succeeds { budget.has_paid(old budget, 0) }
+  claim if succeeds {
+    moves_only(fleet, old fleet, group)
+      and is_right(result, fleet.layout.problem, fleet.paths(), group)
+  }
 
   loop {
+    invariant moves_only(fleet, old fleet, group)
     decreases budget.steps_left()
 
     if search_tree(group, edit fleet, edit budget) is some(resolution) { return resolution }
@@ -34,16 +46,43 @@ pub fn resolve(group: [Int], edit fleet: Fleet, edit budget: Budget) -> Resoluti
 
 // Returns none if it joined two teams, which makes its tree out of date.
 fn search_tree(group: [Int], edit fleet: Fleet, edit budget: Budget) -> Resolution? {
+  proved require totals.are_movers(fleet.layout.problem, group)
   claim fails == has_run_out()
   claim if succeeds { budget.has_paid(old budget, Int(result is none)) }
+  claim if succeeds { moves_only(fleet, old fleet, group) }
+  claim if succeeds and result is some(resolution) {
+    is_right(resolution, fleet.layout.problem, fleet.paths(), group)
+  }
 
-  var tree = plan_separately(group, edit fleet, edit budget)
+  spec problem = fleet.layout.problem
+  plan_separately(group, edit fleet, edit budget)
+  var tree = Tree.new(group, fleet.paths())
   var clash_counts = Map<(Int, Int), Int>(), next_trial = steps_before_trial
   spent_at_start = budget.spent
-  while tree.next_leaf() is some(leaf) {
+  loop {
+    invariant moves_only(fleet, old fleet, group) and tree.group == group
+    invariant are_sound(tree.open_cases(), problem, group, (old fleet).paths())
+    invariant every rival: List<List<Int>> {
+      if is_valid_for(problem, rival, group) {
+        is_admitted(tree.open_cases(), fleet.teams, group, rival)
+      }
+    }
+
     decreases budget.steps_left()
 
+    spec cases = tree.open_cases()
+    leaf = tree.next_leaf() else return :stuck(group)
+    spec taken = tree.case_of(leaf)
+    prove every rival: List<List<Int>> {
+      if is_valid_for(problem, rival, group) {
+        totals.total_size(taken.paths, group) <= totals.total_size(rival, group)
+      }
+    } by {
+      cheapest_is_least(cases, taken, fleet.teams, group, rival)
+    }
+
     fleet.follow(tree.routes(leaf), edit budget)
+    prove fleet.paths() == taken.paths
     pair = branch(group, leaf, edit tree, edit fleet, edit budget) else return :resolved
     clash_counts.increment(pair)
 
@@ -54,6 +93,7 @@ fn search_tree(group: [Int], edit fleet: Fleet, edit budget: Budget) -> Resoluti
     team = group.filter(
       mover => fleet.teams.are_together(mover, a) or fleet.teams.are_together(mover, b)
     )
+    prove totals.are_movers(problem, team)
     match fleet.try_team(team, work / work_per_trial_step, edit budget) {
       :paths(_) => {
         fleet.teams.join(a, b)
@@ -63,25 +103,41 @@ fn search_tree(group: [Int], edit fleet: Fleet, edit budget: Budget) -> Resoluti
       :gave_up => {}
     }
   }
-
-  :stuck(group)
 }
 
-// Makes the root of the tree, where nobody has given way.
-fn plan_separately(group: [Int], edit fleet: Fleet, edit budget: Budget) -> Tree {
+// Gives each team of a group the paths that it would take if it were alone.
+fn plan_separately(group: [Int], edit fleet: Fleet, edit budget: Budget) {
+  proved require totals.are_movers(fleet.layout.problem, group)
   claim fails == has_run_out()
   claim if succeeds { budget.has_paid(old budget, 0) }
-
-  var routes = List<Route>()
-  for mover in group {
-    if routes.any(route => route.mover == mover) { continue }  // It was planned with its team.
-    proposal = fleet.propose(fleet.teams.part_of(mover, group), [], edit budget)
-      else panic("a team had routes when it formed")
-    fleet.follow(proposal.routes, edit budget)
-    routes.extend(proposal.routes)
+  claim if succeeds {
+    moves_only(fleet, old fleet, group) and identical(fleet.teams, old fleet.teams)
   }
 
-  Tree.new(routes)
+  claim if succeeds {
+    every mover in group {
+      is_planned(fleet.layout.problem, fleet.teams, group, fleet.paths(), mover)
+    }
+  }
+
+  spec problem = fleet.layout.problem
+  for done, mover in group {
+    invariant moves_only(fleet, old fleet, group) and identical(fleet.teams, old fleet.teams)
+    invariant every other in group {
+      if any earlier in group[..done] { fleet.teams.joins(other, earlier) } {
+        is_planned(problem, fleet.teams, group, fleet.paths(), other)
+      }
+    }
+
+    team = fleet.teams.part_of(mover, group)
+    if team[0] < mover { continue }  // It was planned with its team.
+    spec before = fleet.paths()
+    prove totals.are_movers(problem, team)
+    proposal = fleet.propose(team, [], edit budget) else panic("a team had routes when it formed")
+    fleet.follow(proposal.routes, edit budget)
+    proof team_is_planned(problem, fleet.teams, group, mover, team, before, proposal)
+    prove fleet.paths() == with_routes(before, proposal.routes)
+  }
 }
 
 // Finds the first clash at a leaf whose routes the fleet is following, and adds a branch for each
@@ -93,25 +149,102 @@ fn branch(
   edit fleet: Fleet,
   edit budget: Budget,
 ) -> (Int, Int)? {
+  proved require is_at_leaf(fleet, tree, leaf, group)
   claim fails == has_run_out()
   claim if succeeds { budget.has_paid(old budget, Int(result is not none)) }
+  claim if succeeds {
+    fleet.is_like(old fleet) and has_grown(tree, old tree, leaf, fleet.layout.problem)
+  }
+
+  // Every plan that the leaf admitted is admitted by one of its branches.
+  claim every rival: List<List<Int>> {
+    if succeeds
+        and result is not none
+        and is_valid_for(fleet.layout.problem, rival, group)
+        and admits((old tree).case_of(leaf), fleet.teams, group, rival) {
+      is_admitted(tree.open_cases(), fleet.teams, group, rival)
+    }
+  }
 
   // A clash and its concessions name movers by their index in these paths.
   paths = group.map(mover => fleet.paths()[mover])
   clash = try find_clash(paths, edit budget)
-  for offered in concessions(paths, clash) {
-    concession = Concession { ..offered, mover: group[offered.mover] }
-    made = tree.concessions(leaf) + [concession]
-    proposal =
-      fleet.propose(fleet.teams.part_of(concession.mover, group), made, edit budget) else continue
-    tree.grow(leaf, concession, proposal)
+  offers = concessions(paths, clash)
+  first = Concession { ..offers[0], mover: group[offers[0].mover] }
+  second = Concession { ..offers[1], mover: group[offers[1].mover] }
+  prove every rival: List<List<Int>> {
+    if is_valid_for(fleet.layout.problem, rival, group) {
+      is_kept(rival, first) or is_kept(rival, second)
+    }
+  } by {
+    plan = group.map(mover => rival[mover])
+    group_plan(fleet.layout.problem, fleet.paths(), rival, group)
+    prove is_kept(plan, offers[0]) or is_kept(plan, offers[1])
   }
 
+  give_way(group, leaf, first, edit tree, edit fleet, edit budget)
+  give_way(group, leaf, second, edit tree, edit fleet, edit budget)
   (group[clash.first], group[clash.second])
+}
+
+// Adds the branch in which one more concession is made, unless that leaves its team with no routes.
+fn give_way(
+  group: [Int],
+  leaf: Leaf,
+  concession: Concession,
+  edit tree: Tree,
+  edit fleet: Fleet,
+  edit budget: Budget,
+) {
+  proved require is_at_leaf(fleet, tree, leaf, group)
+  claim fails == has_run_out()
+  claim if succeeds { budget.has_paid(old budget, 0) }
+  claim if succeeds {
+    fleet.is_like(old fleet) and has_grown(tree, old tree, leaf, fleet.layout.problem)
+  }
+
+  claim every rival: List<List<Int>> {
+    if succeeds
+        and is_valid_for(fleet.layout.problem, rival, group)
+        and admits((old tree).case_of(leaf), fleet.teams, group, rival)
+        and is_kept(rival, concession) {
+      is_admitted(tree.open_cases(), fleet.teams, group, rival)
+    }
+  }
+
+  spec problem = fleet.layout.problem
+  spec case = tree.case_of(leaf)
+  team = fleet.teams.part_of(concession.mover, group)
+  made = tree.concessions(leaf) + [concession]
+  prove totals.are_movers(problem, team)
+  prove every rival: List<List<Int>> {
+    if is_valid_for(problem, rival, group)
+        and admits(case, fleet.teams, group, rival)
+        and is_kept(rival, concession) {
+      is_rival(problem, rival, team, made)
+    }
+  } by {
+    totals.valid_for_fewer(problem, rival, group, team)
+  }
+
+  proposal = fleet.propose(team, made, edit budget) else return
+  proof proposal_fits(problem, fleet.teams, group, concession.mover, team, case.paths, proposal)
+  prove every rival: List<List<Int>> {
+    if is_valid_for(problem, rival, group)
+        and admits(case, fleet.teams, group, rival)
+        and is_kept(rival, concession) {
+      admits(case.after(concession, proposal), fleet.teams, group, rival)
+    }
+  } by {
+    totals.part_has_total(fleet.teams, team, concession.mover, group, rival)
+  }
+
+  tree.grow(leaf, concession, proposal)
 }
 
 // Pays for looking at every mover until the last has parked.
 pub fn find_clash(paths: [List<Int>], edit budget: Budget) -> Clash? {
+  claim if succeeds and result is some(clash) { is_real_clash(paths, clash) }
   claim if succeeds {
     budget.has_paid(old budget, Int(result is not none))
       and every path in paths { budget.has_paid(old budget, paths.size * path.size) }
@@ -123,4 +256,25 @@ pub fn find_clash(paths: [List<Int>], edit budget: Budget) -> Clash? {
 
 fn most_frequent(counts: Map<(Int, Int), Int>) -> (Int, Int) {
   counts.entry_list().max_by(entry => entry.value)?.key else panic("a clash has been counted")
+}
+
+pub spec fn moves_only(fleet: Fleet, before: Fleet, group: [Int]) -> Bool {
+  identical(fleet.layout, before.layout)
+    and totals.differs_only_in(fleet.paths(), before.paths(), group)
+}
+
+pub spec fn is_right(
+  resolution: Resolution,
+  problem: Problem,
+  paths: [List<Int>],
+  group: [Int],
+) -> Bool {
+  match resolution {
+    :resolved => every rival: List<List<Int>> {
+      if is_valid_for(problem, rival, group) {
+        totals.total_size(paths, group) <= totals.total_size(rival, group)
+      }
+    }
+    :stuck(movers) => are_stuck(problem, movers)
+  }
 }

@@ -253,3 +253,11 @@ pub spec fn is_proposal_for(
     and proposal.added_ticks
       == proposal.routes.sum(route => route.path.size) - total_size(paths, team)
 }
+
+pub spec fn with_routes(paths: [List<Int>], routes: [Route]) -> [List<Int>] {
+  claim takes_routes(result, paths, routes)
+
+  last = routes.last() else return paths
+  earlier = with_routes(paths, routes[..routes.size - 1])
+  if 0 <= last.mover < earlier.size { earlier.with_item_at(last.mover, last.path) } else { earlier }
+}

@@ -69,6 +69,6 @@ pub spec fn is_kept(paths: [List<Int>], concession: Concession) -> Bool {
   concession.mover < paths.size and keeps_ban(paths[concession.mover], concession.ban)
 }
 
-spec fn has_same_goals(a: [List<Int>], b: [List<Int>]) -> Bool {
+pub spec fn has_same_goals(a: [List<Int>], b: [List<Int>]) -> Bool {
   a.size == b.size and every i in 0..a.size { a[i].size > 0 and a[i].last() == b[i].last() }
 }
