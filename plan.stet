@@ -1,6 +1,7 @@
 // A finished plan, with a position for every mover at every tick.
 
 import ./clash
+import ./rules { arrival_of, total_arrival }
 import ./search/budget { Budget }
 
 // `paths[mover][tick]` is a node. The paths all run from tick 0 until the last mover arrives.
@@ -10,6 +11,10 @@ pub type Plan { pub readonly paths: List<List<Int>> }
 // Makes the paths one length, by keeping each mover on its last node.
 pub fn from_paths(take paths: List<List<Int>>, edit budget: Budget) -> Plan {
   require paths.all(path => path.size > 0)
+  claim if succeeds {
+    total_arrival(result.paths) + paths.size <= paths.sum(path => path.size)
+  }
+
   claim if succeeds {
     budget.has_paid(old budget, result.paths.sum(path => path.size))
   }
@@ -33,6 +38,7 @@ pub fn Plan.position(self, mover: Size, tick: Size) -> Int {
 // The tick from which a mover stays on its goal.
 pub fn Plan.arrival_time(self, mover: Size) -> Size {
   require mover < @paths.size
+  claim result == arrival_of(@paths[mover])
   claim every tick in 0..@paths[mover].size {
     (tick >= result)
       == every later in tick..@paths[mover].size { @paths[mover][later] == @paths[mover].last() }
@@ -43,6 +49,8 @@ pub fn Plan.arrival_time(self, mover: Size) -> Size {
 }
 
 pub fn Plan.total_arrival_time(self) -> Int {
+  claim result == total_arrival(@paths)
+
   var total = 0
   for mover in 0..@paths.size { total += @arrival_time(mover) }
   total

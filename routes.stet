@@ -7,7 +7,9 @@ import ./checker
 import ./clash
 import ./plan as output
 import ./problem as input
-import ./rules { is_valid_plan, is_well_formed }
+import ./rules {
+  is_valid_plan, is_well_formed, total_arrival, trimmed, trimming_keeps_valid, valid_for_any,
+}
 import ./search/budget { Budget, OutOfBudget, has_run_out }
 import ./search/planner
 
@@ -38,6 +40,22 @@ pub fn plan(problem: Problem, budget: Size = default_budget) -> Outcome fails In
   // Whatever `is_valid_plan` says, movers that go where the plan tells them never touch.
   claim if succeeds and result is :planned(made) { keeps_apart(made, problem.movers.size) }
 
+  // No valid plan has a smaller total.
+  claim if succeeds and result is :planned(made) { is_least(problem, made.paths) }
+
+  // An obstacle is real, and a problem that has a plan is never called impossible.
+  claim if succeeds and result is :impossible(obstacle) {
+    planner.is_real_obstacle(problem, obstacle)
+  }
+
+  claim every paths: List<List<Int>> {
+    if succeeds and is_valid_plan(problem, paths) { result is not :impossible(_) }
+  } by {
+    if succeeds and result is :impossible(obstacle) {
+      valid_for_any(problem, paths, obstacle.movers())
+    }
+  }
+
   // Running out of budget is reported as just that, and nothing else is.
   claim if succeeds { (result is :out_of_budget) == has_run_out() }
 
@@ -50,15 +68,24 @@ pub fn plan(problem: Problem, budget: Size = default_budget) -> Outcome fails In
 }
 
 fn plan_within(problem: Problem, steps: Size) -> Outcome {
+  claim if succeeds and result is :planned(made) { is_least(problem, made.paths) }
+
   var budget = Budget.new(steps)
   made = match planner.search(problem, edit budget) {
     :paths(paths) => output.from_paths(paths, edit budget)
     :impossible(obstacle) => return :impossible(obstacle)
   }
 
-  // The search isn't proved, so its answer goes through the checker, which is.
+  // The search isn't proved to keep the rules, so its answer goes through the checker.
   if checker.find_fault(problem, made.paths) is some(fault) {
     panic("the search made an invalid plan: {fault}")
+  }
+
+  prove every rival: List<List<Int>> {
+    if is_valid_plan(problem, rival) { total_arrival(made.paths) <= total_arrival(rival) }
+  } by {
+    trimming_keeps_valid(problem, rival)
+    prove total_arrival(made.paths) + rival.size <= trimmed(rival).sum(path => path.size)
   }
 
   :planned(made)
@@ -88,5 +115,11 @@ spec fn keeps_apart(made: Plan, mover_count: Size) -> Bool {
               != (made.position(b, tick + 1), made.position(b, tick)))
       }
     }
+  }
+}
+
+spec fn is_least(problem: Problem, paths: [List<Int>]) -> Bool {
+  every rival: List<List<Int>> {
+    if is_valid_plan(problem, rival) { total_arrival(paths) <= total_arrival(rival) }
   }
 }

@@ -83,3 +83,45 @@ pub spec fn trespasses(closure: Closure, path: [Int], tick: Int) -> Bool {
     :direction(a, b) => here != next and here == a and next == b
   }
 }
+
+// The tick from which a path stays on its last node.
+pub spec fn arrival_of(path: [Int]) -> Int {
+  claim path.size == 0 or 0 <= result < path.size
+  claim every tick in 0..path.size {
+    if tick >= result { path[tick] == path[path.size - 1] }
+  }
+
+  claim if 0 < result < path.size { path[result - 1] != path[path.size - 1] }
+
+  if path.size <= 1 { return 0 }
+  if path[path.size - 2] == path[path.size - 1] {
+    arrival_of(path[..path.size - 1])
+  } else {
+    path.size - 1
+  }
+}
+
+pub spec fn total_arrival(paths: [List<Int>]) -> Int { paths.sum(path => arrival_of(path)) }
+
+// A plan's paths, each cut off at its arrival.
+pub spec fn trimmed(paths: [List<Int>]) -> [List<Int>] {
+  paths.map(path => path[..min(path.size, arrival_of(path) + 1)])
+}
+
+pub proof fn trimming_keeps_valid(problem: Problem, paths: [List<Int>]) {
+  require is_valid_plan(problem, paths)
+  claim is_valid_plan(problem, trimmed(paths))
+  claim trimmed(paths).sum(path => path.size) == total_arrival(paths) + paths.size
+
+  prove every i in 0..paths.size {
+    every tick: Int {
+      node_at(trimmed(paths)[i], tick) == node_at(paths[i], tick)
+        and node_at(trimmed(paths)[i], tick + 1) == node_at(paths[i], tick + 1)
+    }
+  }
+}
+
+pub proof fn valid_for_any(problem: Problem, paths: [List<Int>], movers: [Int]) {
+  require is_valid_plan(problem, paths) and every i in movers { 0 <= i < problem.movers.size }
+  claim is_valid_for(problem, paths, movers)
+}

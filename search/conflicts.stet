@@ -132,7 +132,7 @@ fn plan_separately(group: [Int], edit fleet: Fleet, edit budget: Budget) {
     team = fleet.teams.part_of(mover, group)
     if team[0] < mover { continue }  // It was planned with its team.
     spec before = fleet.paths()
-    prove totals.are_movers(problem, team)
+    proof totals.part_is_in_order(problem, fleet.teams, team, mover, group)
     proposal = fleet.propose(team, [], edit budget) else panic("a team had routes when it formed")
     fleet.follow(proposal.routes, edit budget)
     proof team_is_planned(problem, fleet.teams, group, mover, team, before, proposal)
@@ -216,7 +216,7 @@ fn give_way(
   spec case = tree.case_of(leaf)
   team = fleet.teams.part_of(concession.mover, group)
   made = tree.concessions(leaf) + [concession]
-  prove totals.are_movers(problem, team)
+  proof totals.part_is_in_order(problem, fleet.teams, team, concession.mover, group)
   prove every rival: List<List<Int>> {
     if is_valid_for(problem, rival, group)
         and admits(case, fleet.teams, group, rival)

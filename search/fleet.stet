@@ -25,6 +25,8 @@ pub data Proposal { routes: List<Route>, added_ticks: Int, added_clashes: Int }
 
 // Each mover starts as a team of one, with no path.
 pub fn Fleet.new(layout: Layout) -> Fleet {
+  claim identical(result.layout, layout)
+
   Fleet {
     layout,
     traffic: Traffic.new(layout.successors.size, layout.movers.size),

@@ -2,7 +2,7 @@
 
 import ../problem { Edge, Mover, Problem, allowed_moves }
 import ../rules { has_edge, is_valid_path }
-import ./budget { Budget }
+import ./budget { Budget, has_run_out }
 import ./timetable { Timetable }
 
 pub type Layout {
@@ -25,6 +25,7 @@ const edges_per_step = 16
 
 // The problem has to be valid.
 pub fn Layout.new(problem: Problem, edit budget: Budget) -> Layout {
+  claim fails == has_run_out()
   claim if succeeds { result.problem == problem }
   claim if succeeds {
     budget.has_paid(

@@ -4,12 +4,17 @@
 // another add to the work, and don't multiply it. Each group has the least total that it could have
 // alone, so once no groups clash, the whole plan has the least total too.
 
+part proofs/planner
+
+import ../clash { collide_at }
 import ../problem { Problem }
+import ../rules { are_stuck, is_valid_for, is_valid_plan, valid_for_any }
 import ./budget { Budget, has_run_out }
 import ./conflicts
-import ./fleet { Fleet }
+import ./fleet { Fleet, is_rival }
 import ./layout { Layout }
 import ./partition { Partition }
+import ./totals
 
 // Why no plan exists. The movers that it names would be stuck even if the others weren't there.
 pub type Obstacle = same_start(Int, Int) | same_goal(Int, Int) | no_route(Int) | deadlock(List<Int>)
@@ -31,42 +36,102 @@ pub type Answer = paths(List<List<Int>>) | impossible(Obstacle)
 // The problem has to be valid.
 pub fn search(problem: Problem, edit budget: Budget) -> Answer {
   claim fails == has_run_out()
+  claim if succeeds and result is :impossible(obstacle) { is_real_obstacle(problem, obstacle) }
+  claim if succeeds and result is :paths(paths) { paths.size == problem.movers.size }
+  claim every rival: List<List<Int>> {
+    if succeeds and result is :paths(paths) and is_valid_plan(problem, rival) {
+      paths.sum(path => path.size) <= rival.sum(path => path.size)
+    }
+  }
 
   if first_repeat(problem.movers.map(mover => mover.start)) is some((a, b)) {
+    proof twins_are_stuck(problem, a, b)
     return :impossible(:same_start(a, b))
   }
 
   if first_repeat(problem.movers.map(mover => mover.goal)) is some((a, b)) {
+    proof twins_are_stuck(problem, a, b)
     return :impossible(:same_goal(a, b))
   }
 
   layout = Layout.new(problem, edit budget)
+  everyone = List.filled_by(problem.movers.size, mover => Int(mover))
+  prove everyone == range_list(0, problem.movers.size) and totals.are_movers(problem, everyone)
   var fleet = Fleet.new(layout)
   for mover in 0..problem.movers.size {
+    invariant identical(fleet.layout, layout)
+    invariant every rival: List<List<Int>> {
+      if is_valid_for(problem, rival, everyone) {
+        every planned in 0..mover {
+          totals.size_of(fleet.paths(), planned) <= totals.size_of(rival, planned)
+        }
+      }
+    }
+
+    prove every rival: List<List<Int>> {
+      if is_valid_for(problem, rival, everyone) { is_rival(problem, rival, [mover], []) }
+    } by {
+      totals.valid_for_fewer(problem, rival, everyone, [mover])
+    }
+
     proposal = fleet.propose([mover], [], edit budget) else return :impossible(:no_route(mover))
     fleet.follow(proposal.routes, edit budget)
   }
 
-  everyone = List.filled_by(problem.movers.size, mover => Int(mover))
   var groups = Partition.new(problem.movers.size)
   loop {
+    invariant identical(fleet.layout, layout)
+    invariant is_least_by_group(problem, groups, fleet.paths(), everyone)
     decreases budget.steps_left()
 
+    proof whole_is_least(problem, groups, fleet.paths(), everyone)
     clash = conflicts.find_clash(fleet.paths(), edit budget) else return :paths(fleet.paths())
+    spec (earlier_groups, earlier_paths) = (groups, fleet.paths())
     groups.join(clash.first, clash.second)
-    if conflicts.resolve(groups.part_of(clash.first, everyone), edit fleet, edit budget)
-        is :stuck(movers) {
+    group = groups.part_of(clash.first, everyone)
+    proof totals.part_is_in_order(problem, groups, group, clash.first, everyone)
+    if conflicts.resolve(group, edit fleet, edit budget) is :stuck(movers) {
       return :impossible(:deadlock(movers))
     }
+
+    proof resolving_keeps_least(
+      problem,
+      groups,
+      earlier_groups,
+      fleet.paths(),
+      earlier_paths,
+      everyone,
+      clash.first,
+      group,
+    )
   }
 }
 
 // The indexes of two equal nodes, if there are any.
 fn first_repeat(nodes: [Int]) -> (Int, Int)? {
+  claim if result is some((a, b)) { 0 <= a < b < nodes.size and nodes[a] == nodes[b] }
+
   var seen = Map<Int, Int>()
   for index, node in nodes {
     if seen.put(node, index) is some(earlier) { return (earlier, index) }
   }
 
   none
+}
+
+pub spec fn is_real_obstacle(problem: Problem, obstacle: Obstacle) -> Bool {
+  movers = problem.movers
+  are_stuck(problem, obstacle.movers()) and match obstacle {
+    :same_start(a, b) => 0 <= a < b < movers.size and movers[a].start == movers[b].start
+    :same_goal(a, b) => 0 <= a < b < movers.size and movers[a].goal == movers[b].goal
+    :no_route(_) | :deadlock(_) => true
+  }
+}
+
+pub spec fn Obstacle.movers(self) -> [Int] {
+  match self {
+    :same_start(a, b) | :same_goal(a, b) => [a, b]
+    :no_route(mover) => [mover]
+    :deadlock(movers) => movers
+  }
 }

@@ -54,6 +54,17 @@ pub spec fn differs_only_in(after: [List<Int>], before: [List<Int>], movers: [In
     and every mover in 0..after.size { movers.has(mover) or after[mover] == before[mover] }
 }
 
+pub proof fn part_is_in_order(
+  problem: Problem,
+  parts: Partition,
+  part: [Int],
+  member: Int,
+  movers: [Int],
+) {
+  require parts.is_part(part, member, movers) and are_movers(problem, movers)
+  claim are_movers(problem, part)
+}
+
 pub proof fn part_has_total(
   parts: Partition,
   part: [Int],
