@@ -37,8 +37,6 @@ pub fn find_fault(problem: Problem, paths: [List<Int>]) -> Fault? {
   moves = allowed_moves(problem.edges)
   closures = ClosureIndex.new(problem.closures)
   for mover, path in paths {
-    invariant every i in 0..mover { is_valid_path(problem, problem.movers[i], paths[i]) }
-
     if path.first() != problem.movers[mover].start { return :wrong_start(mover) }
     if path.last() != problem.movers[mover].goal { return :wrong_goal(mover) }
     if first_jump(moves, path) is some(tick) { return :no_edge(mover, tick) }

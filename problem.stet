@@ -78,11 +78,7 @@ pub fn allowed_moves(edges: [Edge]) -> Set<(Int, Int)> {
   }
 
   var moves = Set<(Int, Int)>()
-  for index, edge in edges {
-    invariant every from: Int {
-      every to: Int { moves.has((from, to)) == has_edge(edges[..index], from, to) }
-    }
-
+  for edge in edges {
     moves.add((edge.from, edge.to))
     if not edge.is_one_way { moves.add((edge.to, edge.from)) }
   }

@@ -31,7 +31,6 @@ pub fn Access.new(layout: Layout, mover: Int, bans: [Ban]) -> Access {
 
   var kept_out = List<Closure>(), earliest_parking = 0
   for ban in bans {
-    invariant every closure in kept_out { bans.has(:keep_out(closure)) }
     invariant earliest_parking == 0
       or any made in bans { made is :park_after(tick) and earliest_parking == tick + 1 }
 
@@ -136,11 +135,5 @@ proof fn valid_path_is_allowed(layout: Layout, access: Access, bans: [Ban], path
 
   prove every tick in 0..forever { access.allows_at(layout, path, tick) } by {
     distance_is_least(layout, access.mover, path, min(tick, path.size - 1))
-    prove keeps_out(layout.problem.closures, path, tick)
-    prove every closure in access.bans.closures { not trespasses(closure, path, tick) }
-  }
-
-  if 0 < access.earliest_parking <= forever {
-    prove access.allows_at(layout, path, access.earliest_parking - 1)
   }
 }

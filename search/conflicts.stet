@@ -37,7 +37,6 @@ pub fn resolve(group: [Int], edit fleet: Fleet, edit budget: Budget) -> Resoluti
   }
 
   loop {
-    invariant moves_only(fleet, old fleet, group)
     decreases budget.steps_left()
 
     if search_tree(group, edit fleet, edit budget) is some(resolution) { return resolution }

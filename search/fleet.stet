@@ -42,11 +42,7 @@ pub fn Fleet.follow(edit self, routes: [Route], edit budget: Budget) {
   claim identical(@layout, old @layout) and identical(@teams, old @teams)
   claim if succeeds { takes_routes(@paths(), (old self).paths(), routes) }
 
-  for done, route in routes {
-    invariant takes_routes(@traffic.paths, old @traffic.paths, routes[..done])
-
-    @traffic.set_path(route.mover, route.path, edit budget)
-  }
+  for route in routes { @traffic.set_path(route.mover, route.path, edit budget) }
 }
 
 // Finds the quickest routes for a team that keep some concessions, or none if there are
@@ -144,16 +140,7 @@ fn Fleet.search(
   }
 
   budget.spend(team.size * concessions.size)
-  var accesses = List<Access>()
-  for done, mover in team {
-    invariant accesses.size == done
-    invariant every member in 0..done {
-      is_access_for(@layout, accesses[member], team[member], concessions)
-    }
-
-    accesses.push(access_for(@layout, mover, concessions))
-  }
-
+  accesses = team.map(mover => access_for(@layout, mover, concessions))
   prove every rival: List<List<Int>> {
     if is_rival(@layout.problem, rival, team, concessions) {
       joint.allows_plan(@layout, accesses, rival)
@@ -174,10 +161,6 @@ fn access_for(layout: Layout, mover: Int, concessions: [Concession]) -> Access {
   claim is_access_for(layout, result, mover, concessions)
 
   bans = concessions.filter(made => made.mover == mover).map(made => made.ban)
-  prove every ban in bans {
-    any made in concessions { made.mover == mover and made.ban == ban }
-  }
-
   Access.new(layout, mover, bans)
 }
 
@@ -188,8 +171,6 @@ fn Fleet.compare(self, before: [Route], paths: [List<Int>], edit budget: Budget)
 
   var proposal = Proposal { routes: [], added_ticks: 0, added_clashes: 0 }
   for member, path in paths {
-    invariant member <= before.size and replaces(proposal, before[..member], paths[..member])
-
     Route { mover, path: old_path } = before[member]
     proposal.routes.push(Route { mover, path })
     proposal.added_ticks += path.size - old_path.size

@@ -327,10 +327,6 @@ fn Search.paths_to(self, last: Int, edit budget: Budget) -> List<List<Int>> {
 
   var paths = List<List<Int>>()
   for member, spot in @states[last].spots {
-    invariant paths.size == member and end_at_goals(@layout, @team[..member], paths)
-    invariant paths.sum(path => path.size)
-      == parked_total_of(@states[last].spots[..member]) + member
-
     parking = spot.parked_at else panic("every member has parked")
     goal = @layout.movers[@team[member].mover].goal
     budget.spend(parking + 1)

@@ -95,10 +95,9 @@ fn distances_to(goal: Int, predecessors: [List<Int>]) -> List<Int> {
   var distances = List.filled(predecessors.size, unreachable), found: List<Int> = [goal], next = 0
   distances[goal] = 0
   while next < found.size {
-    invariant 0 <= next <= found.size
-    invariant distances.size == predecessors.size and distances[goal] == 0
-    invariant every distance in distances { distance >= unreachable }
     invariant is_nearest_first(distances, found, next)
+
+    // Once every node is settled, no edge is a shortcut, so no distance is too long.
     invariant every done in 0..next {
       is_settled(distances, found[done], predecessors[found[done]])
     }
@@ -108,7 +107,6 @@ fn distances_to(goal: Int, predecessors: [List<Int>]) -> List<Int> {
     node = found[next]
     spec total = found.size + distances.count_of(unreachable)
     for at, previous in predecessors[node] {
-      invariant next < found.size and found[next] == node
       invariant distances.size == predecessors.size and distances[goal] == 0
       invariant every distance in distances { distance >= unreachable }
       invariant is_nearest_first(distances, found, next)

@@ -6,7 +6,6 @@
 
 part proofs/planner
 
-import ../clash { collide_at }
 import ../problem { Problem }
 import ../rules { are_stuck, is_valid_for, is_valid_plan, valid_for_any }
 import ./budget { Budget, has_run_out }

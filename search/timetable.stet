@@ -36,11 +36,11 @@ pub fn Timetable.new(closures: [Closure]) -> Timetable {
   var changes = List<Int>()
   in_order = closures.sorted_by(closure => closure.from)
   for done, closure in in_order {
+    // Every span so far is really closed, for nodes as for moves.
     invariant every node, spans in nodes { are_node_spans(closures, node, spans) }
     invariant every move, spans in moves { are_move_spans(closures, move.0, move.1, spans) }
     invariant has_every_end(changes, in_order[..done])
 
-    prove closures.has(closure)
     span = Span { from: closure.from, until: closure.until else forever }
     if span.from >= span.until { continue }
     changes.extend([span.from, span.until])

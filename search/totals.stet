@@ -102,9 +102,6 @@ pub proof fn other_parts_are_unchanged(
   prove every mover in movers {
     parts.joins(mover, member) or size_of(after, mover) == size_of(before, mover)
   }
-
-  part_has_total(parts, part, member, movers, after)
-  part_has_total(parts, part, member, movers, before)
 }
 
 // If each part is as quick as in a rival plan, so is the whole.
@@ -113,7 +110,6 @@ pub proof fn parts_add_up(parts: Partition, paths: [List<Int>], rival: [List<Int
   claim total_size(paths, movers) <= total_size(rival, movers)
 
   first_parts_add_up(parts, paths, rival, movers, movers.size)
-  prove every mover in movers { joins_any(parts, mover, movers[..movers.size]) }
 }
 
 spec fn joins_any(parts: Partition, mover: Int, members: [Int]) -> Bool {
@@ -139,7 +135,7 @@ proof fn first_parts_add_up(
   if count > 0 {
     first_parts_add_up(parts, paths, rival, movers, count - 1)
     one_more_part(parts, paths, movers, count - 1)
-    one_more_part(parts, rival, movers, count - 1)
+    one_more_part(parts, rival, movers, count - 1)  // The same part is added on both sides.
   }
 }
 

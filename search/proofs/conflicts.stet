@@ -108,7 +108,6 @@ proof fn proposal_fits(
   }
 
   prove agrees_with(proposal.routes, after) and totals.differs_only_in(after, paths, team)
-  prove every at, member in team { after[member] == proposal.routes[at].path }
   prove totals.total_size(after, team) == proposal.routes.sum(route => route.path.size)
   totals.part_has_total(teams, team, mover, group, after)
   totals.other_parts_are_unchanged(teams, team, mover, group, after, paths)

@@ -24,6 +24,8 @@ proof fn rival_is_allowed(
   rival: List<List<Int>>,
 ) {
   require is_rival(layout.problem, rival, team, concessions) and accesses.size == team.size
+
+  // A proof's lists have no limits, and `is_access_for` only covers those that code can hold.
   require every path in rival {
     path.size <= 1 << 56 and every node in path { Int.min_value() <= node <= Int.max_value() }
   }
@@ -34,6 +36,17 @@ proof fn rival_is_allowed(
 
   claim joint.allows_plan(layout, accesses, rival)
   claim joint.team_total(accesses, rival) == total_size(rival, team)
+
+  // Each member's path is valid and keeps its own bans.
+  prove every member, mover in team {
+    0 <= mover < rival.size
+      and accesses[member].mover == mover
+      and accesses[member].allows(layout, rival[mover])
+  } by {
+    prove 0 <= mover < rival.size
+      and is_valid_path(layout.problem, layout.movers[mover], rival[mover])
+    prove every made in concessions { made.mover != mover or keeps_ban(rival[mover], made.ban) }
+  }
 }
 
 spec fn replaces(proposal: Proposal, before: [Route], paths: [List<Int>]) -> Bool {

@@ -371,7 +371,6 @@ proof fn follow_turns(search: Search, rival: [List<Int>], index: Int, from: Int,
 
   decreases team.size - state.turn
 
-  prove 0 <= state.turn < team.size
   path_is_allowed(search.layout, team, rival, state.turn, from)
   path_is_allowed(search.layout, team, rival, state.turn, to)
   path = path_of(team, rival, state.turn)
@@ -383,17 +382,11 @@ proof fn follow_turns(search: Search, rival: [List<Int>], index: Int, from: Int,
     Spot { node: node_at(path, to) }
   }
 
-  prove is_choice(search.layout, team[state.turn], state.spots[state.turn], state.tick, spot)
   prove not would_clash(search.states[whole].spots, state, spot.node)
-  prove search.has_tried(index, spot)
   spots = state.spots.with_item_at(state.turn, spot)
-  prove every member in 0..team.size {
-    lateness(team, rival, spots, member) <= lateness(team, rival, state.spots, member)
-  }
 
   prove follows(team, rival, spots, state.turn + 1, from, to)
   if state.turn + 1 == team.size {
-    prove follows(team, rival, spots, 0, to, to)
     offer_was_kept(search, rival, spots, state.tick + 1, 0, whole, to, to)
   } else {
     offer_was_kept(search, rival, spots, state.tick, state.turn + 1, whole, from, to)
@@ -477,13 +470,14 @@ proof fn follow_era(
   if now < era_end {
     prove every member, spot in state.spots {
       if spot.parked_at is none { now + 1 < forever }
-    } by {
-      path_is_allowed(search.layout, team, rival, member, now)
     }
 
-    prove now + 1 < forever
+    // The era allows the rival's move at this state's own tick, which leads to one a tick further
+    // on.
     era_allows_move(search.layout, team, rival, state.tick, era_end, now)
-    follow_turns(search, rival, index, now, now + 1)
+    follow_turns(search, rival, index, now, now + 1)  // Each member copies its part of that move.
+
+    // Then the rest of the rival is followed from there.
     if not search.has_queued_for(rival) { follow_rival(search, rival, state.tick + 1, now + 1) }
   } else {
     if state.tick + 1 < era_end {
@@ -513,9 +507,6 @@ proof fn era_allows_move(
     access.allows_at(layout, path, now)
       and access.allows_at(layout, path, now + 1)
       and path.size > access.earliest_parking
-  } by {
-    path_is_allowed(layout, team, rival, member, now)
-    path_is_allowed(layout, team, rival, member, now + 1)
   }
 }
 
@@ -533,10 +524,9 @@ proof fn rival_is_queued(search: Search, rival: [List<Int>], starts: [Spot]) {
   prove every member, access in search.team {
     path = path_of(search.team, rival, member)
     is_on(starts[member], path, 0) and access.allows_at(search.layout, path, 0)
-  } by {
-    path_is_allowed(search.layout, search.team, rival, member, 0)
   }
 
+  // The first state is where every rival starts.
   offer_was_kept(search, rival, starts, 0, 0, -1, 0, 0)
   follow_rival(search, rival, 0, 0)
 }

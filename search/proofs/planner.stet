@@ -21,12 +21,6 @@ proof fn twins_are_stuck(problem: Problem, a: Int, b: Int) {
   require problem.movers[a].start == problem.movers[b].start
     or problem.movers[a].goal == problem.movers[b].goal
   claim are_stuck(problem, [a, b])
-
-  prove every paths: List<List<Int>> { not is_valid_for(problem, paths, [a, b]) } by {
-    prove paths.size == problem.movers.size
-    prove collide_at(paths[a], paths[b], 0)
-      or collide_at(paths[a], paths[b], paths[a].size + paths[b].size)
-  }
 }
 
 proof fn whole_is_least(problem: Problem, groups: Partition, paths: [List<Int>], everyone: [Int]) {

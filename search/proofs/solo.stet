@@ -134,9 +134,6 @@ proof fn rival_is_queued(search: Search, rival: [Int], tick: Int) {
   if search.visits.find_where(
     visit => visit.node == rival[tick] and visit.tick <= tick < visit.until
   ) is some(index) {
-    if not search.is_queued(index) {
-      prove search.has_finished(index) and tick + 1 < rival.size
-      rival_is_queued(search, rival, tick + 1)
-    }
+    if not search.is_queued(index) { rival_is_queued(search, rival, tick + 1) }
   }
 }
