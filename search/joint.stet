@@ -166,7 +166,12 @@ fn Search.take_turn(edit self, index: Int, edit budget: Budget) {
     @extends(old self) and identical(@expanded, old @expanded) and @has_taken_turn(index)
   }
 
-  claim if succeeds { budget.has_paid(old budget, @states.size - old @states.size) }
+  // It pays for each way out of the member's node, even one that's closed, and for each new state.
+  spec ways_out = (old self).ways_out(index)
+  claim if succeeds {
+    budget.has_paid(old budget, 1 + ways_out + @states.size - old @states.size)
+  }
+
   claim if succeeds {
     @queue.size - old @queue.size == @states.size - old @states.size
   }

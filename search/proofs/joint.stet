@@ -60,6 +60,13 @@ spec fn would_clash(before: [Spot], state: State, to: Int) -> Bool {
   }
 }
 
+// How many edges leave the node of the member whose turn it is.
+spec fn Search.ways_out(self, index: Int) -> Int {
+  state = @states.get(index) else return 0
+  spot = state.spots.get(state.turn) else return 0
+  @layout.successors.get(spot.node)?.size else 0
+}
+
 spec fn Search.is_queued(self, index: Int) -> Bool {
   any candidate in @queue.items() { candidate.state == index }
 }
