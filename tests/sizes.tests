@@ -27,12 +27,12 @@ test "a place may have very many closures" {
 
 test "the budget stops a search among paths that come to the same nodes very often" {
   set_time_limit(60s)
-  var problem = seesaw(100_000)
+  var problem = seesaw(200_000)
   problem.node_count = 3
   problem.edges.extend([
     Edge { from: 2, to: 0, is_one_way: true },
     Edge { from: 2, to: 1, is_one_way: true },
   ])
   problem.movers.push(Mover { start: 2, goal: 0 })
-  expect routes.plan(problem, 2_000_000) == :out_of_budget
+  expect routes.plan(problem, 4_000_000) == :out_of_budget
 }
