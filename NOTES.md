@@ -25,5 +25,7 @@
 - A larger budget never changes an answer, and only settles problems that were `:out_of_budget`.
 - Which of several equally quick plans is returned may change between versions.
 - The checker reports one fault. It looks at each path alone, in order, and then for the earliest clash.
+  Two movers on one node at a tick come before two that set off head-on at that tick.
+- If a path ignores several closures, the fault may name any of them.
 - Repeated edges count as one. An edge from a node to itself does nothing, and nor does closing it.
 - A closure whose `until` equals its `from` is allowed, and closes nothing.

@@ -62,7 +62,7 @@ that keep clashing are planned together as a team, which is also how it finds a 
 
 That can take exponential time, so a budget limits it. The budget counts steps of work and not
 seconds, so the outcome is the same on every machine. The default of 20 million steps usually runs
-out within 3 seconds and 500 MB. A step takes longer if hundreds of movers share the same nodes.
+out within 3 seconds and 500 MB.
 
 Within the default budget, bench/ decides this many of ten random problems:
 
@@ -77,22 +77,42 @@ Within the default budget, bench/ decides this many of ten random problems:
 
 Tight jams cost far more than size does. Five movers that all queue at one door can use up the
 default budget. So can merely setting out, which takes a step for each node for each mover, or
-writing out the plan, which takes one for each tick for each mover.
+writing out the plan, which takes one for each tick for each mover. A node that movers come to
+thousands of times costs extra each time that the search looks at it.
+
+`find_fault` has no budget. Its time goes with the size of the problem, plus the number of movers
+times the longest path.
 
 ## What's proved and what's tested
-**Proved,** for every call that returns:
+**Proved.** rules.stet and clash.stet have the definitions, and routes.stet has the claims.
+- No valid plan has a smaller total arrival time than the one that `plan` returns, and
+  `total_arrival_time()` gives that total.
+- `plan` answers `:impossible` only if there's no valid plan. The movers that the obstacle names
+  would have none even without the others.
+- `plan` answers `:out_of_budget` exactly when a request for steps was refused, because it would have
+  gone over the budget that you gave. So running out is never reported as impossibility, and never
+  gives a plan.
+- Both calls always end. The search pays at least a step for each position that it goes on from or
+  keeps (apart from a mover's start), for each tick of each path that it writes out or looks through
+  for a clash, and for each node for each mover as it sets out.
 - `find_fault` accepts exactly the plans in which every mover goes from its start to its goal along
   edges, keeps out of closures, and never shares a node or trades nodes with another, even when
-  parked. Any fault that it names is really there. rules.stet and clash.stet have the definitions.
-- `plan` answers `:out_of_budget` exactly when a request for steps was refused. So running out is
-  never reported as impossibility, and never gives a plan.
+  parked. Any fault that it names is really there. It names a path only if the paths before it are
+  each valid, and a clash only if they all are and there's no earlier clash.
 - Both calls refuse a problem only if it has one of the mistakes above, and always do then.
-- When the search splits a clash in two, every plan that has no collisions is in one of the halves.
 
-**Checked on every call:** each plan goes through the proved checker before it's returned, so an
-invalid one can't get out. The package would panic instead.
+**Where the proofs stop.** They don't rule out a panic, or running out of memory. They say nothing of
+a plan that's too long for any list to hold. They count steps and not seconds, and don't say that any
+budget is enough.
 
-**Only tested:** that a plan has the least total arrival time, that `:impossible` is true, and that
-the search charges its work to the budget. The first two are compared with a brute-force planner on
-random problems of up to four movers and seven nodes, with one-way edges and closures. Larger floors
-have cases that were worked out by hand.
+**Checked on every call:** that a returned plan is valid. The search isn't proved to keep the rules,
+so its plan goes through the proved checker, and the package would panic instead of returning a bad one.
+
+**Only tested:**
+- That `plan` comes to an answer, and doesn't panic. It's compared with a brute-force planner on
+  random problems of up to four movers and seven nodes, with one-way edges and closures. Larger
+  floors have cases that were worked out by hand.
+- That a step takes a short time. tests/sizes.tests has 200,000 closures on one node, and paths that
+  come back to a node as often.
+- That a larger budget never changes an answer. The search can't read its limit, and
+  tests/budgets.tests tries budgets on both sides of the least one, on jams that need a team.
