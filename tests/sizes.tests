@@ -2,6 +2,7 @@
 // minutes, so each of these tests would run out of time.
 
 import routes { Closure, Edge, Mover, Problem }
+import ./model { corridor }
 
 // Two nodes that take turns to close, so that a mover has to cross between them at every tick.
 fn seesaw(turns: Size) -> Problem {
@@ -35,4 +36,13 @@ test "the budget stops a search among paths that come to the same nodes very oft
   ])
   problem.movers.push(Mover { start: 2, goal: 0 })
   expect routes.plan(problem, 4_000_000) == :out_of_budget
+}
+
+test "movers that have parked don't slow the checking of one that goes far" {
+  set_time_limit(60s)
+  size = 100_000
+  trips = List.filled_by(size, i => (size + i, size + i)) + [(0, size - 1)]
+  var paths: List<List<Int>> = List.filled_by(size, i => [size + i])
+  paths.push(List.filled_by(size, tick => Int(tick)))
+  expect routes.find_fault(corridor(2 * size, [], trips), paths) is none
 }
