@@ -46,3 +46,34 @@ test "movers that have parked don't slow the checking of one that goes far" {
   paths.push(List.filled_by(size, tick => Int(tick)))
   expect routes.find_fault(corridor(2 * size, [], trips), paths) is none
 }
+
+// There are as many nodes, edges, movers, closures and ticks, so work that went with the product of
+// any two would be far too much. A row of movers all take one step and park, and much later another
+// comes up behind them, having waited or walked.
+test "checking takes time in proportion to what's given, though it's large in every way" {
+  set_time_limit(60s)
+  size = 60_000
+  (is_waiting, is_listed_first, runs_into_row) =
+    each((false, false, false), (true, true, false), (false, true, true), (true, false, true))
+
+  late = List.filled_by(size, tick => if is_waiting { size - 1 } else { Int(tick) })
+    + if runs_into_row { [size, size + 1, size] } else { [size, size, size] }
+  var paths: List<List<Int>> = List.filled_by(size, i => [size + i, size + i + 1])
+  paths.insert(if is_listed_first { 0 } else { size }, late)
+  problem = Problem {
+    ..corridor(2 * size + 1, [], paths.map(path => (path[0], path[path.size - 1]))),
+    closures: List.filled_by(size, i => Closure {
+      place: :node(0),
+      from: 2 * i + 1,
+      until: 2 * i + 2,
+    }),
+  }
+
+  fault = routes.find_fault(problem, paths)
+  if runs_into_row {
+    expect fault is some(:clash(clash))
+      and (clash.tick, clash.kind) == (size + 1, :same_node(size + 1))
+  } else {
+    expect fault is none
+  }
+}
