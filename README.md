@@ -80,8 +80,7 @@ default budget. So can merely setting out, which takes a step for each node for 
 writing out the plan, which takes one for each tick for each mover. A node that movers come to
 thousands of times costs extra each time that the search looks at it.
 
-`find_fault` has no budget. Its time goes with the size of the problem, plus the number of movers
-times the longest path.
+`find_fault` needs no budget, since its time goes with the size of the problem and the paths.
 
 ## What's proved and what's tested
 **Proved.** rules.stet and clash.stet have the definitions, and routes.stet has the claims.
@@ -112,7 +111,7 @@ so its plan goes through the proved checker, and the package would panic instead
 - That `plan` comes to an answer, and doesn't panic. It's compared with a brute-force planner on
   random problems of up to four movers and seven nodes, with one-way edges and closures. Larger
   floors have cases that were worked out by hand.
-- That a step takes a short time. tests/sizes.tests has 200,000 closures on one node, and paths that
-  come back to a node as often.
+- That a step takes a short time, and that `find_fault` is quick. tests/sizes.tests has 200,000
+  closures on one node, paths that come back to a node as often, and 100,000 movers.
 - That a larger budget never changes an answer. The search can't read its limit, and
   tests/budgets.tests tries budgets on both sides of the least one, on jams that need a team.

@@ -26,7 +26,8 @@ pub fn position(path: [Int], tick: Size) -> Int {
   path[min(tick, path.size - 1)]
 }
 
-// Returns the earliest clash, if there's any.
+// Returns the earliest clash, if there's any. It leaves a mover alone once its path has ended, so
+// its time goes with the sum of the paths' sizes.
 pub fn first_clash(paths: [List<Int>]) -> Clash? {
   require paths.all(path => path.size > 0)
   claim if result is none { never_collide(paths) }
@@ -36,53 +37,84 @@ pub fn first_clash(paths: [List<Int>]) -> Clash? {
 
   // Nothing changes once the longest path has ended.
   tick_count = paths.map(path => path.size).max() else return none
-  var occupants = Map<Int, Size>()
+  var moving: List<Size> = List.filled_by(paths.size, mover => mover)
+  var visitors = Map<Int, Size>()
   for tick in 0..tick_count {
     invariant every earlier in 0..tick { are_apart(paths, earlier) }
+    invariant lists_moving(paths, tick, moving) and has_parked_visitors(paths, tick, visitors)
 
-    if clash_at(paths, tick, edit occupants) is some(clash) { return clash }
+    if clash_at(paths, tick, moving, edit visitors) is some(clash) { return clash }
+    moving.retain(mover => tick + 1 < paths[mover].size)
   }
 
   none
 }
 
-// `occupants` is only scratch space, which is passed in so that every tick can reuse its memory.
-fn clash_at(paths: [List<Int>], tick: Size, edit occupants: Map<Int, Size>) -> Clash? {
-  require paths.all(path => path.size > 0)
-  claim if result is none { are_apart(paths, tick) }
+// `moving` has the movers whose paths reach this tick. `visitors` has the last mover that came to
+// each node, which may have left since.
+fn clash_at(
+  paths: [List<Int>],
+  tick: Size,
+  moving: [Size],
+  edit visitors: Map<Int, Size>,
+) -> Clash? {
+  proved require paths.all(path => path.size > 0)
+  proved require lists_moving(paths, tick, moving) and has_parked_visitors(paths, tick, visitors)
+  claim if result is none {
+    are_apart(paths, tick) and has_parked_visitors(paths, tick + 1, visitors)
+  }
+
   claim if result is some(clash) { clash.tick == tick and is_real_clash(paths, clash) }
   claim if result is some(clash) and clash.kind is :head_on(_, _) { share_no_node(paths, tick) }
 
-  occupants.clear()
-  for second, path in paths {
-    invariant every node, mover in occupants {
-      mover < second and node_at(paths[mover], tick) == node
+  for done, mover in moving {
+    invariant has_parked_visitors(paths, tick, visitors)
+    invariant every placed in moving[..done] {
+      visitors.get(node_at(paths[placed], tick)) == placed
     }
 
-    invariant every mover in 0..second { occupants.get(node_at(paths[mover], tick)) == mover }
-
-    node = position(path, tick)
-    if occupants.put(node, second) is some(first) {
-      return Clash { first, second, tick, kind: :same_node(node) }
+    node = position(paths[mover], tick)
+    if visitors.put(node, mover) is some(other)
+        and other != mover
+        and position(paths[other], tick) == node {
+      return Clash {
+        first: min(mover, other),
+        second: max(mover, other),
+        tick,
+        kind: :same_node(node),
+      }
     }
   }
 
-  for first, path in paths {
-    invariant every a in 0..first {
+  for done, first in moving {
+    invariant every a in moving[..done] {
       every b in a + 1..paths.size { not collide_at(paths[a], paths[b], tick) }
     }
 
-    from = position(path, tick)
-    to = position(path, tick + 1)
+    from = position(paths[first], tick)
+    to = position(paths[first], tick + 1)
     if from != to
-        and occupants.get(to) is some(second)
+        and visitors.get(to) is some(second)
         and first < second
+        and position(paths[second], tick) == to
         and position(paths[second], tick + 1) == from {
       return Clash { first, second, tick, kind: :head_on(from, to) }
     }
   }
 
   none
+}
+
+spec fn lists_moving(paths: [List<Int>], tick: Int, moving: [Size]) -> Bool {
+  (every mover in moving { mover < paths.size })
+    and every mover in 0..paths.size { paths[mover].size <= tick or moving.has(mover) }
+}
+
+// Whether each mover whose path ended before this tick is the last that came to its node.
+spec fn has_parked_visitors(paths: [List<Int>], tick: Int, visitors: Map<Int, Size>) -> Bool {
+  (every _, mover in visitors { mover < paths.size }) and every mover in 0..paths.size {
+    tick < paths[mover].size or visitors.get(node_at(paths[mover], tick)) == mover
+  }
 }
 
 // The claims are written in terms of these definitions, which are never compiled.
