@@ -33,9 +33,10 @@ test "an impossible problem names the movers that are stuck" {
     == :impossible(:no_route(1))
 }
 
-test "separate jams add to the work, and don't multiply it" {
+// Pairs of movers that each have a corridor of their own to pass in, for a total of 8 a pair.
+fn separate_jams(count: Size) -> Problem {
   one = corridor(4, [1], [(0, 3), (3, 0)])
-  var problem = Problem { node_count: 40 * one.node_count, edges: [], movers: [] }
+  var problem = Problem { node_count: count * one.node_count, edges: [], movers: [] }
   for shift in 0..problem.node_count by one.node_count {
     for edge in one.edges {
       problem.edges.push(Edge { from: edge.from + shift, to: edge.to + shift })
@@ -46,7 +47,21 @@ test "separate jams add to the work, and don't multiply it" {
     }
   }
 
-  expect plan(problem, 100_000) is :planned(made) and made.total_arrival_time() == 40 * 8
+  problem
+}
+
+test "separate jams add to the work, and don't multiply it" {
+  expect plan(separate_jams(40), 100_000) is :planned(made) and made.total_arrival_time() == 40 * 8
+}
+
+// Writing out this plan takes 810,000 steps.
+test "a mover that waits a long time elsewhere doesn't put easy jams out of budget" {
+  var problem = separate_jams(40)
+  problem.node_count = 202
+  problem.edges.push(Edge { from: 200, to: 201 })
+  problem.movers.push(Mover { start: 200, goal: 201 })
+  problem.closures.push(Closure { place: :node(201), until: 10_000 })
+  expect plan(problem, 2_000_000) is :planned(made) and made.total_arrival_time() == 40 * 8 + 10_000
 }
 
 test "both calls refuse a problem that has a mistake in it" {
