@@ -244,6 +244,12 @@ fn give_way(
 // Pays for looking at every mover until the last has parked.
 pub fn find_clash(paths: [List<Int>], edit budget: Budget) -> Clash? {
   claim if succeeds and result is some(clash) { is_real_clash(paths, clash) }
+
+  // It takes no more of the budget than there are positions to look at.
+  spec positions = paths.sum(path => path.size)
+  claim if succeeds { budget.steps_left() >= (old budget).steps_left() - positions }
+  claim if fails { (old budget).steps_left() < positions }
+
   claim if succeeds {
     budget.has_paid(old budget, Int(result is not none))
       and every path in paths { budget.has_paid(old budget, paths.size * path.size) }
