@@ -241,21 +241,17 @@ fn give_way(
   tree.grow(leaf, concession, proposal)
 }
 
-// Pays for looking at every mover until the last has parked.
+// Pays for looking at each mover until it has parked.
 pub fn find_clash(paths: [List<Int>], edit budget: Budget) -> Clash? {
   claim if succeeds and result is some(clash) { is_real_clash(paths, clash) }
+  claim if succeeds { budget.has_paid(old budget, Int(result is not none)) }
 
-  // It takes no more of the budget than there are positions to look at.
+  // It takes a step for each position that there is to look at, and no more.
   spec positions = paths.sum(path => path.size)
-  claim if succeeds { budget.steps_left() >= (old budget).steps_left() - positions }
+  claim if succeeds { budget.steps_left() == (old budget).steps_left() - positions }
   claim if fails { (old budget).steps_left() < positions }
 
-  claim if succeeds {
-    budget.has_paid(old budget, Int(result is not none))
-      and every path in paths { budget.has_paid(old budget, paths.size * path.size) }
-  }
-
-  budget.spend(paths.size * (paths.map(path => path.size).max() else 0))
+  budget.spend(paths.sum(path => path.size))
   first_clash(paths)
 }
 
