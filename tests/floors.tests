@@ -46,3 +46,19 @@ test "a hundred movers cross a large floor in lanes" {
   movers = List.filled_by(100, x => Mover { start: x, goal: 99 * 100 + x })
   expect total_for(open_floor(100, movers)) == 100 * 99
 }
+
+// Setting out and looking everywhere once take about 40,000 steps.
+test "a lone mover whose goal opens late doesn't search the floor again and again" {
+  goal = 64 * 64 - 1
+  problem = open_floor(
+    64,
+    [Mover { start: 0, goal }],
+    [
+      Closure { place: :node(goal), until: 1_000 },
+      Closure { place: :node(goal - 1), until: 2_000 },
+      Closure { place: :node(goal - 64), until: 2_000 },
+    ],
+  )
+
+  expect routes.plan(problem, 100_000) is :planned(plan) and plan.total_arrival_time() == 2_001
+}
