@@ -1,6 +1,6 @@
 import ../checker { find_fault }
 import ../problem { Closure, Edge, Problem }
-import ../tests/model { corridor, least_total, small_problem }
+import ../tests/model { corridor, least_total, locked_floor, small_problem }
 import ./access { Ban }
 
 // Plans all of a problem's movers as one team, each with the same bans.
@@ -68,4 +68,21 @@ test "a state that's later isn't dropped if its members parked sooner" {
   problem.closures.push(Closure { place: :edge(4, 5), until: 20 })
   expect verdict_for(problem).total() == 21 + 1
   expect least_total(problem) == 21 + 1
+}
+
+fn steps_to_find_no_paths(problem: Problem, bans: [Ban]) -> Int {
+  var budget = Budget.new(100_000_000)
+  layout = Layout.new(problem, edit budget)
+  team = List.filled_by(problem.movers.size, mover => Access.new(layout, mover, bans))
+  traffic = Traffic.new(problem.node_count, team.size)
+  expect quickest_paths(layout, team, traffic, forever, edit budget) == :no_paths
+  budget.spent
+}
+
+// Parking late makes three eras, of which the first may be gone through twice.
+test "a team's search is only a few times the work, however late it may park" {
+  set_time_limit(120s)
+  problem = locked_floor(u64(each(0..3)), 7, 2)
+  late = steps_to_find_no_paths(problem, [:park_after(each(15, 1_000))])
+  expect late <= 5 * steps_to_find_no_paths(problem, [])
 }

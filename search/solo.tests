@@ -1,6 +1,6 @@
 import ../checker { find_fault }
 import ../problem { Closure, Edge, Problem }
-import ../tests/model { corridor, least_total, small_problem }
+import ../tests/model { corridor, least_total, locked_floor, small_problem }
 import ./access { Ban }
 import ./budget { OutOfBudget }
 
@@ -82,4 +82,15 @@ test "a search pays for everywhere that it looks, even if it finds no path" {
 
   expect path_for(problem, steps: 612 + 199 + 397) is none
   expect path_for(problem, steps: 612 + 199 + 396) fails OutOfBudget {}
+}
+
+// There's a step for each node and one for each way out of it, and it may take them all twice.
+test "a lone mover's search is in proportion to the floor, however late it may park" (
+  seed: u64,
+  late: u16,
+) {
+  problem = locked_floor(seed, 24, 1)
+  size = problem.node_count + 2 * problem.edges.size
+  setting_out = 2 * problem.node_count + 2 * problem.edges.size
+  expect path_for(problem, [:park_after(late)], steps: setting_out + 2 * size) is none
 }

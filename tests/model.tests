@@ -131,6 +131,28 @@ pub fn corridor(length: Size, bays: [Int], trips: [(Int, Int)]) -> Problem {
   Problem { node_count: length + bays.size, edges, movers }
 }
 
+// A square floor with about a tenth of its edges missing. Each mover's goal is beyond a door that
+// never opens, so a search has to look everywhere.
+pub fn locked_floor(seed: u64, side: Size, mover_count: Size) -> Problem {
+  var rng = random.new(seed), edges = List<Edge>()
+  door = side * side
+  for node in 0..door {
+    if (node + 1) % side != 0 and rng.chance(0.9) { edges.push(Edge { from: node, to: node + 1 }) }
+    if node + side < door and rng.chance(0.9) { edges.push(Edge { from: node, to: node + side }) }
+  }
+
+  edges.push(Edge { from: rng.below(door), to: door })
+  starts = rng.sample(List.filled_by(door, node => Int(node)), mover_count)
+  movers = List.filled_by(mover_count, i => Mover { start: starts[i], goal: door + 1 + i })
+  for mover in movers { edges.push(Edge { from: door, to: mover.goal }) }
+  Problem {
+    node_count: door + 1 + mover_count,
+    edges,
+    movers,
+    closures: [Closure { place: :node(door) }],
+  }
+}
+
 test "the model agrees with cases that were worked out by hand" {
   expect least_total(corridor(4, [], [(0, 3)])) == 3
   expect least_total(corridor(3, [], [(0, 2), (2, 0)])) is none
