@@ -26,7 +26,8 @@ type Spot { node: Int, parked_at: Tick? = none }
 type State { spots: List<Spot>, tick: Tick, turn: Int, clashes: Int, previous: Int? }
 
 // `estimate` is never more than the team's total could really be by way of this state.
-type Candidate { estimate: i128, clashes: Int, distance: Int, state: Int }
+// `return_tick` is the state's tick if it's whole and its key has been expanded, and otherwise 0.
+type Candidate { estimate: i128, clashes: Int, return_tick: Int, distance: Int, state: Int }
 
 // Whole states that share a key have the same choices ahead of them.
 type Key { era_end: Int, spots: List<(Int, Bool)> }
@@ -115,8 +116,10 @@ pub fn quickest_paths(
   }
 }
 
+// Returns wait until last and go earliest first, for the same reason as in solo.stet.
 fn is_better(a: Candidate, b: Candidate) -> Bool {
-  (a.estimate, a.clashes, a.distance, b.state) < (b.estimate, b.clashes, b.distance, a.state)
+  (a.estimate, a.clashes, a.return_tick, a.distance, b.state)
+    < (b.estimate, b.clashes, b.return_tick, b.distance, a.state)
 }
 
 fn Search.expand(edit self, index: Int, edit budget: Budget) {
@@ -207,6 +210,10 @@ fn Search.era_end(self, tick: Int) -> Int {
   if change == forever { forever } else { max(change - 1, tick + 1) }
 }
 
+fn key_for(state: State, era_end: Int) -> Key {
+  Key { era_end, spots: state.spots.map(spot => (spot.node, spot.parked_at is not none)) }
+}
+
 // Notes that a whole state is being expanded, unless one that's as good already has been.
 fn Search.record(edit self, state: State, era_end: Int) -> Bool {
   claim identical(self, Search { ..old self, expanded: @expanded })
@@ -223,7 +230,7 @@ fn Search.record(edit self, state: State, era_end: Int) -> Bool {
     }
   }
 
-  key = Key { era_end, spots: state.spots.map(spot => (spot.node, spot.parked_at is not none)) }
+  key = key_for(state, era_end)
   parked_total = state.spots.sum(spot => i128(spot.parked_at else 0))
   edit scores = @expanded.get_or_insert(key, [])
   if scores.any(score => score.tick <= state.tick and score.parked_total <= parked_total) {
@@ -293,9 +300,11 @@ fn Search.offer(edit self, take state: State, edit budget: Budget) {
   claim if succeeds { budget.has_paid(old budget, steps_per_spot * @team.size) }
 
   budget.spend(steps_per_spot * @team.size)
+  is_return = state.turn == 0 and @expanded.has(key_for(state, @era_end(state.tick)))
   var candidate = Candidate {
     estimate: 0,
     clashes: state.clashes,
+    return_tick: if is_return { state.tick } else { 0 },
     distance: 0,
     state: @states.size,
   }

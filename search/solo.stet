@@ -16,8 +16,9 @@ import ./traffic { Traffic }
 // those on its way there.
 type Visit { node: Int, tick: Int, until: Int, clashes: Int, previous: Int? }
 
-// `estimate` is never later than the mover could really park by way of this visit.
-type Candidate { estimate: Int, clashes: Int, distance: Int, visit: Int }
+// `estimate` is never later than the mover could really park by way of this visit. `return_tick` is
+// the visit's tick if its window has already been expanded, and otherwise 0.
+type Candidate { estimate: Int, clashes: Int, return_tick: Int, distance: Int, visit: Int }
 
 // The earliest tick and the fewest clashes among a window's expanded visits.
 type Best { tick: Int, clashes: Int }
@@ -90,8 +91,12 @@ pub fn quickest_path(
   }
 }
 
+// If the mover can't park until late, all the estimates tie. It then heads for its goal, which may
+// take it into a window by a slow way. Quicker ways in wait until last and go earliest first, or
+// each small gain would have all that lies beyond expanded again.
 fn is_better(a: Candidate, b: Candidate) -> Bool {
-  (a.estimate, a.clashes, a.distance, a.visit) < (b.estimate, b.clashes, b.distance, b.visit)
+  (a.estimate, a.clashes, a.return_tick, a.distance, a.visit)
+    < (b.estimate, b.clashes, b.return_tick, b.distance, b.visit)
 }
 
 fn Search.is_dominated(self, visit: Visit) -> Bool {
@@ -181,8 +186,9 @@ fn Search.enter(
   visit = Visit { node, tick, until, clashes: clashes + crowd.count, previous }
   if not @is_dominated(visit) {
     estimate = max(tick + distance, @access.earliest_parking)
+    return_tick = if @expanded.has((node, until)) { tick } else { 0 }
     @queue.push(
-      Candidate { estimate, clashes: visit.clashes, distance, visit: @visits.size },
+      Candidate { estimate, clashes: visit.clashes, return_tick, distance, visit: @visits.size },
       is_better,
     )
     @visits.push(visit)
