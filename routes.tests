@@ -84,6 +84,13 @@ test "a plan that's too long to write out is out of budget, and not impossible" 
   expect plan(Problem { ..corridor(3, [], [(0, 2)]), closures }) == :out_of_budget
 }
 
+// Two movers cross at node 1. If mover 0 gave way, it would find its door shut.
+test "a door that shuts for a long time doesn't matter to a plan that's through it by then" {
+  closures: List<Closure> = [Closure { place: :edge(1, 2), from: 2, until: 30_000_000 }]
+  expect plan(Problem { ..corridor(3, [1, 1], [(0, 2), (3, 4)]), closures }) is :planned(made)
+    and made.paths == [[0, 1, 2, 2], [3, 3, 1, 4]]
+}
+
 test "two movers that can't pass are a deadlock, and those that aren't to blame aren't named" {
   expect plan(corridor(5, [], [(0, 4), (4, 0)])) == :impossible(:deadlock([0, 1]))
   expect plan(corridor(6, [], [(0, 1), (3, 5), (5, 3)])) == :impossible(:deadlock([1, 2]))
