@@ -122,6 +122,18 @@ test "every small problem is decided as the model decides it" (seed: u64) {
   }
 }
 
+test "a closure that no best plan waits for may last any time" (seed: u64) {
+  problem = small_problem(seed, each(2, 3))
+  for edge in problem.edges {
+    door = Closure { place: :direction(edge.from, edge.to), from: 1 + Int(seed % 5) }
+    total = least_total(Problem { ..problem, closures: problem.closures + [door] }) else continue
+    for until in [1 << 30, 1 << 56] {
+      reopening = Problem { ..problem, closures: problem.closures + [Closure { ..door, until }] }
+      expect plan(reopening, 1_000_000_000) is :planned(made) and made.total_arrival_time() == total
+    }
+  }
+}
+
 test "an earlier way into a window is tried, though a later one had fewer clashes" {
   pairs = [(0, 1), (0, 2), (1, 3), (2, 3), (2, 5), (3, 4), (5, 6), (6, 7), (7, 8)]
   problem = Problem {
