@@ -55,7 +55,7 @@ fn search_tree(group: [Int], edit fleet: Fleet, edit budget: Budget) -> Resoluti
 
   spec problem = fleet.layout.problem
   plan_separately(group, edit fleet, edit budget)
-  var tree = Tree.new(group, fleet.paths())
+  var tree = Tree.new(group, fleet)
   var clash_counts = Map<(Int, Int), Int>(), next_trial = steps_before_trial
   spent_at_start = budget.spent
   loop {
@@ -166,7 +166,7 @@ fn branch(
   }
 
   // A clash and its concessions name movers by their index in these paths.
-  paths = group.map(mover => fleet.paths()[mover])
+  paths = fleet.write_out(group, edit budget)
   clash = try find_clash(paths, edit budget)
   offers = concessions(paths, clash)
   first = Concession { ..offers[0], mover: group[offers[0].mover] }

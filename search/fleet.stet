@@ -7,6 +7,7 @@ import ../rules { is_valid_for, is_valid_path }
 import ./access { Access, keeps_ban }
 import ./budget { Budget, has_run_out }
 import ./giving_way { Concession, is_kept }
+import ./itinerary { Itinerary, paths_of }
 import ./joint
 import ./layout { Layout }
 import ./partition { Partition }
@@ -16,12 +17,12 @@ import ./totals { are_movers, ends_at_goal, size_of, total_size }
 import ./traffic { Traffic }
 
 pub type Fleet { pub readonly layout: read Layout, traffic: Traffic, pub teams: Partition }
-  claim @traffic.paths.size == @layout.movers.size
+  claim @traffic.itineraries.size == @layout.movers.size
 
-pub data Route { mover: Int, path: List<Int> }
+pub data Route { mover: Int, itinerary: Itinerary }
 
 // New routes for a team, and how its total and its clashes with others would grow if it took them.
-pub data Proposal { routes: List<Route>, added_ticks: Int, added_clashes: Int }
+pub data Proposal { routes: List<Route>, added_ticks: i128, added_clashes: Int }
 
 // Each mover starts as a team of one, with no path.
 pub fn Fleet.new(layout: Layout) -> Fleet {
@@ -34,7 +35,30 @@ pub fn Fleet.new(layout: Layout) -> Fleet {
   }
 }
 
-pub fn Fleet.paths(self) -> [List<Int>] { @traffic.paths }
+// The routes that some movers are on.
+pub fn Fleet.routes(self, movers: [Int]) -> List<Route> {
+  claim are_routes_of(result, movers) and agrees_with(result, @paths())
+
+  movers.map(mover => Route { mover, itinerary: @traffic.itineraries[mover] })
+}
+
+// Some movers' nodes at each tick. Only the paths that a fleet is following are ever written out.
+pub fn Fleet.write_out(self, movers: [Int], edit budget: Budget) -> List<List<Int>> {
+  claim fails == has_run_out()
+  claim if succeeds { budget.has_paid(old budget, result.sum(path => path.size)) }
+  claim if succeeds {
+    result.size == movers.size and every index, mover in movers {
+      0 <= mover < @paths().size and result[index] == @paths()[mover]
+    }
+  }
+
+  var paths = List<List<Int>>()
+  for mover in movers {
+    paths.push(@traffic.itineraries[mover].write_out(edit budget))
+  }
+
+  paths
+}
 
 pub fn Fleet.follow(edit self, routes: [Route], edit budget: Budget) {
   claim fails == has_run_out()
@@ -42,7 +66,9 @@ pub fn Fleet.follow(edit self, routes: [Route], edit budget: Budget) {
   claim identical(@layout, old @layout) and identical(@teams, old @teams)
   claim if succeeds { takes_routes(@paths(), (old self).paths(), routes) }
 
-  for route in routes { @traffic.set_path(route.mover, route.path, edit budget) }
+  for route in routes {
+    @traffic.set_itinerary(route.mover, route.itinerary, edit budget)
+  }
 }
 
 // Finds the quickest routes for a team that keep some concessions, or none if there are
@@ -63,14 +89,14 @@ pub fn Fleet.propose(
   claim every rival: List<List<Int>> {
     if succeeds and is_rival(@layout.problem, rival, team, concessions) {
       result is some(proposal)
-        and proposal.routes.sum(route => route.path.size) <= total_size(rival, team)
+        and proposal.routes.sum(route => route.path().size) <= total_size(rival, team)
     }
   }
 
   before = @lift(team, edit budget)
   verdict = @search(team, concessions, forever, edit budget)
   proposal = match take verdict {
-    :paths(paths) => some(@compare(before, paths, edit budget))
+    :paths(found) => some(@compare(before, found, edit budget))
     :no_paths => none
     :gave_up => panic("a search with no allowance gave up")
   }
@@ -112,8 +138,11 @@ fn Fleet.lift(edit self, team: [Int], edit budget: Budget) -> List<Route> {
       }
   }
 
-  routes = team.map(mover => Route { mover, path: @traffic.paths[mover] })
-  for mover in team { @traffic.set_path(mover, [], edit budget) }
+  routes = @routes(team)
+  for mover in team {
+    @traffic.set_itinerary(mover, Itinerary.empty(), edit budget)
+  }
+
   routes
 }
 
@@ -126,16 +155,18 @@ fn Fleet.search(
 ) -> joint.Verdict {
   claim fails == has_run_out()
   claim if succeeds { budget.has_paid(old budget, team.size * concessions.size) }
-  claim if succeeds and result is :paths(paths) {
-    paths.size == team.size and every member, mover in team {
-      0 <= mover < @layout.movers.size and paths[member].last() == @layout.movers[mover].goal
+  claim if succeeds and result is :paths(found) {
+    found.size == team.size and every member, mover in team {
+      0 <= mover < @layout.movers.size and found[member].path().last() == @layout.movers[mover].goal
     }
   }
 
   claim every rival: List<List<Int>> {
     if succeeds and is_rival(@layout.problem, rival, team, concessions) {
       result is not :no_paths
-        and if result is :paths(paths) { paths.sum(path => path.size) <= total_size(rival, team) }
+        and if result is :paths(found) {
+          paths_of(found).sum(path => path.size) <= total_size(rival, team)
+        }
     }
   }
 
@@ -153,8 +184,8 @@ fn Fleet.search(
   [access] =
     accesses else return joint.quickest_paths(@layout, accesses, @traffic, allowance, edit budget)
 
-  path = solo.quickest_path(@layout, access, @traffic, edit budget) else return :no_paths
-  :paths([path])
+  itinerary = solo.quickest_path(@layout, access, @traffic, edit budget) else return :no_paths
+  :paths([itinerary])
 }
 
 fn access_for(layout: Layout, mover: Int, concessions: [Concession]) -> Access {
@@ -164,22 +195,26 @@ fn access_for(layout: Layout, mover: Int, concessions: [Concession]) -> Access {
   Access.new(layout, mover, bans)
 }
 
-fn Fleet.compare(self, before: [Route], paths: [List<Int>], edit budget: Budget) -> Proposal {
+fn Fleet.compare(self, before: [Route], found: [Itinerary], edit budget: Budget) -> Proposal {
   claim fails == has_run_out()
   claim if succeeds { budget.has_paid(old budget, 0) }
-  claim if succeeds and before.size == paths.size { replaces(result, before, paths) }
+  claim if succeeds and before.size == found.size { replaces(result, before, paths_of(found)) }
 
   var proposal = Proposal { routes: [], added_ticks: 0, added_clashes: 0 }
-  for member, path in paths {
-    Route { mover, path: old_path } = before[member]
-    proposal.routes.push(Route { mover, path })
-    proposal.added_ticks += path.size - old_path.size
-    proposal.added_clashes += @traffic.clash_count(path, edit budget)
-      - @traffic.clash_count(old_path, edit budget)
+  for member, itinerary in found {
+    Route { mover, itinerary: replaced } = before[member]
+    proposal.routes.push(Route { mover, itinerary })
+    proposal.added_ticks += itinerary.tick_count() - replaced.tick_count()
+    proposal.added_clashes += @traffic.clash_count(itinerary, edit budget)
+      - @traffic.clash_count(replaced, edit budget)
   }
 
   proposal
 }
+
+pub spec fn Fleet.paths(self) -> [List<Int>] { paths_of(@traffic.itineraries) }
+
+pub spec fn Route.path(self) -> [Int] { @itinerary.path() }
 
 // Whether a plan is one that a team could follow, if it were alone, while keeping some concessions.
 pub spec fn is_rival(
@@ -201,7 +236,7 @@ pub spec fn Fleet.is_like(self, other: Fleet) -> Bool {
 pub spec fn takes_routes(after: [List<Int>], before: [List<Int>], routes: [Route]) -> Bool {
   after.size == before.size and every mover in 0..after.size {
     if has_route(routes, mover) {
-      any route in routes { route.mover == mover and route.path == after[mover] }
+      any route in routes { route.mover == mover and route.path() == after[mover] }
     } else {
       after[mover] == before[mover]
     }
@@ -214,7 +249,7 @@ pub spec fn has_route(routes: [Route], mover: Int) -> Bool {
 
 pub spec fn agrees_with(routes: [Route], paths: [List<Int>]) -> Bool {
   every route in routes {
-    0 <= route.mover < paths.size and route.path == paths[route.mover]
+    0 <= route.mover < paths.size and route.path() == paths[route.mover]
   }
 }
 
@@ -231,10 +266,10 @@ pub spec fn is_proposal_for(
   are_routes_of(proposal.routes, team)
     and (every route in proposal.routes {
       0 <= route.mover < problem.movers.size
-        and route.path.last() == problem.movers[route.mover].goal
+        and route.path().last() == problem.movers[route.mover].goal
     })
     and proposal.added_ticks
-      == proposal.routes.sum(route => route.path.size) - total_size(paths, team)
+      == proposal.routes.sum(route => route.path().size) - total_size(paths, team)
 }
 
 pub spec fn with_routes(paths: [List<Int>], routes: [Route]) -> [List<Int>] {
@@ -242,5 +277,9 @@ pub spec fn with_routes(paths: [List<Int>], routes: [Route]) -> [List<Int>] {
 
   last = routes.last() else return paths
   earlier = with_routes(paths, routes[..routes.size - 1])
-  if 0 <= last.mover < earlier.size { earlier.with_item_at(last.mover, last.path) } else { earlier }
+  if 0 <= last.mover < earlier.size {
+    earlier.with_item_at(last.mover, last.path())
+  } else {
+    earlier
+  }
 }

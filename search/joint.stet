@@ -11,12 +11,13 @@ part proofs/joint
 import ../clash { collide_at, node_at }
 import ./access { Access }
 import ./budget { Budget, has_run_out }
+import ./itinerary { Itinerary, Stop, paths_of }
 import ./layout { Layout, links }
 import ./timetable { forever }
 import ./traffic { Traffic }
 
 // `:gave_up` says nothing about whether there are paths.
-pub type Verdict = paths(List<List<Int>>) | no_paths | gave_up
+pub type Verdict = paths(List<Itinerary>) | no_paths | gave_up
 
 type Tick = Int where it >= 0
 type Spot { node: Int, parked_at: Tick? = none }
@@ -61,13 +62,15 @@ pub fn quickest_paths(
 ) -> Verdict {
   claim fails == has_run_out()
   claim if succeeds { budget.has_paid(old budget, 0) }
-  claim if succeeds and result is :paths(paths) { end_at_goals(layout, team, paths) }
+  claim if succeeds and result is :paths(found) { end_at_goals(layout, team, paths_of(found)) }
 
   // If the team has any plan, it isn't told that it has none, or given a slower one.
   claim every rival: List<List<Int>> {
     if succeeds and allows_plan(layout, team, rival) {
       result is not :no_paths
-        and if result is :paths(paths) { paths.sum(path => path.size) <= team_total(team, rival) }
+        and if result is :paths(found) {
+          paths_of(found).sum(path => path.size) <= team_total(team, rival)
+        }
     }
   }
 
@@ -106,7 +109,7 @@ pub fn quickest_paths(
     prove every waiting in earlier.queue.items() { candidate.estimate <= waiting.estimate }
     if search.states[candidate.state].spots.all(spot => spot.parked_at is not none) {
       proof parked_estimate(layout, team, search.states[candidate.state])
-      return :paths(search.paths_to(candidate.state, edit budget))
+      return :paths(search.trace_back(candidate.state))
     }
 
     if budget.spent - spent_at_start > allowance { return :gave_up }
@@ -331,37 +334,37 @@ fn Search.offer(edit self, take state: State, edit budget: Budget) {
 }
 
 // Each path ends on the tick that its member parks.
-fn Search.paths_to(self, last: Int, edit budget: Budget) -> List<List<Int>> {
-  claim fails == has_run_out()
-  claim if succeeds { budget.has_paid(old budget, result.sum(path => path.size)) }
-  claim if succeeds { end_at_goals(@layout, @team, result) }
-  claim if succeeds {
-    result.sum(path => path.size) == parked_total_of(@states[last].spots) + @team.size
-  }
+fn Search.trace_back(self, last: Int) -> List<Itinerary> {
+  claim end_at_goals(@layout, @team, paths_of(result))
+  claim paths_of(result).sum(path => path.size) == parked_total_of(@states[last].spots) + @team.size
 
-  var paths = List<List<Int>>()
+  var itineraries = List<Itinerary>()
   for member, spot in @states[last].spots {
+    invariant itineraries.size == member
+    invariant paths_of(itineraries).sum(path => path.size)
+      == parked_total_of(@states[last].spots[..member]) + member
+
     parking = spot.parked_at else panic("every member has parked")
     goal = @layout.movers[@team[member].mover].goal
-    budget.spend(parking + 1)
-    var path = List.filled(parking + 1, goal), end = Int(parking), index = @states[last].previous
+    var trail: List<Stop> = [Stop { node: goal, until: parking + 1 }]
+    var end = Int(parking), index = @states[last].previous
     while index is some(at) {
-      invariant end <= parking and path.size == parking + 1 and path[parking] == goal
+      invariant trail.first() == Stop { node: goal, until: parking + 1 }
       decreases (index else -1) + 1
 
       state = @states[at]
       if state.tick < end {
-        path[state.tick..end].fill(state.spots[member].node)
+        trail.push(Stop { node: state.spots[member].node, until: end })
         end = state.tick
       }
 
       index = state.previous
     }
 
-    paths.push(path)
+    itineraries.push(Itinerary.from_trail(trail))
   }
 
-  paths
+  itineraries
 }
 
 // Whether a team has to consider a plan. It has a path for each mover, and only the members'

@@ -14,7 +14,7 @@ fn verdict_for(problem: Problem, allowance: Int = forever, bans: [Ban] = []) -> 
 
 fn Verdict.total(self) -> Int? {
   match self {
-    :paths(paths) => paths.sum(path => path.size - 1)
+    :paths(found) => found.sum(itinerary => itinerary.tick_count() - 1)
     :no_paths => none
     :gave_up => panic("it had no reason to give up")
   }
@@ -24,7 +24,10 @@ test "a team's paths are valid, and as quick as the model's" (seed: u64) {
   problem = small_problem(seed, each(1, 2, 3))
   verdict = verdict_for(problem)
   expect verdict.total() == least_total(problem)
-  if verdict is :paths(paths) { expect find_fault(problem, paths) is none }
+  if verdict is :paths(found) {
+    var budget = Budget.new(1_000)
+    expect find_fault(problem, found.map(itinerary => itinerary.write_out(edit budget))) is none
+  }
 }
 
 test "a ban works like a closure" (seed: u64) {
@@ -48,9 +51,10 @@ test "a closure that's far in the future doesn't hide a deadlock" {
 }
 
 test "a team waits out a long closure without trying each tick" {
-  closures: List<Closure> = [Closure { place: :node(3), until: 100_000 }]
+  until = each(100_000, 1 << 56)
+  closures: List<Closure> = [Closure { place: :node(3), until }]
   problem = Problem { ..corridor(3, [1], [(0, 2), (2, 0)]), closures }
-  expect verdict_for(problem, 10_000).total() == 100_001 + 100_002
+  expect verdict_for(problem, 10_000).total() == (until + 1) + (until + 2)
 }
 
 test "giving up isn't reported as having no paths" {

@@ -83,8 +83,10 @@ pub fn search(problem: Problem, edit budget: Budget) -> Answer {
     invariant is_least_by_group(problem, groups, fleet.paths(), everyone)
     decreases budget.steps_left()
 
-    proof whole_is_least(problem, groups, fleet.paths(), everyone)
-    clash = conflicts.find_clash(fleet.paths(), edit budget) else return :paths(fleet.paths())
+    paths = fleet.write_out(everyone, edit budget)
+    prove paths == fleet.paths()
+    proof whole_is_least(problem, groups, paths, everyone)
+    clash = conflicts.find_clash(paths, edit budget) else return :paths(paths)
     spec (earlier_groups, earlier_paths) = (groups, fleet.paths())
     groups.join(clash.first, clash.second)
     group = groups.part_of(clash.first, everyone)

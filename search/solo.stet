@@ -8,6 +8,7 @@ part proofs/solo
 
 import ./access { Access }
 import ./budget { Budget, has_run_out }
+import ./itinerary { Itinerary, Stop }
 import ./layout { Layout }
 import ./timetable { forever }
 import ./traffic { Traffic }
@@ -37,21 +38,23 @@ type Search {
     every tick in best.tick..window.1 { reaches(@visits, window.0, tick) }
   }
 
-// Returns the mover's node at each tick until it parks, or none if it has no path at all.
+// Returns where the mover goes until it parks, or none if it has no path at all.
 pub fn quickest_path(
   layout: Layout,
   access: Access,
   traffic: Traffic,
   edit budget: Budget,
-) -> List<Int>? {
+) -> Itinerary? {
   claim fails == has_run_out()
   claim if succeeds { budget.has_paid(old budget, 0) }
-  claim if succeeds and result is some(path) { path.last() == layout.movers[access.mover].goal }
+  claim if succeeds and result is some(found) {
+    found.path().last() == layout.movers[access.mover].goal
+  }
 
   // If the mover has any path, it's given one that's as quick.
   claim every rival: List<Int> {
     if succeeds and access.allows(layout, rival) {
-      result is some(path) and path.size <= rival.size
+      result is some(found) and found.path().size <= rival.size
     }
   }
 
@@ -82,7 +85,7 @@ pub fn quickest_path(
     prove every waiting in queued { candidate.estimate <= waiting.estimate }
     visit = search.visits[candidate.visit]
     if visit.node == mover.goal and visit.until > access.earliest_parking {
-      return search.path_to(candidate.visit, max(visit.tick, access.earliest_parking), edit budget)
+      return search.trace_back(candidate.visit, max(visit.tick, access.earliest_parking))
     }
 
     spec visits = search.visits
@@ -197,24 +200,18 @@ fn Search.enter(
   until
 }
 
-fn Search.path_to(self, last: Int, parking: Int, edit budget: Budget) -> List<Int> {
-  require parking >= 0
-  claim if succeeds { budget.has_paid(old budget, result.size) }
-  claim if succeeds {
-    result.size == parking + 1 and result.last() == @visits[last].node
+fn Search.trace_back(self, last: Int, parking: Int) -> Itinerary {
+  claim result.path().size == parking + 1 and result.path().last() == @visits[last].node
+
+  var visit = @visits[last]
+  var trail: List<Stop> = [Stop { node: visit.node, until: parking + 1 }]
+  while visit.previous is some(previous) {
+    invariant trail.first() == Stop { node: @visits[last].node, until: parking + 1 }
+    decreases (visit.previous else -1) + 1
+
+    trail.push(Stop { node: @visits[previous].node, until: visit.tick })
+    visit = @visits[previous]
   }
 
-  budget.spend(parking + 1)
-  var path = List.filled(parking + 1, @visits[last].node), end = parking, index: Int? = last
-  while index is some(at) {
-    invariant end <= parking and path.size == parking + 1 and path[parking] == @visits[last].node
-    decreases (index else -1) + 1
-
-    visit = @visits[at]
-    path[visit.tick..end].fill(visit.node)
-    end = visit.tick
-    index = visit.previous
-  }
-
-  path
+  Itinerary.from_trail(trail)
 }

@@ -3,6 +3,7 @@ import ../problem { Closure, Edge, Problem }
 import ../tests/model { corridor, least_total, locked_floor, small_problem }
 import ./access { Ban }
 import ./budget { OutOfBudget }
+import ./itinerary { itinerary_of }
 
 fn path_for(
   problem: Problem,
@@ -13,8 +14,12 @@ fn path_for(
   var budget = Budget.new(steps)
   layout = Layout.new(problem, edit budget)
   var traffic = Traffic.new(problem.node_count, others.size + 1)
-  for index, path in others { traffic.set_path(index + 1, path, edit budget) }
-  quickest_path(layout, Access.new(layout, 0, bans), traffic, edit budget)
+  for index, path in others {
+    traffic.set_itinerary(index + 1, itinerary_of(path), edit budget)
+  }
+
+  found = try quickest_path(layout, Access.new(layout, 0, bans), traffic, edit budget)
+  found.write_out(edit budget)
 }
 
 fn with_closure(closure: Closure) -> Problem {

@@ -2,11 +2,12 @@
 // so it affects how much work a plan takes, and never its total.
 
 import ./budget { Budget, has_run_out }
+import ./itinerary { Itinerary }
 import ./timetable { forever }
 
 pub type Traffic {
-  pub readonly paths: List<List<Int>>,  // A mover that's being planned has an empty one.
-  stays: List<List<Stay>>,              // For each node.
+  pub readonly itineraries: List<Itinerary>,  // A mover that's being planned has an empty one.
+  stays: List<List<Stay>>,                    // For each node.
 }
 
 // A mover is on a node for the ticks `from..until`, and then on `next`, unless it has parked.
@@ -20,27 +21,28 @@ const stays_per_step = 64
 
 pub fn Traffic.new(node_count: Size, mover_count: Size) -> Traffic {
   Traffic {
-    paths: List.filled(mover_count, List<Int>()),
+    itineraries: List.filled(mover_count, Itinerary.empty()),
     stays: List.filled(node_count, List<Stay>()),
   }
 }
 
-pub fn Traffic.set_path(edit self, mover: Int, path: [Int], edit budget: Budget) {
+pub fn Traffic.set_itinerary(edit self, mover: Int, itinerary: Itinerary, edit budget: Budget) {
   claim fails == has_run_out()
   claim if succeeds { budget.has_paid(old budget, 0) }
   claim if succeeds {
-    0 <= mover < @paths.size and @paths == (old @paths).with_item_at(mover, path)
+    0 <= mover < @itineraries.size
+      and @itineraries == (old @itineraries).with_item_at(mover, itinerary)
   }
 
-  if @paths[mover] == path { return }
-  for stay in stays_of(@paths[mover]) {
+  if @itineraries[mover] == itinerary { return }
+  for stay in stays_of(@itineraries[mover]) {
     at = @stays_at(stay.node, edit budget).find(stay)
       else panic("a path's stays were added with it")
     _ = @stays[stay.node].swap_remove(at)
   }
 
-  for stay in stays_of(path) { @stays[stay.node].push(stay) }
-  @paths[mover] = path
+  for stay in stays_of(itinerary) { @stays[stay.node].push(stay) }
+  @itineraries[mover] = itinerary
 }
 
 pub fn Traffic.crowd_at(self, node: Int, tick: Int, edit budget: Budget) -> Crowd {
@@ -63,12 +65,12 @@ pub fn Traffic.oncoming(self, from: Int, to: Int, tick: Int, edit budget: Budget
 }
 
 // Counts the times that a path runs into a mover, however long each one lasts.
-pub fn Traffic.clash_count(self, path: [Int], edit budget: Budget) -> Int {
+pub fn Traffic.clash_count(self, itinerary: Itinerary, edit budget: Budget) -> Int {
   claim fails == has_run_out()
   claim if succeeds { budget.has_paid(old budget, 0) }
 
   var count = 0
-  for stay in stays_of(path) {
+  for stay in stays_of(itinerary) {
     others = @stays_at(stay.node, edit budget)
     count += others.count(other => other.from < stay.until and stay.from < other.until)
 
@@ -88,15 +90,18 @@ fn Traffic.stays_at(self, node: Int, edit budget: Budget) -> [Stay] {
   @stays[node]
 }
 
-fn stays_of(path: [Int]) -> List<Stay> {
+fn stays_of(itinerary: Itinerary) -> List<Stay> {
   var stays = List<Stay>(), from = 0
-  for tick, node in path {
-    next = path.get(tick + 1).map(node_after => Int(node_after))
-    if next == node { continue }
-    until = if next is none { forever } else { tick + 1 }
-    stays.push(Stay { node, from, until, next })
+  for index, stop in itinerary.stops {
+    next = itinerary.stops.get(index + 1).map(after => after.node)
+    stays.push(Stay {
+      node: stop.node,
+      from,
+      until: if next is none { forever } else { stop.until },
+      next,
+    })
 
-    from = tick + 1
+    from = stop.until
   }
 
   stays

@@ -2,7 +2,7 @@
 
 part proofs/tree
 
-import ./fleet { Proposal, Route, agrees_with, has_route, takes_routes, with_routes }
+import ./fleet { Fleet, Proposal, Route, agrees_with, has_route, takes_routes, with_routes }
 import ./giving_way { Concession }
 import ./totals { total_size }
 
@@ -23,14 +23,15 @@ type Branch { parent: Int?, concession: Concession?, routes: List<Route>, case: 
 pub spec data Case { paths: List<List<Int>>, made: List<Concession> }
 
 // `ticks` and `clashes` are how many more it has than the root.
-pub type Leaf { branch: Int, ticks: Int, clashes: Int }
+pub type Leaf { branch: Int, ticks: i128, clashes: Int }
 
-// Makes a root at which a group is on these paths, and nobody has given way.
-pub fn Tree.new(group: [Int], paths: [List<Int>]) -> Tree {
+// Makes a root at which a group is on the fleet's routes, and nobody has given way.
+pub fn Tree.new(group: [Int], fleet: Fleet) -> Tree {
+  spec paths = fleet.paths()
   claim result.group == group
   claim result.open_cases() == [Case { paths, made: [] }]
 
-  routes = group.map(mover => Route { mover, path: paths[mover] })
+  routes = fleet.routes(group)
   Tree {
     branches: [
       Branch { parent: none, concession: none, routes, case: proof_only(Case { paths, made: [] }) },

@@ -101,14 +101,14 @@ proof fn proposal_fits(
   claim every other in group {
     totals.part_total(teams, after, group, other)
       == if teams.joins(other, mover) {
-        proposal.routes.sum(route => route.path.size)
+        proposal.routes.sum(route => route.path().size)
       } else {
         totals.part_total(teams, paths, group, other)
       }
   }
 
   prove agrees_with(proposal.routes, after) and totals.differs_only_in(after, paths, team)
-  prove totals.total_size(after, team) == proposal.routes.sum(route => route.path.size)
+  prove totals.total_size(after, team) == proposal.routes.sum(route => route.path().size)
   totals.part_has_total(teams, team, mover, group, after)
   totals.other_parts_are_unchanged(teams, team, mover, group, after, paths)
 }
@@ -126,7 +126,7 @@ proof fn team_is_planned(
   require paths.size == problem.movers.size and is_proposal_for(problem, paths, team, proposal)
   require every rival: List<List<Int>> {
     if is_rival(problem, rival, team, []) {
-      proposal.routes.sum(route => route.path.size) <= totals.total_size(rival, team)
+      proposal.routes.sum(route => route.path().size) <= totals.total_size(rival, team)
     }
   }
 

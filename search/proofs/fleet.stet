@@ -52,7 +52,8 @@ proof fn rival_is_allowed(
 spec fn replaces(proposal: Proposal, before: [Route], paths: [List<Int>]) -> Bool {
   proposal.routes.size == before.size == paths.size
     and (every member, route in proposal.routes {
-      route.mover == before[member].mover and route.path == paths[member]
+      route.mover == before[member].mover and route.path() == paths[member]
     })
-    and proposal.added_ticks == paths.sum(path => path.size) - before.sum(route => route.path.size)
+    and proposal.added_ticks
+      == paths.sum(path => path.size) - before.sum(route => route.path().size)
 }
