@@ -50,11 +50,7 @@ pub fn Itinerary.write_out(self, edit budget: Budget) -> List<Int> {
   budget.spend(@tick_count())
   var path = List<Int>()
   path.reserve(@tick_count())
-  for done, stop in @stops {
-    invariant path == path_through(@stops[..done])
-
-    path.grow_to(stop.until, stop.node)
-  }
+  for stop in @stops { path.grow_to(stop.until, stop.node) }
 
   path
 }

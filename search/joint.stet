@@ -340,7 +340,6 @@ fn Search.trace_back(self, last: Int) -> List<Itinerary> {
 
   var itineraries = List<Itinerary>()
   for member, spot in @states[last].spots {
-    invariant itineraries.size == member
     invariant paths_of(itineraries).sum(path => path.size)
       == parked_total_of(@states[last].spots[..member]) + member
 
@@ -349,7 +348,6 @@ fn Search.trace_back(self, last: Int) -> List<Itinerary> {
     var trail: List<Stop> = [Stop { node: goal, until: parking + 1 }]
     var end = Int(parking), index = @states[last].previous
     while index is some(at) {
-      invariant trail.first() == Stop { node: goal, until: parking + 1 }
       decreases (index else -1) + 1
 
       state = @states[at]

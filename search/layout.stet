@@ -39,7 +39,6 @@ pub fn Layout.new(problem: Problem, edit budget: Budget) -> Layout {
   var predecessors = List.filled(problem.node_count, List<Int>())
   moves = allowed_moves(problem.edges)
   for (from, to) in moves {
-    invariant successors.size == problem.node_count and predecessors.size == problem.node_count
     invariant every move in moves {
       _rest.has(move) or (links(successors, move.0, move.1) and links(predecessors, move.1, move.0))
     }
@@ -57,6 +56,7 @@ pub fn Layout.new(problem: Problem, edit budget: Budget) -> Layout {
       never_overestimates(distances[done], problem.edges, problem.movers[done].goal)
     }
 
+    // It has paid for the graph, and for each mover's distances so far.
     invariant budget.has_paid(
       old budget,
       (index + 1) * problem.node_count + problem.edges.size + problem.closures.size,

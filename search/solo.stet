@@ -206,7 +206,6 @@ fn Search.trace_back(self, last: Int, parking: Int) -> Itinerary {
   var visit = @visits[last]
   var trail: List<Stop> = [Stop { node: visit.node, until: parking + 1 }]
   while visit.previous is some(previous) {
-    invariant trail.first() == Stop { node: @visits[last].node, until: parking + 1 }
     decreases (visit.previous else -1) + 1
 
     trail.push(Stop { node: @visits[previous].node, until: visit.tick })

@@ -43,6 +43,7 @@ proof fn rival_is_allowed(
       and accesses[member].mover == mover
       and accesses[member].allows(layout, rival[mover])
   } by {
+    // These are the two things that `is_access_for` asks of a path.
     prove 0 <= mover < rival.size
       and is_valid_path(layout.problem, layout.movers[mover], rival[mover])
     prove every made in concessions { made.mover != mover or keeps_ban(rival[mover], made.ban) }
