@@ -31,6 +31,7 @@ pub fn from_paths(take paths: List<List<Int>>, edit budget: Budget) -> Plan {
 // Where a mover is at any tick, however late.
 pub fn Plan.position(self, mover: Size, tick: Size) -> Int {
   require mover < @paths.size
+  claim result == clash.node_at(@paths[mover], tick)
 
   clash.position(@paths[mover], tick)
 }
