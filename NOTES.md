@@ -7,6 +7,11 @@
 - **When has a mover arrived, if it leaves its goal to let another pass?** When it gets there for
   the last time. The ticks that it spent there earlier count as travel.
 - **Do edges have lengths?** Each takes one tick, since everyone is on a node at every tick.
+- **How much should the default budget settle?** The spec names conflict-based search and allows
+  `:out_of_budget`, so the small, everyday jams that README.md lists are left undecided. Settling
+  them would take special rules for queues and crossings, or a plan that needn't be the quickest.
+- **Should memory have a limit of its own?** Only the budget limits it, so a caller who passes a huge
+  one can run out. A second limit could give `:out_of_budget` instead, but would refuse some plans.
 
 ## Rules that must always hold
 1. No two movers are on one node at the same tick, or swap across an edge, even if one has parked.

@@ -70,15 +70,24 @@ Within the default budget, bench/ decides this many of ten random problems:
 |-|-:|-:|-:|
 | 32 × 32, open | 60 | 10 | 60 ms |
 | 32 × 32, a fifth of it walls | 20 | 10 | 2 ms |
-| | 40 | 8 | 80 ms |
+| | 40 | 8 | 150 ms |
 | 100 × 100, aisles one cart wide | 20 | 10 | 3 ms |
-| | 40 | 5 | 900 ms |
-| 256 × 256, a fifth of it walls | 100 | 9 | 280 ms |
+| | 40 | 5 | 1 s |
+| 256 × 256, a fifth of it walls | 100 | 10 | 250 ms |
 
-Tight jams cost far more than size does. Five movers that all queue at one door can use up the
-default budget. So can merely setting out, which takes a step for each node for each mover, or
-writing out the plan, which takes one for each tick for each mover. A node that movers come to
-thousands of times costs extra each time that the search looks at it.
+What costs most is movers that have many equally quick ways to clash. Each of these can use up the
+default budget:
+- Four movers that all queue at one door, or twelve that are held up in single file.
+- Two movers that cross an open 40 × 40 floor diagonally, and clash on every shortest path.
+- Two movers that can't pass in a corridor, if there are a thousand closures, even somewhere else.
+
+So can merely setting out, which takes a step for each node for each mover, or writing out the plan,
+which takes one for each tick for each mover. If a mover has to wait for a long closure, each clash
+costs steps for every tick of that wait. A node that movers come to thousands of times costs extra
+each time that the search looks at it.
+
+The budget is also the only limit on memory. With a huge one, a hard problem or a wait of billions
+of ticks can use it all, and that ends your program.
 
 `find_fault` needs no budget, since its time goes with the size of the problem and the paths.
 
@@ -113,5 +122,7 @@ so its plan goes through the proved checker, and the package would panic instead
   floors have cases that were worked out by hand.
 - That a step takes a short time, and that `find_fault` is quick. tests/sizes.tests has 200,000
   closures on one node, paths that come back to a node as often, and 100,000 movers.
+- That the search doesn't waste its budget. Tests have goals that open late, a long wait beside
+  easy jams, and closures until tick 2^56 that no best plan waits for.
 - That a larger budget never changes an answer. The search can't read its limit, and
   tests/budgets.tests tries budgets on both sides of the least one, on jams that need a team.
