@@ -26,16 +26,27 @@ test "a place may have very many closures" {
   expect routes.find_fault(problem, [path]) == :closed(0, 399_998, 399_998)
 }
 
-test "the budget stops a search among paths that come to the same nodes very often" {
-  set_time_limit(60s)
-  var problem = seesaw(200_000)
+// A second mover has to wait outside until the seesaw has stopped.
+fn seesaw_with_onlooker(turns: Size) -> Problem {
+  var problem = seesaw(turns)
   problem.node_count = 3
   problem.edges.extend([
     Edge { from: 2, to: 0, is_one_way: true },
     Edge { from: 2, to: 1, is_one_way: true },
   ])
   problem.movers.push(Mover { start: 2, goal: 0 })
-  expect routes.plan(problem, 4_000_000) == :out_of_budget
+  problem
+}
+
+test "the budget stops a search among paths that come to the same nodes very often" {
+  set_time_limit(60s)
+  expect routes.plan(seesaw_with_onlooker(200_000), 4_000_000) == :out_of_budget
+}
+
+test "a mover is planned beside one that comes to the same nodes very often" {
+  set_time_limit(60s)
+  expect routes.plan(seesaw_with_onlooker(50_000)) is :planned(plan)
+    and plan.total_arrival_time() == 99_999 + 100_000
 }
 
 test "movers that have parked don't slow the checking of one that goes far" {
