@@ -1,3 +1,4 @@
+import random
 import ../checker { find_fault }
 import ../problem { Closure, Edge, Problem }
 import ../tests/model { corridor, least_total, locked_floor, small_problem }
@@ -98,4 +99,17 @@ test "a lone mover's search is in proportion to the floor, however late it may p
   size = problem.node_count + 2 * problem.edges.size
   setting_out = 2 * problem.node_count + 2 * problem.edges.size
   expect path_for(problem, [:park_after(late)], steps: setting_out + 2 * size) is none
+}
+
+// A long run of the first test ran out of budget on problem 1024, with 8,000 ticks of traffic.
+test "a search's steps are in proportion to the traffic, however often it comes back" {
+  set_time_limit(60s)
+  seed = u64(each(1020..1030))
+  problem = small_problem(seed, 1)
+  var rng = random.new(seed)
+  (count, ticks) = each((1, 20_000), (2, 4_000), (100, 100))
+  others =
+    List.filled_by(count, _ => List.filled_by(ticks, _ => Int(rng.below(problem.node_count))))
+  path = path_for(problem, steps: 50 * count * ticks, others: others)
+  expect path.map(nodes => nodes.size - 1) == least_total(problem)
 }
