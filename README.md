@@ -83,8 +83,7 @@ default budget:
 
 So can merely setting out, which takes a step for each node for each mover, or writing out the plan,
 which takes one for each tick for each mover. If a mover has to wait for a long closure, each clash
-costs steps for every tick of that wait. A node that movers come to thousands of times costs extra
-each time that the search looks at it.
+costs steps for every tick of that wait.
 
 The budget is also the only limit on memory. With a huge one, a hard problem or a wait of billions
 of ticks can use it all, and that ends your program.
@@ -122,7 +121,7 @@ so its plan goes through the proved checker, and the package would panic instead
   floors have cases that were worked out by hand.
 - That a step takes a short time, and that `find_fault` is quick. tests/sizes.tests has 200,000
   closures on one node, paths that come back to a node as often, and 100,000 movers.
-- That the search doesn't waste its budget. Tests have goals that open late, a long wait beside
-  easy jams, and closures until tick 2^56 that no best plan waits for.
+- That the search doesn't waste its budget. Tests have goals that open late, busy nodes, a long wait
+  beside easy jams, and closures until tick 2^56 that no best plan waits for.
 - That a larger budget never changes an answer. The search can't read its limit, and
   tests/budgets.tests tries budgets on both sides of the least one, on jams that need a team.

@@ -96,7 +96,7 @@ pub fn Fleet.propose(
   before = @lift(team, edit budget)
   verdict = @search(team, concessions, forever, edit budget)
   proposal = match take verdict {
-    :paths(found) => some(@compare(before, found, edit budget))
+    :paths(found) => some(@compare(before, found))
     :no_paths => none
     :gave_up => panic("a search with no allowance gave up")
   }
@@ -195,18 +195,15 @@ fn access_for(layout: Layout, mover: Int, concessions: [Concession]) -> Access {
   Access.new(layout, mover, bans)
 }
 
-fn Fleet.compare(self, before: [Route], found: [Itinerary], edit budget: Budget) -> Proposal {
-  claim fails == has_run_out()
-  claim if succeeds { budget.has_paid(old budget, 0) }
-  claim if succeeds and before.size == found.size { replaces(result, before, paths_of(found)) }
+fn Fleet.compare(self, before: [Route], found: [Itinerary]) -> Proposal {
+  claim if before.size == found.size { replaces(result, before, paths_of(found)) }
 
   var proposal = Proposal { routes: [], added_ticks: 0, added_clashes: 0 }
   for member, itinerary in found {
     Route { mover, itinerary: replaced } = before[member]
     proposal.routes.push(Route { mover, itinerary })
     proposal.added_ticks += itinerary.tick_count() - replaced.tick_count()
-    proposal.added_clashes += @traffic.clash_count(itinerary, edit budget)
-      - @traffic.clash_count(replaced, edit budget)
+    proposal.added_clashes += @traffic.clash_count(itinerary) - @traffic.clash_count(replaced)
   }
 
   proposal

@@ -194,8 +194,8 @@ fn Search.take_turn(edit self, index: Int, edit budget: Budget) {
     if is_blocked(@states[whole].spots, state, spot.node) { continue }
     var next = State { ..state, turn: (state.turn + 1) % @team.size, previous: whole }
     next.spots[state.turn] = spot
-    next.clashes += @traffic.crowd_at(spot.node, state.tick + 1, edit budget).count
-      + @traffic.oncoming(from, spot.node, state.tick, edit budget)
+    next.clashes += @traffic.crowd_at(spot.node, state.tick + 1).count
+      + @traffic.oncoming(from, spot.node, state.tick)
     if next.turn == 0 { next.tick += 1 }
     spec earlier = self
     @offer(next, edit budget)

@@ -61,7 +61,7 @@ pub fn quickest_path(
   if access.earliest_parking == forever { return none }
   mover = layout.movers[access.mover]
   var search = Search { layout, access, traffic }
-  _ = search.enter(mover.start, 0, 0, none, edit budget)
+  _ = search.enter(mover.start, 0, 0, none)
   loop {
     invariant identical(search.layout, layout) and identical(search.access, access)
     invariant is_covered(layout, access, search.visits, mover.start, 0)
@@ -127,7 +127,7 @@ fn Search.expand(edit self, index: Int, edit budget: Budget) {
   best = Best { tick: min(best.tick, tick), clashes: min(best.clashes, clashes) }
 
   spec noted = self
-  if until < forever { _ = @enter(node, until, clashes, index, edit budget) }
+  if until < forever { _ = @enter(node, until, clashes, index) }
   for done, next in @layout.successors[node] {
     invariant budget.has_paid(old budget, max(1, @visits.size - old @visits.size))
     invariant @extends(noted) and identical(@expanded, noted.expanded)
@@ -151,8 +151,8 @@ fn Search.expand(edit self, index: Int, edit budget: Budget) {
       if move.is_closed {
         arrival = move.until + 1
       } else {
-        oncoming = @traffic.oncoming(node, next, arrival - 1, edit budget)
-        arrival = @enter(next, arrival, clashes + oncoming, index, edit budget)
+        oncoming = @traffic.oncoming(node, next, arrival - 1)
+        arrival = @enter(next, arrival, clashes + oncoming, index)
       }
     }
   }
@@ -162,21 +162,11 @@ fn Search.expand(edit self, index: Int, edit budget: Budget) {
 }
 
 // Queues a visit if it's allowed and could be of use. Returns the next tick that's worth trying.
-fn Search.enter(
-  edit self,
-  node: Int,
-  tick: Int,
-  clashes: Int,
-  previous: Int?,
-  edit budget: Budget,
-) -> Int {
+fn Search.enter(edit self, node: Int, tick: Int, clashes: Int, previous: Int?) -> Int {
   proved require (previous else -1) < @visits.size
-  claim if succeeds { @extends(old self) and identical(@expanded, old @expanded) }
-  claim if succeeds {
-    @visits.size <= old @visits.size + 1 and budget.has_paid(old budget, 0)
-  }
-
-  claim if succeeds and tick < forever {
+  claim @extends(old self) and identical(@expanded, old @expanded)
+  claim @visits.size <= old @visits.size + 1
+  claim if tick < forever {
     tick < result and every at in tick..result { is_covered(@layout, @access, @visits, node, at) }
   }
 
@@ -184,7 +174,7 @@ fn Search.enter(
   stretch = @access.node_at(node, tick)
   if stretch.is_closed { return stretch.until }
 
-  crowd = @traffic.crowd_at(node, tick, edit budget)
+  crowd = @traffic.crowd_at(node, tick)
   until = min(stretch.until, crowd.until)
   visit = Visit { node, tick, until, clashes: clashes + crowd.count, previous }
   if not @is_dominated(visit) {

@@ -7,22 +7,27 @@ import ./timetable { forever }
 
 pub type Traffic {
   pub readonly itineraries: List<Itinerary>,  // A mover that's being planned has an empty one.
-  stays: List<List<Stay>>,                    // For each node.
+  logs: List<NodeLog>,                        // For each node.
 }
 
-// A mover is on a node for the ticks `from..until`, and then on `next`, unless it has parked.
-type Stay { node: Int, from: Int, until: Int, next: Int? }
+// A mover is on a node for the ticks `from..until`, and then on `next`. If it has parked, `until`
+// is forever and `next` is the same node.
+type Stay { node: Int, from: Int, until: Int, next: Int }
+
+// The `from` of each stay at a node, and the `(until, next)` of each. Both lists are sorted, so a
+// binary search counts the movers that have come or gone, however busy the node is.
+type NodeLog { arrivals: List<Int> = [], departures: List<(Int, Int)> = [] }
 
 // This many movers are on a node, and none comes or goes before `until`.
 pub data Crowd { count: Int, until: Int }
 
-// Looking through this many stays takes about as long as a step of a search.
-const stays_per_step = 64
+// Moving this many entries of a log takes about as long as a step of a search.
+const entries_per_step = 256
 
 pub fn Traffic.new(node_count: Size, mover_count: Size) -> Traffic {
   Traffic {
     itineraries: List.filled(mover_count, Itinerary.empty()),
-    stays: List.filled(node_count, List<Stay>()),
+    logs: List.filled(node_count, NodeLog {}),
   }
 }
 
@@ -35,72 +40,86 @@ pub fn Traffic.set_itinerary(edit self, mover: Int, itinerary: Itinerary, edit b
   }
 
   if @itineraries[mover] == itinerary { return }
-  for stay in stays_of(@itineraries[mover]) {
-    at = @stays_at(stay.node, edit budget).find(stay)
-      else panic("a path's stays were added with it")
-    _ = @stays[stay.node].swap_remove(at)
-  }
 
-  for stay in stays_of(itinerary) { @stays[stay.node].push(stay) }
+  // Stays are removed last first and added in order, so that one mover's never move one another.
+  for stay in reverse stays_of(@itineraries[mover]) { @logs[stay.node].remove(stay, edit budget) }
+  for stay in stays_of(itinerary) { @logs[stay.node].add(stay, edit budget) }
   @itineraries[mover] = itinerary
 }
 
-pub fn Traffic.crowd_at(self, node: Int, tick: Int, edit budget: Budget) -> Crowd {
-  claim if succeeds and tick < forever { tick < result.until }
+pub fn Traffic.crowd_at(self, node: Int, tick: Int) -> Crowd {
+  claim tick >= forever or tick < result.until
 
-  var crowd = Crowd { count: 0, until: forever }
-  for stay in @stays_at(node, edit budget) {
-    if stay.until <= tick { continue }
-    is_there = stay.from <= tick
-    crowd.count += Int(is_there)
-    crowd.until = min(crowd.until, if is_there { stay.until } else { stay.from })
-  }
-
-  crowd
+  log = @logs[node]
+  arrived = log.arrived_by(tick)
+  gone = log.gone_by(tick)
+  next_arrival = log.arrivals.get(arrived) else forever
+  next_departure = log.departures.get(gone).map(((until, _)) => until) else forever
+  Crowd { count: arrived - gone, until: min(next_arrival, next_departure) }
 }
 
 // How many movers one would meet head-on by setting off from one node to another at this tick.
-pub fn Traffic.oncoming(self, from: Int, to: Int, tick: Int, edit budget: Budget) -> Int {
-  @stays_at(to, edit budget).count(stay => stay.until == tick + 1 and stay.next == from)
+pub fn Traffic.oncoming(self, from: Int, to: Int, tick: Int) -> Int {
+  departures = @logs[to].departures
+  departures.partition_point(other => other <= (tick + 1, from))
+    - departures.partition_point(other => other < (tick + 1, from))
 }
 
 // Counts the times that a path runs into a mover, however long each one lasts.
-pub fn Traffic.clash_count(self, itinerary: Itinerary, edit budget: Budget) -> Int {
-  claim fails == has_run_out()
-  claim if succeeds { budget.has_paid(old budget, 0) }
-
+pub fn Traffic.clash_count(self, itinerary: Itinerary) -> Int {
   var count = 0
   for stay in stays_of(itinerary) {
-    others = @stays_at(stay.node, edit budget)
-    count += others.count(other => other.from < stay.until and stay.from < other.until)
-
-    if stay.next is some(next) {
-      count += @oncoming(stay.node, next, stay.until - 1, edit budget)
-    }
+    log = @logs[stay.node]
+    count += log.arrived_by(stay.until - 1) - log.gone_by(stay.from)
+    if stay.until < forever { count += @oncoming(stay.node, stay.next, stay.until - 1) }
   }
 
   count
 }
 
-// Pays for looking through a node's stays. There's one for each time that any mover comes to it.
-fn Traffic.stays_at(self, node: Int, edit budget: Budget) -> [Stay] {
-  claim if succeeds { budget.has_paid(old budget, result.size / stays_per_step) }
+fn NodeLog.arrived_by(self, tick: Int) -> Int { @arrivals.partition_point(from => from <= tick) }
 
-  budget.spend(@stays[node].size / stays_per_step)
-  @stays[node]
+fn NodeLog.gone_by(self, tick: Int) -> Int {
+  @departures.partition_point(((until, _)) => until <= tick)
+}
+
+fn NodeLog.add(edit self, stay: Stay, edit budget: Budget) {
+  (arrival, departure) = @pay_to_reach(stay, edit budget)
+  @arrivals.insert(arrival, stay.from)
+  @departures.insert(departure, (stay.until, stay.next))
+}
+
+fn NodeLog.remove(edit self, stay: Stay, edit budget: Budget) {
+  (arrival, departure) = @pay_to_reach(stay, edit budget)
+  _ = @arrivals.remove(arrival - 1)
+  _ = @departures.remove(departure - 1)
+}
+
+// Finds where the entries that come after a stay's begin in each list, and pays for moving them.
+fn NodeLog.pay_to_reach(self, stay: Stay, edit budget: Budget) -> (Int, Int) {
+  claim if succeeds {
+    budget.has_paid(
+      old budget,
+      (@arrivals.size - result.0 + @departures.size - result.1) / entries_per_step,
+    )
+  }
+
+  arrival = @arrived_by(stay.from)
+  departure = @departures.partition_point(other => other <= (stay.until, stay.next))
+  budget.spend((@arrivals.size - arrival + @departures.size - departure) / entries_per_step)
+  (arrival, departure)
 }
 
 fn stays_of(itinerary: Itinerary) -> List<Stay> {
   var stays = List<Stay>(), from = 0
   for index, stop in itinerary.stops {
-    next = itinerary.stops.get(index + 1).map(after => after.node)
-    stays.push(Stay {
-      node: stop.node,
-      from,
-      until: if next is none { forever } else { stop.until },
-      next,
-    })
-
+    stays.push(
+      if itinerary.stops.get(index + 1) is some(after) {
+        Stay { node: stop.node, from, until: stop.until, next: after.node }
+      } else {
+        Stay { node: stop.node, from, until: forever, next: stop.node }
+      }
+    )
     from = stop.until
   }
 
