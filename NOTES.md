@@ -1,33 +1,43 @@
 # Notes
 
 ## Open questions about the spec
-- **May a mover enter a node on the tick that another leaves it?** The spec only forbids sharing a
-  node and swapping, so it may, and three or more movers may all step round a full ring at once.
-  Carts that need a gap between them would need a stricter rule.
-- **When has a mover arrived, if it leaves its goal to let another pass?** When it gets there for
-  the last time. The ticks that it spent there earlier count as travel.
-- **Do edges have lengths?** Each takes one tick, since everyone is on a node at every tick.
-- **How much should the default budget settle?** The spec names conflict-based search and allows
-  `:out_of_budget`, so the small, everyday jams that README.md lists are left undecided. Settling
-  them would take special rules for queues and crossings, or a plan that needn't be the quickest.
-- **Should memory have a limit of its own?** Only the budget limits it, so a caller who passes a huge
-  one can run out. A second limit could give `:out_of_budget` instead, but would refuse some plans.
+- **What does writing out a starting plan cost?** "A step for each mover at each tick, up to its last
+  arrival" is read as the plan's last arrival, since every path of the answer runs that far. So it's
+  the number of movers times the ticks from 0 to that one, which is 14 in the ticket's case 7.
+- **Should a starting plan that's too long for the budget be set aside?** It isn't, and the answer is
+  `:out_of_budget`, even if a shorter plan could have been found. Otherwise a larger budget, which
+  only just covered the starting plan, would raise the total.
 
 ## Rules that must always hold
 1. No two movers are on one node at the same tick, or swap across an edge, even if one has parked.
 2. Every mover goes from its start to its goal along edges, and keeps out of whatever is closed.
-3. No plan has a smaller total arrival time than the one that I'm given.
+3. No plan has a smaller total arrival time than the one that `plan` gives me.
 4. I'm only told "impossible" if no plan exists, and never because the budget ran out.
 5. The checker accepts a plan made elsewhere if it keeps rules 1 and 2, and otherwise names a fault
    that's really in it.
-6. The planner stops when its budget is spent, however hard the problem is.
+6. Both planning calls stop when their budget is spent, however hard the problem is.
+7. No valid plan has a total below the floor that `plan_with_slack` gives me. Its plan is marked close
+   enough exactly when 100 × total ≤ (100 + slack) × floor, so a marked plan is never more than my
+   slack above the best.
+8. The floor is at least the sum of what each mover would need alone, unless I gave a starting plan
+   and the budget is too small to work that sum out.
+9. If my starting plan has a fault, I'm given the checker's fault, whatever the budget. Otherwise I
+   get a plan whose total is no greater, provided that the budget covers writing mine out.
+10. With no starting plan, whatever `plan` settles on a tenth of a budget, `plan_with_slack` settles
+    on the whole of it, as close enough or impossible.
+11. The same request always gives the same answer. A larger budget never loses a plan, its mark or an
+    "impossible", and never raises the total or lowers the floor.
 
 ## Other rules
 - A shared start or goal is `:impossible`, and not a mistake in the problem. It's reported whatever
   the budget.
 - The movers that an obstacle names would be stuck even without the others. A deadlock may name more
   movers than it needs to.
-- A larger budget never changes an answer, and only settles problems that were `:out_of_budget`.
+- A larger budget never changes an answer of `plan`, and only settles problems that were
+  `:out_of_budget`. Nor does it change a plan that's marked close enough, or an obstacle.
+- The two planning calls may name different obstacles for one problem.
+- A mistake in the problem is reported before a fault in the starting plan.
+- Ticks that a starting plan lists after its last arrival cost nothing, and are left out of the answer.
 - Which of several equally quick plans is returned may change between versions.
 - The checker reports one fault. It looks at each path alone, in order, and then for the earliest clash.
   Two movers on one node at a tick come before two that set off head-on at that tick.
