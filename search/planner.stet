@@ -43,41 +43,28 @@ pub fn search(problem: Problem, edit budget: Budget) -> Answer {
     }
   }
 
-  if first_repeat(problem.movers.map(mover => mover.start)) is some((a, b)) {
-    proof twins_are_stuck(problem, a, b)
-    return :impossible(:same_start(a, b))
-  }
-
-  if first_repeat(problem.movers.map(mover => mover.goal)) is some((a, b)) {
-    proof twins_are_stuck(problem, a, b)
-    return :impossible(:same_goal(a, b))
-  }
-
+  if find_twins(problem) is some(obstacle) { return :impossible(obstacle) }
   layout = Layout.new(problem, edit budget)
-  everyone = List.filled_by(problem.movers.size, mover => Int(mover))
-  prove everyone == range_list(0, problem.movers.size) and totals.are_movers(problem, everyone)
-  var fleet = Fleet.new(layout)
-  for mover in 0..problem.movers.size {
-    invariant identical(fleet.layout, layout)
-    invariant every rival: List<List<Int>> {
-      if is_valid_for(problem, rival, everyone) {
-        every planned in 0..mover {
-          totals.size_of(fleet.paths(), planned) <= totals.size_of(rival, planned)
-        }
-      }
-    }
+  search_layout(layout, edit budget)
+}
 
-    prove every rival: List<List<Int>> {
-      if is_valid_for(problem, rival, everyone) { is_rival(problem, rival, [mover], []) }
-    } by {
-      totals.valid_for_fewer(problem, rival, everyone, [mover])
+// The rest of `search`, for a problem in which no two movers share a start or a goal.
+pub fn search_layout(layout: Layout, edit budget: Budget) -> Answer {
+  spec problem = layout.problem
+  claim fails == has_run_out()
+  claim if succeeds and result is :impossible(obstacle) { is_real_obstacle(problem, obstacle) }
+  claim if succeeds and result is :paths(paths) { paths.size == problem.movers.size }
+  claim every rival: List<List<Int>> {
+    if succeeds and result is :paths(paths) and is_valid_plan(problem, rival) {
+      paths.sum(path => path.size) <= rival.sum(path => path.size)
     }
-
-    proposal = fleet.propose([mover], [], edit budget) else return :impossible(:no_route(mover))
-    fleet.follow(proposal.routes, edit budget)
   }
 
-  var groups = Partition.new(problem.movers.size)
+  var fleet = Fleet.new(layout)
+  if plan_alone(edit fleet, edit budget) is some(obstacle) { return :impossible(obstacle) }
+  everyone = List.filled_by(layout.movers.size, mover => Int(mover))
+  prove everyone == range_list(0, problem.movers.size) and totals.are_movers(problem, everyone)
+  var groups = Partition.new(layout.movers.size)
   loop {
     invariant identical(fleet.layout, layout)
     invariant is_least_by_group(problem, groups, fleet.paths(), everyone)
@@ -106,6 +93,58 @@ pub fn search(problem: Problem, edit budget: Budget) -> Answer {
       group,
     )
   }
+}
+
+// Finds two movers that share a start or a goal.
+pub fn find_twins(problem: Problem) -> Obstacle? {
+  claim if result is some(obstacle) { is_real_obstacle(problem, obstacle) }
+
+  if first_repeat(problem.movers.map(mover => mover.start)) is some((a, b)) {
+    proof twins_are_stuck(problem, a, b)
+    return :same_start(a, b)
+  }
+
+  (a, b) = try first_repeat(problem.movers.map(mover => mover.goal))
+  proof twins_are_stuck(problem, a, b)
+  :same_goal(a, b)
+}
+
+// Gives each mover the quickest path that it would have alone, unless one of them has none.
+pub fn plan_alone(edit fleet: Fleet, edit budget: Budget) -> Obstacle? {
+  spec problem = (old fleet).layout.problem
+  spec everyone = range_list(0, problem.movers.size)
+  claim fails == has_run_out()
+  claim identical(fleet.layout, old fleet.layout)
+  claim if succeeds and result is some(obstacle) { is_real_obstacle(problem, obstacle) }
+  claim every rival: List<List<Int>> {
+    if succeeds and result is none and is_valid_for(problem, rival, everyone) {
+      every mover in everyone {
+        totals.size_of(fleet.paths(), mover) <= totals.size_of(rival, mover)
+      }
+    }
+  }
+
+  for mover in 0..fleet.layout.movers.size {
+    invariant identical(fleet.layout, old fleet.layout)
+    invariant every rival: List<List<Int>> {
+      if is_valid_for(problem, rival, everyone) {
+        every planned in 0..mover {
+          totals.size_of(fleet.paths(), planned) <= totals.size_of(rival, planned)
+        }
+      }
+    }
+
+    prove every rival: List<List<Int>> {
+      if is_valid_for(problem, rival, everyone) { is_rival(problem, rival, [mover], []) }
+    } by {
+      totals.valid_for_fewer(problem, rival, everyone, [mover])
+    }
+
+    proposal = fleet.propose([mover], [], edit budget) else return :no_route(mover)
+    fleet.follow(proposal.routes, edit budget)
+  }
+
+  none
 }
 
 // The indexes of two equal nodes, if there are any.
