@@ -20,11 +20,17 @@ pub fn from_paths(take paths: List<List<Int>>, edit budget: Budget) -> Plan {
   }
 
   tick_count = paths.map(path => path.size).max() else 0
-  for edit path in paths {
-    budget.spend(tick_count)
-    path.grow_to(tick_count, path[path.size - 1])
-  }
+  for _ in paths { budget.spend(tick_count) }
+  from_paid_paths(paths)
+}
 
+// The same, for a caller that has already paid a step for each mover at each tick.
+pub fn from_paid_paths(take paths: List<List<Int>>) -> Plan {
+  require paths.all(path => path.size > 0)
+  claim total_arrival(result.paths) + paths.size <= paths.sum(path => path.size)
+
+  tick_count = paths.map(path => path.size).max() else 0
+  for edit path in paths { path.grow_to(tick_count, path[path.size - 1]) }
   Plan { paths }
 }
 

@@ -11,7 +11,10 @@ import ./rules {
   is_valid_plan, is_well_formed, total_arrival, trimmed, trimming_keeps_valid, valid_for_any,
 }
 import ./search/budget { Budget, OutOfBudget, has_run_out }
+import ./search/itinerary { Itinerary }
 import ./search/planner
+import ./search/progress { Progress, is_close_enough }
+import ./search/slack as slack_search
 
 pub type Problem = input.Problem
 pub type Edge = input.Edge
@@ -27,6 +30,17 @@ pub type Obstacle = planner.Obstacle
 
 // `:out_of_budget` says nothing about whether a plan exists. A larger budget may settle it.
 pub type Outcome = planned(Plan) | impossible(Obstacle) | out_of_budget
+
+// How far above the least total a plan's may be, as a percentage.
+pub type Slack = progress.Slack
+
+// No valid plan has a total arrival time below `floor`. The plan is close enough if its own total
+// is within the slack of that, and otherwise it's the best that the budget found.
+pub data RatedPlan { plan: Plan, floor: Int, is_close_enough: Bool }
+
+// Unlike an Outcome's, this plan needn't have the least total. `:out_of_budget` means that there's
+// no valid plan to give yet.
+pub type SlackOutcome = found(RatedPlan) | impossible(Obstacle) | out_of_budget
 
 pub const default_budget = 20_000_000
 
@@ -76,11 +90,7 @@ fn plan_within(problem: Problem, steps: Size) -> Outcome {
     :impossible(obstacle) => return :impossible(obstacle)
   }
 
-  // The search isn't proved to keep the rules, so its answer goes through the checker.
-  if checker.find_fault(problem, made.paths) is some(fault) {
-    panic("the search made an invalid plan: {fault}")
-  }
-
+  check_own_plan(problem, made)
   prove every rival: List<List<Int>> {
     if is_valid_plan(problem, rival) { total_arrival(made.paths) <= total_arrival(rival) }
   } by {
@@ -89,6 +99,59 @@ fn plan_within(problem: Problem, steps: Size) -> Outcome {
   }
 
   :planned(made)
+}
+
+// The searches aren't proved to keep the rules, so their answers go through the checker.
+fn check_own_plan(problem: Problem, made: Plan) {
+  claim is_valid_plan(problem, made.paths)
+
+  if checker.find_fault(problem, made.paths) is some(fault) {
+    panic("the search made an invalid plan: {fault}")
+  }
+}
+
+// Finds a valid plan whose total arrival time is at most `slack` percent above the least, or else
+// the best that it can in `budget` steps of work. A starting plan is in the form that `find_fault`
+// takes. The call fails with its fault if it has one, and otherwise never gives a slower plan.
+pub fn plan_with_slack(
+  problem: Problem,
+  slack: Slack,
+  budget: Size = default_budget,
+  starting_plan: [List<Int>]? = none,
+) -> SlackOutcome fails InvalidProblem | Fault {
+  problem.validate()
+  if starting_plan is some(paths) and checker.find_fault(problem, paths) is some(fault) {
+    fail fault
+  }
+
+  var so_far = Progress.new(slack)
+  obstacle = search_within(problem, budget, starting_plan, edit so_far) catch OutOfBudget(_) {
+    none
+  }
+
+  if obstacle is some(found) { return :impossible(found) }
+  best = so_far.best else return :out_of_budget
+  made = output.from_paid_paths(best.map(itinerary => itinerary.nodes()))
+  check_own_plan(problem, made)
+  :found(RatedPlan {
+    plan: made,
+    floor: Int(so_far.floor),
+    is_close_enough: is_close_enough(made.total_arrival_time(), so_far.floor, slack),
+  })
+}
+
+fn search_within(
+  problem: Problem,
+  steps: Size,
+  starting_plan: [List<Int>]?,
+  edit so_far: Progress,
+) -> Obstacle? {
+  var budget = Budget.new(steps)
+  if starting_plan is some(paths) {
+    so_far.offer(paths.map(path => Itinerary.of(path)), edit budget)
+  }
+
+  slack_search.search(problem, edit so_far, edit budget)
 }
 
 // Checks a plan that was made elsewhere. It returns none if the plan is valid, even if a quicker

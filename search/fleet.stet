@@ -7,7 +7,7 @@ import ../rules { is_valid_for, is_valid_path }
 import ./access { Access, keeps_ban }
 import ./budget { Budget, has_run_out }
 import ./giving_way { Concession, is_kept }
-import ./itinerary { Itinerary, paths_of }
+import ./itinerary { Itinerary, paths_of, total_of }
 import ./joint
 import ./layout { Layout }
 import ./partition { Partition }
@@ -40,6 +40,13 @@ pub fn Fleet.routes(self, movers: [Int]) -> List<Route> {
   claim are_routes_of(result, movers) and agrees_with(result, @paths())
 
   movers.map(mover => Route { mover, itinerary: @traffic.itineraries[mover] })
+}
+
+// The total arrival time of the paths that the movers are on.
+pub fn Fleet.total(self) -> i128 {
+  claim result == @paths().sum(path => path.size) - @paths().size
+
+  total_of(@traffic.itineraries)
 }
 
 // Some movers' nodes at each tick. Only the paths that a fleet is following are ever written out.

@@ -1,6 +1,7 @@
 // A path in which a long wait takes no more room than a short one. The search keeps its paths like
 // this, since it considers many that it never takes, and those may wait for any length of time.
 
+import ../rules { arrival_of }
 import ./budget { Budget, has_run_out }
 
 // A mover is on a node from the end of its previous stop until just before the tick `until`.
@@ -34,6 +35,20 @@ pub fn Itinerary.from_trail(trail: [Stop]) -> Itinerary {
   Itinerary { stops }
 }
 
+// A path's itinerary, up to the tick on which its mover arrives.
+pub fn Itinerary.of(path: [Int]) -> Itinerary {
+  require path.size > 0
+  claim result.path().size == arrival_of(path) + 1
+
+  arrival = path.find_last_where(node => node != path[path.size - 1]).map(tick => tick + 1) else 0
+  var trail: List<Stop> = [Stop { node: path[arrival], until: arrival + 1 }]
+  for tick in reverse 0..arrival {
+    if path[tick] != path[tick + 1] { trail.push(Stop { node: path[tick], until: tick + 1 }) }
+  }
+
+  Itinerary.from_trail(trail)
+}
+
 pub fn Itinerary.tick_count(self) -> Int {
   claim result == @path().size
 
@@ -48,11 +63,25 @@ pub fn Itinerary.write_out(self, edit budget: Budget) -> List<Int> {
   }
 
   budget.spend(@tick_count())
+  @nodes()
+}
+
+// The same, for a caller that has already paid a step for each tick.
+pub fn Itinerary.nodes(self) -> List<Int> {
+  claim result == @path()
+
   var path = List<Int>()
   path.reserve(@tick_count())
   for stop in @stops { path.grow_to(stop.until, stop.node) }
 
   path
+}
+
+// The sum of the ticks on which some movers park.
+pub fn total_of(itineraries: [Itinerary]) -> i128 {
+  claim result == paths_of(itineraries).sum(path => path.size) - itineraries.size
+
+  itineraries.sum(itinerary => i128(itinerary.tick_count()) - 1)
 }
 
 // What `write_out` gives.

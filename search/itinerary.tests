@@ -17,3 +17,8 @@ test "an itinerary has a stop for each stay, and writes out the path that it cam
   expect itinerary.write_out(edit budget) == path and budget.spent == path.size
   expect itinerary.stops.size == path.chunks_by(node => node).size
 }
+
+test "a path's own itinerary ends when its mover arrives" {
+  expect Itinerary.of([4, 4, 5, 4, 4, 4]) == itinerary_of([4, 4, 5, 4])
+  expect Itinerary.of([4, 4, 4]) == itinerary_of([4])
+}

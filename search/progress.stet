@@ -1,0 +1,42 @@
+// What a search with slack has to show for its work, whenever its budget runs out.
+
+import ./budget { Budget }
+import ./itinerary { Itinerary, total_of }
+
+pub type Slack = Int where it >= 0
+
+// Writing out the best plan is paid for as it's found, so it can be given when no steps are left.
+pub type Progress {
+  pub readonly slack: Slack,
+  pub readonly best: List<Itinerary>?,
+  pub readonly floor: i128,
+  total: i128,      // The best plan's.
+  paid_ticks: Int,  // This many ticks of each mover's path have been paid for.
+}
+
+pub fn Progress.new(slack: Slack) -> Progress {
+  Progress { slack, best: none, floor: 0, total: 0, paid_ticks: 0 }
+}
+
+// Keeps a valid plan if it's the best so far. Only the last one kept is ever written out, so it
+// pays just for the ticks that no earlier one had.
+pub fn Progress.offer(edit self, take plan: List<Itinerary>, edit budget: Budget) {
+  total = total_of(plan)
+  if @best is not none and total >= @total { return }
+
+  ticks = max(@paid_ticks, plan.map(itinerary => itinerary.tick_count()).max() else 0)
+  for _ in plan { budget.spend(ticks - @paid_ticks) }
+  @paid_ticks = ticks
+  @total = total
+  @best = plan
+}
+
+pub fn Progress.raise_floor(edit self, floor: i128) { @floor = max(@floor, floor) }
+
+pub fn Progress.is_done(self) -> Bool {
+  @best is not none and is_close_enough(@total, @floor, @slack)
+}
+
+pub fn is_close_enough(total: i128, floor: i128, slack: Slack) -> Bool {
+  100 * total <= (100 + i128(slack)) * floor
+}

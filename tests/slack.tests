@@ -1,0 +1,100 @@
+// Tests of planning with slack, on problems that are small enough to know the least total.
+
+import routes { Closure, Mover, Problem, RatedPlan, Slack, SlackOutcome }
+import ./model { corridor, least_total, small_problem }
+
+fn junction() -> Problem { corridor(3, [1], [(0, 2), (2, 0)]) }
+
+fn slow_start() -> List<List<Int>> { [[0, 0, 0, 1, 3, 1, 2], [2, 2, 2, 2, 1, 0]] }
+
+// An answer's total, floor and mark.
+pub fn rating(outcome: SlackOutcome) -> (Int, Int, Bool) {
+  :found(rated) = outcome else panic("expected a plan")
+  (rated.plan.total_arrival_time(), rated.floor, rated.is_close_enough)
+}
+
+test "two movers pass at a junction" {
+  expect rating(routes.plan_with_slack(junction(), 0)) == (7, 7, true)
+  (_, floor, is_close_enough) = rating(routes.plan_with_slack(junction(), 100))
+  expect is_close_enough and 4 <= floor <= 7
+  expect routes.plan_with_slack(junction(), 0, 0) == :out_of_budget
+}
+
+test "no slack gets two movers past each other in a corridor" {
+  problem = corridor(3, [], [(0, 2), (2, 0)])
+  slack = each(0, 1_000)
+  expect routes.plan_with_slack(problem, slack) == :impossible(:deadlock([0, 1]))
+  expect routes.plan_with_slack(problem, slack, 0) == :out_of_budget
+}
+
+test "what plan settles with no budget at all is settled here too" {
+  expect routes.plan_with_slack(corridor(3, [], [(0, 1), (0, 2)]), 5, 0)
+    == :impossible(:same_start(0, 1))
+  expect rating(routes.plan_with_slack(Problem { node_count: 0, edges: [], movers: [] }, 0, 0))
+    == (0, 0, true)
+}
+
+test "a slow starting plan is improved, or given back if that's all the budget covers" {
+  expect rating(routes.plan_with_slack(junction(), 0, starting_plan: slow_start())) == (7, 7, true)
+  (total, floor, _) = rating(routes.plan_with_slack(junction(), 0, 14, slow_start()))
+  expect total <= 11 and floor <= 7
+  expect routes.plan_with_slack(junction(), 0, 13, slow_start()) == :out_of_budget
+}
+
+test "the ticks after a starting plan's last arrival cost nothing" {
+  padded = slow_start().map(path => path + List.filled(1_000, path[path.size - 1]))
+  expect routes.plan_with_slack(junction(), 0, 14, padded) is :found(rated)
+    and rated.plan.paths == [[0, 0, 0, 1, 3, 1, 2], [2, 2, 2, 2, 1, 0, 0]]
+}
+
+// 11 is 175% above 4.
+test "a starting plan that's close enough is kept, however large the slack" {
+  slack = each(175, Int.max_value())
+  expect rating(routes.plan_with_slack(junction(), slack, starting_plan: slow_start()))
+    == (11, 4, true)
+  expect rating(routes.plan_with_slack(junction(), 174, starting_plan: slow_start())).0 < 11
+}
+
+test "a starting plan's fault is reported whatever the budget" {
+  budget = each(0, routes.default_budget)
+  clash = routes.Clash { first: 0, second: 1, tick: 1, kind: :same_node(1) }
+  expect routes.plan_with_slack(junction(), 0, budget, [
+    [0, 1, 2],
+    [2, 1, 0],
+  ]) fails routes.Fault.clash(clash)
+  expect routes.plan_with_slack(junction(), 0, budget, []) fails :wrong_path_count
+}
+
+test "a mistake in the problem is reported before any fault" {
+  problem = corridor(2, [], [(0, 2)])
+  expect routes.plan_with_slack(problem, 0) fails :mover_off_graph(0)
+  expect routes.plan_with_slack(problem, 0, 0, []) fails :mover_off_graph(0)
+}
+
+fn only(problem: Problem, movers: [Int]) -> Problem {
+  Problem { ..problem, movers: movers.map(mover => problem.movers[mover]) }
+}
+
+// What the model says that the movers would need if each were alone.
+fn total_alone(problem: Problem) -> Int {
+  problem.movers.sum(mover => {
+    least_total(Problem { ..problem, movers: [mover] }) else panic("each mover has a route")
+  })
+}
+
+test "every small problem gets a plan within the slack of the model's, or has none" (seed: u64) {
+  problem = small_problem(seed, each(2, 3, 4))
+  slack = [0, 10, 50, 1_000][Int(seed % 4)]
+  match routes.plan_with_slack(problem, slack, 10_000_000_000) {
+    :found(rated) => {
+      least = least_total(problem) else panic("the model has no plan")
+      expect routes.find_fault(problem, rated.plan.paths) is none
+      expect total_alone(problem) <= rated.floor <= least
+      expect rated.is_close_enough
+        and 100 * rated.plan.total_arrival_time() <= (100 + slack) * least
+    }
+    :impossible(:no_route(mover)) => expect least_total(only(problem, [mover])) is none
+    :impossible(:deadlock(movers)) => expect least_total(only(problem, movers)) is none
+    else => panic("these problems are small, and their starts and goals are distinct")
+  }
+}
