@@ -51,6 +51,10 @@ pub fn Access.new(layout: Layout, mover: Int, bans: [Ban]) -> Access {
   }
 }
 
+pub fn Access.put_off_parking(edit self, tick: Int) {
+  @earliest_parking = max(@earliest_parking, tick)
+}
+
 pub fn Access.node_at(self, node: Int, tick: Int) -> Stretch {
   claim tick >= forever or tick < result.until
   claim if result.is_closed {

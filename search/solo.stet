@@ -1,4 +1,5 @@
 // Finds the path on which one mover parks soonest, and prefers one that's clear of other movers.
+// With those two aims the other way round, it finds the clearest path.
 //
 // This is A* over windows and not ticks, which is known as safe-interval path planning. A window is
 // a run of ticks in which nothing changes at a node. A mover can wait there, so only its earliest
@@ -18,8 +19,19 @@ import ./traffic { Traffic }
 type Visit { node: Int, tick: Int, until: Int, clashes: Int, previous: Int? }
 
 // `estimate` is never later than the mover could really park by way of this visit. `return_tick` is
-// the visit's tick if its window has already been expanded, and otherwise 0.
-type Candidate { estimate: Int, clashes: Int, return_tick: Int, distance: Int, visit: Int }
+// the visit's tick if its window has already been expanded, and otherwise 0. `rank` is its clashes
+// if those come before its time, and otherwise 0.
+type Candidate {
+  rank: Int,
+  estimate: Int,
+  clashes: Int,
+  return_tick: Int,
+  distance: Int,
+  visit: Int,
+}
+
+// The most clashes and the latest arrival that would be of any use.
+pub data Limits { clashes: Int, arrival: Int }
 
 // The earliest tick and the fewest clashes among a window's expanded visits.
 type Best { tick: Int, clashes: Int }
@@ -28,12 +40,14 @@ type Search {
   layout: read Layout,
   access: read Access,
   traffic: read Traffic,
+  puts_clashes_first: Bool = false,
   visits: List<Visit> = [],
   queue: Heap<Candidate> = Heap(),
   expanded: Map<(Int, Int), Best> = Map(),  // By node and `until`.
 }
   claim every index, visit in @visits { (visit.previous else -1) < index }
   claim is_ranked(@layout, @access, @visits, @queue.items())
+  claim @puts_clashes_first or every candidate in @queue.items() { candidate.rank == 0 }
   claim every window, best in @expanded {
     every tick in best.tick..window.1 { reaches(@visits, window.0, tick) }
   }
@@ -64,6 +78,7 @@ pub fn quickest_path(
   _ = search.enter(mover.start, 0, 0, none)
   loop {
     invariant identical(search.layout, layout) and identical(search.access, access)
+    invariant not search.puts_clashes_first
     invariant is_covered(layout, access, search.visits, mover.start, 0)
     invariant search.has_finished_windows()
     invariant every index in 0..search.visits.size {
@@ -94,12 +109,47 @@ pub fn quickest_path(
   }
 }
 
+// Of the paths that run into the traffic least often, returns the one that soonest has its goal to
+// itself, or none if there's no path within the limits. It ends on the tick that the mover arrives.
+pub fn clearest_path(
+  layout: Layout,
+  mover: Int,
+  traffic: Traffic,
+  limits: Limits,
+  edit budget: Budget,
+) -> Itinerary? {
+  claim if succeeds { budget.has_paid(old budget, 0) }
+
+  // The search goes on until the last mover has left the goal, so that it counts those clashes too.
+  goal = layout.movers[mover].goal
+  var access = Access.new(layout, mover, [])
+  access.put_off_parking(traffic.last_departure(goal))
+  var search = Search { layout, access, traffic, puts_clashes_first: true }
+  _ = search.enter(layout.movers[mover].start, 0, 0, none)
+  loop {
+    invariant identical(search.layout, layout) and identical(search.access, access)
+    invariant search.has_finished_windows()
+    decreases (budget.steps_left(), search.queue.size)
+
+    candidate = try search.queue.pop(is_better)
+    if candidate.clashes > limits.clashes { return none }
+    if candidate.estimate > limits.arrival { continue }
+    visit = search.visits[candidate.visit]
+    if visit.node == goal and visit.until > access.earliest_parking {
+      arrival = search.start_of_stay(candidate.visit)
+      return search.trace_back(arrival, search.visits[arrival].tick)
+    }
+
+    if not search.is_dominated(visit) { search.expand(candidate.visit, edit budget) }
+  }
+}
+
 // If the mover can't park until late, all the estimates tie. It then heads for its goal, which may
 // take it into a window by a slow way. Quicker ways in wait until last and go earliest first, or
 // each small gain would have all that lies beyond expanded again.
 fn is_better(a: Candidate, b: Candidate) -> Bool {
-  (a.estimate, a.clashes, a.return_tick, a.distance, a.visit)
-    < (b.estimate, b.clashes, b.return_tick, b.distance, b.visit)
+  (a.rank, a.estimate, a.clashes, a.return_tick, a.distance, a.visit)
+    < (b.rank, b.estimate, b.clashes, b.return_tick, b.distance, b.visit)
 }
 
 fn Search.is_dominated(self, visit: Visit) -> Bool {
@@ -180,14 +230,35 @@ fn Search.enter(edit self, node: Int, tick: Int, clashes: Int, previous: Int?) -
   if not @is_dominated(visit) {
     estimate = max(tick + distance, @access.earliest_parking)
     return_tick = if @expanded.has((node, until)) { tick } else { 0 }
+    rank = if @puts_clashes_first { visit.clashes } else { 0 }
     @queue.push(
-      Candidate { estimate, clashes: visit.clashes, return_tick, distance, visit: @visits.size },
+      Candidate {
+        rank,
+        estimate,
+        clashes: visit.clashes,
+        return_tick,
+        distance,
+        visit: @visits.size,
+      },
       is_better,
     )
     @visits.push(visit)
   }
 
   until
+}
+
+// The visit by which the mover came to the node that this one is on.
+fn Search.start_of_stay(self, index: Int) -> Int {
+  var first = index
+  while @visits[first].previous is some(previous)
+      and @visits[previous].node == @visits[first].node {
+    decreases first
+
+    first = previous
+  }
+
+  first
 }
 
 fn Search.trace_back(self, last: Int, parking: Int) -> Itinerary {

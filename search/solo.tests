@@ -1,6 +1,7 @@
 import random
 import ../checker { find_fault }
-import ../problem { Closure, Edge, Problem }
+import ../clash { first_clash, position }
+import ../problem { Closure, Edge, Place, Problem }
 import ../tests/model { corridor, least_total, locked_floor, small_problem }
 import ./access { Ban }
 import ./budget { OutOfBudget }
@@ -111,5 +112,55 @@ test "a search's steps are in proportion to the traffic, however often it comes 
   others =
     List.filled_by(count, _ => List.filled_by(ticks, _ => Int(rng.below(problem.node_count))))
   path = path_for(problem, steps: 50 * count * ticks, others: others)
+  expect path.map(nodes => nodes.size - 1) == least_total(problem)
+}
+
+fn clearest_for(
+  problem: Problem,
+  others: [List<Int>],
+  limits: Limits = Limits { clashes: 99, arrival: 99 },
+) -> List<Int>? {
+  var budget = Budget.new(1_000_000)
+  layout = Layout.new(problem, edit budget)
+  var traffic = Traffic.new(problem.node_count, others.size)
+  for index, path in others {
+    traffic.set_itinerary(index, itinerary_of(path), edit budget)
+  }
+
+  found = try clearest_path(layout, 0, traffic, limits, edit budget)
+  found.write_out(edit budget)
+}
+
+test "the clearest path steps aside, unless that would arrive too late" {
+  problem = corridor(4, [1], [(0, 3)])
+  others: List<List<Int>> = [[3, 2, 1, 0]]
+  expect clearest_for(problem, [[3, 3, 2, 1, 0]]) == [0, 1, 4, 4, 1, 2, 3]
+  expect clearest_for(problem, others, Limits { clashes: 0, arrival: 5 }) == [0, 1, 4, 1, 2, 3]
+  expect clearest_for(problem, others, Limits { clashes: 1, arrival: 4 }) == [0, 1, 2, 3]
+  expect clearest_for(problem, others, Limits { clashes: 0, arrival: 4 }) is none
+}
+
+test "the clearest path ends on arrival, even if another mover then has to run into it" {
+  problem = Problem { ..corridor(3, [], [(1, 1)]), edges: [] }
+  expect clearest_for(problem, [[0, 0, 0, 1, 2]]) == [1]
+}
+
+// The model is given the other mover as closures.
+test "a path with no clashes is found if there is one, and is as quick as the model's" (seed: u64) {
+  pair = small_problem(seed, 2)
+  other = path_for(Problem { ..pair, movers: [pair.movers[1]] }) else return
+  var problem = Problem { ..pair, movers: [pair.movers[0]] }
+  path = clearest_for(problem, [other], Limits { clashes: 0, arrival: 99 })
+  if path is some(nodes) {
+    expect find_fault(problem, [nodes]) is none and first_clash([nodes, other]) is none
+  }
+
+  for tick, node in other {
+    until: Size? = if tick + 1 < other.size { tick + 1 } else { none }
+    problem.closures.push(Closure { place: :node(node), from: tick, until })
+    back = Place.direction(position(other, tick + 1), node)
+    problem.closures.push(Closure { place: back, from: tick, until: tick + 1 })
+  }
+
   expect path.map(nodes => nodes.size - 1) == least_total(problem)
 }

@@ -1,5 +1,5 @@
-// Where the movers are planning to be. A search uses this only to choose among equally quick paths,
-// so it affects how much work a plan takes, and never its total.
+// Where the movers are planning to be. A search for the least total uses this only to choose among
+// equally quick paths, so it affects how much work that takes, and never the total.
 
 import ./budget { Budget, has_run_out }
 import ./itinerary { Itinerary }
@@ -56,6 +56,11 @@ pub fn Traffic.crowd_at(self, node: Int, tick: Int) -> Crowd {
   next_arrival = log.arrivals.get(arrived) else forever
   next_departure = log.departures.get(gone).map(((until, _)) => until) else forever
   Crowd { count: arrived - gone, until: min(next_arrival, next_departure) }
+}
+
+// Nobody is on a node from this tick on.
+pub fn Traffic.last_departure(self, node: Int) -> Int {
+  @logs[node].departures.last().map(((until, _)) => until) else 0
 }
 
 // How many movers one would meet head-on by setting off from one node to another at this tick.

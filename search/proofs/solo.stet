@@ -94,6 +94,7 @@ spec fn Search.is_queued(self, index: Int) -> Bool {
 spec fn Search.extends(self, earlier: Search) -> Bool {
   identical(@layout, earlier.layout)
     and identical(@access, earlier.access)
+    and @puts_clashes_first == earlier.puts_clashes_first
     and earlier.visits.is_prefix_of(@visits)
     and every index in 0..@visits.size {
       if index >= earlier.visits.size or earlier.is_queued(index) { @is_queued(index) }
