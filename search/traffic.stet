@@ -14,9 +14,10 @@ pub type Traffic {
 // is forever and `next` is the same node.
 type Stay { node: Int, from: Int, until: Int, next: Int }
 
-// The `from` of each stay at a node, and the `(until, next)` of each. Both lists are sorted, so a
-// binary search counts the movers that have come or gone, however busy the node is.
-type NodeLog { arrivals: List<Int> = [], departures: List<(Int, Int)> = [] }
+// The `(from, mover)` of each stay at a node, and the `(until, next)` of each. Both lists are in
+// order of time, so a binary search counts the movers that have come or gone, however busy the node
+// is.
+type NodeLog { arrivals: List<(Int, Int)> = [], departures: List<(Int, Int)> = [] }
 
 // This many movers are on a node, and none comes or goes before `until`.
 pub data Crowd { count: Int, until: Int }
@@ -42,8 +43,11 @@ pub fn Traffic.set_itinerary(edit self, mover: Int, itinerary: Itinerary, edit b
   if @itineraries[mover] == itinerary { return }
 
   // Stays are removed last first and added in order, so that one mover's never move one another.
-  for stay in reverse stays_of(@itineraries[mover]) { @logs[stay.node].remove(stay, edit budget) }
-  for stay in stays_of(itinerary) { @logs[stay.node].add(stay, edit budget) }
+  for stay in reverse stays_of(@itineraries[mover]) {
+    @logs[stay.node].remove(mover, stay, edit budget)
+  }
+
+  for stay in stays_of(itinerary) { @logs[stay.node].add(mover, stay, edit budget) }
   @itineraries[mover] = itinerary
 }
 
@@ -53,7 +57,7 @@ pub fn Traffic.crowd_at(self, node: Int, tick: Int) -> Crowd {
   log = @logs[node]
   arrived = log.arrived_by(tick)
   gone = log.gone_by(tick)
-  next_arrival = log.arrivals.get(arrived) else forever
+  next_arrival = log.arrivals.get(arrived).map(((from, _)) => from) else forever
   next_departure = log.departures.get(gone).map(((until, _)) => until) else forever
   Crowd { count: arrived - gone, until: min(next_arrival, next_departure) }
 }
@@ -82,21 +86,44 @@ pub fn Traffic.clash_count(self, itinerary: Itinerary) -> Int {
   count
 }
 
-fn NodeLog.arrived_by(self, tick: Int) -> Int { @arrivals.partition_point(from => from <= tick) }
+// The movers that a path runs into, once for each time. Those who are on a node when it gets there
+// are taken to be the last that came, which is right unless they clash there with one another.
+pub fn Traffic.movers_met(self, itinerary: Itinerary, edit budget: Budget) -> List<Int> {
+  claim if succeeds { budget.has_paid(old budget, 0) }
+
+  var met = List<Int>()
+  for stay in stays_of(itinerary) {
+    log = @logs[stay.node]
+    overlapping = log.arrivals[log.gone_by(stay.from)..log.arrived_by(stay.until - 1)]
+    budget.spend(1 + overlapping.size)
+    for (_, mover) in overlapping { met.push(mover) }
+    if stay.until < forever and @oncoming(stay.node, stay.next, stay.until - 1) > 0 {
+      ahead = @logs[stay.next]
+      met.push(ahead.arrivals[ahead.arrived_by(stay.until - 1) - 1].1)
+    }
+  }
+
+  met
+}
+
+fn NodeLog.arrived_by(self, tick: Int) -> Int {
+  @arrivals.partition_point(((from, _)) => from <= tick)
+}
 
 fn NodeLog.gone_by(self, tick: Int) -> Int {
   @departures.partition_point(((until, _)) => until <= tick)
 }
 
-fn NodeLog.add(edit self, stay: Stay, edit budget: Budget) {
+fn NodeLog.add(edit self, mover: Int, stay: Stay, edit budget: Budget) {
   (arrival, departure) = @pay_to_reach(stay, edit budget)
-  @arrivals.insert(arrival, stay.from)
+  @arrivals.insert(arrival, (stay.from, mover))
   @departures.insert(departure, (stay.until, stay.next))
 }
 
-fn NodeLog.remove(edit self, stay: Stay, edit budget: Budget) {
+fn NodeLog.remove(edit self, mover: Int, stay: Stay, edit budget: Budget) {
   (arrival, departure) = @pay_to_reach(stay, edit budget)
-  _ = @arrivals.remove(arrival - 1)
+  index = @arrivals[..arrival].find_last_where(((_, other)) => other == mover)
+  _ = @arrivals.remove(index else panic("only a stay that was added is removed"))
   _ = @departures.remove(departure - 1)
 }
 

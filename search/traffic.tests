@@ -62,3 +62,32 @@ test "crowds and oncoming movers are those that the paths have" (paths: List<Pat
     }
   }
 }
+
+test "a path meets just the movers that it clashes with, if those keep clear of one another" (
+  nodes: Path,
+  paths: List<Path>,
+) {
+  var traffic = Traffic.new(4, paths.size), budget = Budget.new(1 << 56)
+  var walks = List<List<Int>>()
+  for path in paths {
+    walk = path.map(node => Int(node))
+    if first_clash(walks + [walk]) is not none { continue }
+    traffic.set_itinerary(walks.size, itinerary_of(walk), edit budget)
+    walks.push(walk)
+  }
+
+  own = nodes.map(node => Int(node))
+  met = traffic.movers_met(itinerary_of(own), edit budget)
+  expect met.size == traffic.clash_count(itinerary_of(own))
+  for mover, walk in walks {
+    expect met.has(mover) == (first_clash([own, walk]) is not none)
+  }
+}
+
+test "of two movers that come to a node together, the one that's left is the one that's met" {
+  var traffic = Traffic.new(1, 2), budget = Budget.new(100)
+  for mover in 0..2 { traffic.set_itinerary(mover, itinerary_of([0]), edit budget) }
+  gone = each(0, 1)
+  traffic.set_itinerary(gone, Itinerary.empty(), edit budget)
+  expect traffic.movers_met(itinerary_of([0]), edit budget) == [1 - gone]
+}
