@@ -25,6 +25,26 @@ pub fn Budget.spend(edit self, steps: Int) fails OutOfBudget {
   @spent += steps
 }
 
+// Lets some work spend up to `steps` of this budget. If it needs more, they're all spent and this
+// returns none. So if it was this budget that ran out, the call fails, and the caller can't go on
+// in a way that depends on the limit.
+pub fn Budget.within<T: Owned>(
+  edit self,
+  steps: Int,
+  work: fn(edit Budget) -> T fails OutOfBudget,
+) -> T? fails OutOfBudget {
+  require steps >= 0
+
+  var portion = Budget.new(min(steps, @limit - @spent))
+  answer = work(edit portion) catch _ {
+    @spend(steps)
+    return none
+  }
+
+  @spend(portion.spent)
+  answer
+}
+
 pub spec fn Budget.steps_left(self) -> Int { @limit - @spent }
 
 // Whether at least this many steps have been spent since an earlier state of the budget.

@@ -7,7 +7,7 @@ import ../rules { is_valid_for, is_valid_path }
 import ./access { Access, keeps_ban }
 import ./budget { Budget, has_run_out }
 import ./giving_way { Concession, is_kept }
-import ./itinerary { Itinerary, paths_of, total_of }
+import ./itinerary { Itinerary, paths_of }
 import ./joint
 import ./layout { Layout }
 import ./partition { Partition }
@@ -16,7 +16,11 @@ import ./timetable { forever }
 import ./totals { are_movers, ends_at_goal, size_of, total_size }
 import ./traffic { Traffic }
 
-pub type Fleet { pub readonly layout: read Layout, traffic: Traffic, pub teams: Partition }
+pub type Fleet {
+  pub readonly layout: read Layout,
+  pub readonly traffic: Traffic,
+  pub teams: Partition,
+}
   claim @traffic.itineraries.size == @layout.movers.size
 
 pub data Route { mover: Int, itinerary: Itinerary }
@@ -40,13 +44,6 @@ pub fn Fleet.routes(self, movers: [Int]) -> List<Route> {
   claim are_routes_of(result, movers) and agrees_with(result, @paths())
 
   movers.map(mover => Route { mover, itinerary: @traffic.itineraries[mover] })
-}
-
-// The total arrival time of the paths that the movers are on.
-pub fn Fleet.total(self) -> i128 {
-  claim result == @paths().sum(path => path.size) - @paths().size
-
-  total_of(@traffic.itineraries)
 }
 
 // Some movers' nodes at each tick. Only the paths that a fleet is following are ever written out.
@@ -133,7 +130,7 @@ pub fn Fleet.try_team(
 }
 
 // Takes a team out of the traffic, so that it doesn't steer round the paths that it's replacing.
-fn Fleet.lift(edit self, team: [Int], edit budget: Budget) -> List<Route> {
+pub fn Fleet.lift(edit self, team: [Int], edit budget: Budget) -> List<Route> {
   claim fails == has_run_out()
   claim if succeeds { budget.has_paid(old budget, 0) }
   claim identical(@layout, old @layout) and identical(@teams, old @teams)

@@ -84,6 +84,11 @@ pub fn total_of(itineraries: [Itinerary]) -> i128 {
   itineraries.sum(itinerary => i128(itinerary.tick_count()) - 1)
 }
 
+// How many ticks the longest of some itineraries has.
+pub fn longest_of(itineraries: [Itinerary]) -> Int {
+  itineraries.map(itinerary => itinerary.tick_count()).max() else 0
+}
+
 // What `write_out` gives.
 pub spec fn Itinerary.path(self) -> [Int] { path_through(@stops) }
 

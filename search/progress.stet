@@ -1,7 +1,7 @@
 // What a search with slack has to show for its work, whenever its budget runs out.
 
 import ./budget { Budget }
-import ./itinerary { Itinerary, total_of }
+import ./itinerary { Itinerary, longest_of, total_of }
 
 pub type Slack = Int where it >= 0
 
@@ -24,7 +24,7 @@ pub fn Progress.offer(edit self, take plan: List<Itinerary>, edit budget: Budget
   total = total_of(plan)
   if @best is not none and total >= @total { return }
 
-  ticks = max(@paid_ticks, plan.map(itinerary => itinerary.tick_count()).max() else 0)
+  ticks = max(@paid_ticks, longest_of(plan))
   for _ in plan { budget.spend(ticks - @paid_ticks) }
   @paid_ticks = ticks
   @total = total

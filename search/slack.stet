@@ -1,30 +1,64 @@
-// The whole search for a plan that's close enough.
+// The whole search for a plan that's close enough. Two searches take turns, which double in length.
+// A draft soon comes to a valid plan, but can't show that it's the best. The planner starts afresh
+// at each turn, and settles the problem once a turn is long enough.
 
 import ../problem { Problem }
 import ./budget { Budget }
+import ./draft { Draft }
 import ./fleet { Fleet }
-import ./itinerary { Itinerary, total_of }
+import ./itinerary { Itinerary, longest_of, total_of }
 import ./layout { Layout }
 import ./planner { Obstacle }
 import ./progress { Progress }
 
 // Works until it has a plan that's close enough, or returns why there's none. If it runs out of
 // budget, `progress` still has what it found. The problem has to be valid.
+//
+// This takes at most ten times the steps of `planner.search`. If that takes n, the last turn is
+// under 2n. So the draft's turns come to under 6n, the planner's earlier ones to under 2n and its
+// last to n, and the draft's horizon adds under n to the cost of writing out.
 pub fn search(problem: Problem, edit progress: Progress, edit budget: Budget) -> Obstacle? {
   if planner.find_twins(problem) is some(obstacle) { return obstacle }
   layout = Layout.new(problem, edit budget)
-  var alone = Fleet.new(layout)
-  if planner.plan_alone(edit alone, edit budget) is some(obstacle) { return obstacle }
-  progress.raise_floor(alone.total())
-  if progress.is_done() { return none }
+  var fleet = Fleet.new(layout)
+  if planner.plan_alone(edit fleet, edit budget) is some(obstacle) { return obstacle }
+  alone = copy fleet.traffic.itineraries
+  progress.raise_floor(total_of(alone))
 
-  match planner.search_layout(layout, edit budget) {
-    :impossible(obstacle) => obstacle
-    :paths(paths) => {
-      quickest = paths.map(path => Itinerary.of(path))
-      progress.offer(quickest, edit budget)
-      progress.raise_floor(total_of(quickest))
-      none
+  var turn = max(budget.spent, 1)
+  while not progress.is_done() {
+    take_drafts_turn(layout, alone, turn, edit progress, edit budget)
+    if progress.is_done() { break }
+    match budget.within(turn, portion => planner.search_layout(layout, edit portion)) {
+      some(:impossible(obstacle)) => return obstacle
+      some(:paths(paths)) => {
+        quickest = paths.map(path => Itinerary.of(path))
+        progress.offer(quickest, edit budget)
+        progress.raise_floor(total_of(quickest))
+        break
+      }
+      none => turn *= 2
     }
   }
+
+  none
+}
+
+fn take_drafts_turn(
+  layout: Layout,
+  alone: [Itinerary],
+  turn: Int,
+  edit progress: Progress,
+  edit budget: Budget,
+) {
+  if progress.best is not none { return }
+
+  // Without a horizon, a mover might avoid a clash by a wait that no budget could write out.
+  horizon = longest_of(alone) - 1 + turn / 2 / max(alone.size, 1)
+  mended = budget.within(turn + turn / 2, portion => {
+    var draft = Draft.new(layout, alone, alone, turn, edit portion)
+    draft.mend(horizon, edit portion)
+  })
+
+  if mended is some(plan) { progress.offer(plan, edit budget) }
 }

@@ -3,7 +3,11 @@
 import random
 import routes { Closure, Edge, Mover, Problem }
 
-fn open_floor(side: Size, take movers: List<Mover>, take closures: List<Closure> = []) -> Problem {
+pub fn open_floor(
+  side: Size,
+  take movers: List<Mover>,
+  take closures: List<Closure> = [],
+) -> Problem {
   var edges = List<Edge>()
   for node in 0..side * side {
     if (node + 1) % side != 0 { edges.push(Edge { from: node, to: node + 1 }) }

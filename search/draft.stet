@@ -1,0 +1,100 @@
+// A plan that's revised a few movers at a time, which is known as large neighborhood search. Each
+// revision plans those movers again, one after another, around everyone else. It's undone unless it
+// leaves the plan at least as good.
+
+import random
+import ./budget { Budget }
+import ./fleet { Fleet, Route }
+import ./itinerary { Itinerary }
+import ./layout { Layout }
+import ./solo { Limits }
+
+// Each path would be valid if its mover were alone. A draft is of no use once a method has run out
+// of budget, since that may leave some movers with no path.
+pub type Draft {
+  fleet: Fleet,
+  alone: [Itinerary],  // Each mover's quickest path.
+  rng: random.Rng,
+}
+
+// This was tuned on the benchmark.
+const largest_group = 8
+
+pub fn Draft.new(
+  layout: Layout,
+  alone: [Itinerary],
+  itineraries: [Itinerary],
+  seed: Int,
+  edit budget: Budget,
+) -> Draft {
+  budget.spend(layout.successors.size + itineraries.sum(itinerary => itinerary.stops.size))
+  var fleet = Fleet.new(layout)
+  for mover, itinerary in itineraries { fleet.follow([Route { mover, itinerary }], edit budget) }
+  Draft { fleet, alone, rng: random.new(seed) }
+}
+
+// Revises the plan until nobody clashes, and returns it. No mover arrives later than `horizon`.
+pub fn Draft.mend(edit self, horizon: Int, edit budget: Budget) -> List<Itinerary> {
+  // One of the two movers in each clash is among the suspects.
+  var suspects = Deque.of(List.filled_by(@alone.size, mover => Int(mover)))
+  var is_suspect = List.filled(@alone.size, true)
+  while suspects.pop_front() is some(mover) {
+    is_suspect[mover] = false
+    if @movers_met(mover, edit budget).is_empty() { continue }
+
+    group = @group_around(mover, edit budget)
+    @revise(group, horizon, edit budget)
+    for member in group {
+      if not replace(edit is_suspect[member], true) { suspects.push_back(member) }
+    }
+  }
+
+  @fleet.traffic.itineraries
+}
+
+// The others that a mover runs into.
+fn Draft.movers_met(self, mover: Int, edit budget: Budget) -> List<Int> {
+  traffic = @fleet.traffic
+  traffic.movers_met(traffic.itineraries[mover], edit budget).filter(other => other != mover)
+}
+
+// Chooses a mover and a few others to plan again. Where it can, it takes one that runs into a
+// member, or that's in the way of a member's quickest path.
+fn Draft.group_around(edit self, mover: Int, edit budget: Budget) -> List<Int> {
+  var group: List<Int> = [mover], nearby = List<Int>()
+  for _ in 0..@rng.between(1, largest_group - 1) {
+    newest = group[group.size - 1]
+    nearby.append(@movers_met(newest, edit budget))
+    nearby.append(@fleet.traffic.movers_met(@alone[newest], edit budget))
+    nearby.retain(other => not group.has(other))
+    group.push_unique(@rng.choice(nearby) else @rng.below(@alone.size))
+  }
+
+  group
+}
+
+// Plans a group again in a random order, and keeps the new paths unless they clash more.
+fn Draft.revise(edit self, group: [Int], horizon: Int, edit budget: Budget) {
+  var before = List<Route>(), clashes = 0
+  for mover in group {
+    before.append(@fleet.lift([mover], edit budget))
+    clashes += @clash_count(before[before.size - 1].itinerary, edit budget)
+  }
+
+  for mover in @rng.sample(group, group.size) {
+    limits = Limits { clashes, arrival: horizon }
+    itinerary = solo.clearest_path(@fleet.layout, mover, @fleet.traffic, limits, edit budget) else {
+      @fleet.follow(before, edit budget)
+      return
+    }
+
+    clashes -= @clash_count(itinerary, edit budget)
+    @fleet.follow([Route { mover, itinerary }], edit budget)
+  }
+}
+
+// This also pays for putting the path into the traffic, or taking it out.
+fn Draft.clash_count(self, itinerary: Itinerary, edit budget: Budget) -> Int {
+  budget.spend(itinerary.stops.size)
+  @fleet.traffic.clash_count(itinerary)
+}

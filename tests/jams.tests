@@ -1,0 +1,67 @@
+// Everyday jams that `plan` doesn't settle on its default budget, and that slack is meant for.
+
+import random
+import routes { Closure, Edge, Mover, Problem }
+import ./floors { open_floor }
+import ./slack { rating }
+
+// Shelves, with aisles that are one cart wide.
+fn warehouse(take movers: List<Mover>) -> Problem {
+  var nodes = Map<(Int, Int), Int>(), edges = List<Edge>()
+  for y in 0..=15 {
+    for x in 0..=33 {
+      if x % 11 == 0 or y % 3 == 0 { nodes[(x, y)] = nodes.size }
+    }
+  }
+
+  for (x, y), from in nodes {
+    for next in [(x + 1, y), (x, y + 1)] {
+      if nodes.get(next) is some(to) { edges.push(Edge { from, to }) }
+    }
+  }
+
+  Problem { node_count: nodes.size, edges, movers }
+}
+
+fn busy_warehouse() -> Problem {
+  warehouse(List.filled_by(30, i => Mover { start: 37 * i % 244, goal: (101 * i + 50) % 244 }))
+}
+
+fn queue_at_door() -> Problem {
+  Problem {
+    node_count: 21,
+    edges: List.filled_by(20, i => Edge { from: 10, to: if i < 10 { i } else { i + 1 } }),
+    movers: List.filled_by(10, i => Mover { start: i, goal: i + 11 }),
+    closures: [Closure { place: :node(10), until: 30 }],
+  }
+}
+
+test "two movers cross an open floor within 1% of the best" {
+  movers: List<Mover> = [
+    Mover { start: 40, goal: 38 * 40 + 39 },
+    Mover { start: 1, goal: 39 * 40 + 38 },
+  ]
+
+  (total, floor, is_close_enough) = rating(routes.plan_with_slack(open_floor(40, movers), 1))
+  expect is_close_enough and 152 <= floor <= 153 <= total <= 154
+}
+
+test "ten movers queue at a door within 15% of the best" {
+  (_, floor, is_close_enough) = rating(routes.plan_with_slack(queue_at_door(), 15))
+  expect is_close_enough and 310 <= floor <= 355
+}
+
+test "thirty carts cross a warehouse within 50% of the best" {
+  (_, floor, is_close_enough) = rating(routes.plan_with_slack(busy_warehouse(), 50))
+  expect is_close_enough and 540 <= floor <= 693
+}
+
+// A plan that's found with any slack is found with every other, and is then only improved.
+test "thirty carts that are placed at random in a warehouse get a plan" {
+  var rng = random.new(each(0..20))
+  nodes = List.filled_by(244, node => Int(node))
+  starts = rng.sample(nodes, 30)
+  goals = rng.sample(nodes, 30)
+  movers = List.filled_by(30, i => Mover { start: starts[i], goal: goals[i] })
+  expect routes.plan_with_slack(warehouse(movers), 1_000) is :found(_)
+}
