@@ -7,7 +7,9 @@ import ./budget { Budget }
 import ./fleet { Fleet, Route }
 import ./itinerary { Itinerary }
 import ./layout { Layout }
+import ./progress { Progress }
 import ./solo { Limits }
+import ./timetable { forever }
 
 // Each path would be valid if its mover were alone. A draft is of no use once a method has run out
 // of budget, since that may leave some movers with no path.
@@ -20,6 +22,9 @@ pub type Draft {
 // This was tuned on the benchmark.
 const largest_group = 8
 
+// Copying this many stops takes about as long as a step of a search.
+const stops_per_step = 64
+
 pub fn Draft.new(
   layout: Layout,
   alone: [Itinerary],
@@ -27,7 +32,9 @@ pub fn Draft.new(
   seed: Int,
   edit budget: Budget,
 ) -> Draft {
-  budget.spend(layout.successors.size + itineraries.sum(itinerary => itinerary.stops.size))
+  from layout, alone
+
+  budget.spend(layout.successors.size + stop_count(itineraries))
   var fleet = Fleet.new(layout)
   for mover, itinerary in itineraries { fleet.follow([Route { mover, itinerary }], edit budget) }
   Draft { fleet, alone, rng: random.new(seed) }
@@ -52,6 +59,25 @@ pub fn Draft.mend(edit self, horizon: Int, edit budget: Budget) -> List<Itinerar
   @fleet.traffic.itineraries
 }
 
+// Revises a valid plan, and offers each quicker one, until one is close enough.
+pub fn Draft.improve(edit self, edit progress: Progress, edit budget: Budget) {
+  while not progress.is_done() {
+    group = @group_around(@rng.below(@alone.size), edit budget)
+    delay = @delay_of(group)
+    @revise(group, forever, edit budget)
+    if @delay_of(group) < delay {
+      plan = @fleet.traffic.itineraries
+      budget.spend(plan.size + stop_count(plan) / stops_per_step)
+      progress.offer(plan, edit budget)
+    }
+  }
+}
+
+// How much later some movers arrive in all than they would alone.
+fn Draft.delay_of(self, movers: [Int]) -> Int {
+  movers.sum(mover => @fleet.traffic.itineraries[mover].tick_count() - @alone[mover].tick_count())
+}
+
 // The others that a mover runs into.
 fn Draft.movers_met(self, mover: Int, edit budget: Budget) -> List<Int> {
   traffic = @fleet.traffic
@@ -73,16 +99,19 @@ fn Draft.group_around(edit self, mover: Int, edit budget: Budget) -> List<Int> {
   group
 }
 
-// Plans a group again in a random order, and keeps the new paths unless they clash more.
+// Plans a group again in a random order, and keeps the new paths unless they clash more. If the
+// old ones didn't clash at all, the new ones mustn't be slower either.
 fn Draft.revise(edit self, group: [Int], horizon: Int, edit budget: Budget) {
-  var before = List<Route>(), clashes = 0
+  var before = List<Route>(), clashes = 0, delay = @delay_of(group)
   for mover in group {
     before.append(@fleet.lift([mover], edit budget))
     clashes += @clash_count(before[before.size - 1].itinerary, edit budget)
   }
 
+  was_clear = clashes == 0
   for mover in @rng.sample(group, group.size) {
-    limits = Limits { clashes, arrival: horizon }
+    arrival = if was_clear { @alone[mover].tick_count() - 1 + delay } else { horizon }
+    limits = Limits { clashes, arrival }
     itinerary = solo.clearest_path(@fleet.layout, mover, @fleet.traffic, limits, edit budget) else {
       @fleet.follow(before, edit budget)
       return
@@ -90,6 +119,7 @@ fn Draft.revise(edit self, group: [Int], horizon: Int, edit budget: Budget) {
 
     clashes -= @clash_count(itinerary, edit budget)
     @fleet.follow([Route { mover, itinerary }], edit budget)
+    delay -= @delay_of([mover])
   }
 }
 
@@ -97,4 +127,8 @@ fn Draft.revise(edit self, group: [Int], horizon: Int, edit budget: Budget) {
 fn Draft.clash_count(self, itinerary: Itinerary, edit budget: Budget) -> Int {
   budget.spend(itinerary.stops.size)
   @fleet.traffic.clash_count(itinerary)
+}
+
+fn stop_count(itineraries: [Itinerary]) -> Int {
+  itineraries.sum(itinerary => itinerary.stops.size)
 }

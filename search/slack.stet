@@ -51,14 +51,23 @@ fn take_drafts_turn(
   edit progress: Progress,
   edit budget: Budget,
 ) {
-  if progress.best is not none { return }
+  steps = turn + turn / 2
+  end = budget.spent + steps
+  if progress.best is none {
+    // Without a horizon, a mover might avoid a clash by a wait that no budget could write out.
+    horizon = longest_of(alone) - 1 + turn / 2 / max(alone.size, 1)
+    mended = budget.within(steps, portion => {
+      var draft = Draft.new(layout, alone, alone, turn, edit portion)
+      draft.mend(horizon, edit portion)
+    })
 
-  // Without a horizon, a mover might avoid a clash by a wait that no budget could write out.
-  horizon = longest_of(alone) - 1 + turn / 2 / max(alone.size, 1)
-  mended = budget.within(turn + turn / 2, portion => {
-    var draft = Draft.new(layout, alone, alone, turn, edit portion)
-    draft.mend(horizon, edit portion)
+    progress.offer(mended else return, edit budget)
+  }
+
+  if progress.is_done() or budget.spent >= end { return }
+  _ = budget.within(end - budget.spent, portion => {
+    best = progress.best else panic("there's a plan by now")
+    var draft = Draft.new(layout, alone, best, turn, edit portion)
+    draft.improve(edit progress, edit portion)
   })
-
-  if mended is some(plan) { progress.offer(plan, edit budget) }
 }

@@ -65,3 +65,27 @@ test "thirty carts that are placed at random in a warehouse get a plan" {
   movers = List.filled_by(30, i => Mover { start: starts[i], goal: goals[i] })
   expect routes.plan_with_slack(warehouse(movers), 1_000) is :found(_)
 }
+
+test "with no slack, a queue gets its best plan, which is marked only if that's known" {
+  set_time_limit(120s)
+  (total, floor, is_close_enough) = rating(routes.plan_with_slack(queue_at_door(), 0))
+  expect total == 355 and is_close_enough == (floor == 355)
+}
+
+test "with no slack, a warehouse's first plan is improved" {
+  set_time_limit(120s)
+  (total, _, _) = rating(routes.plan_with_slack(busy_warehouse(), 0))
+  (first_total, _, _) = rating(routes.plan_with_slack(busy_warehouse(), 1_000))
+  expect total <= 750 and total < first_total
+}
+
+test "plan is still out of budget in that warehouse" {
+  set_time_limit(120s)
+  expect routes.plan(busy_warehouse()) == :out_of_budget
+}
+
+test "an earlier answer can be improved further" {
+  :found(first) = routes.plan_with_slack(busy_warehouse(), 1_000) else panic("expected a plan")
+  (total, floor, _) = rating(routes.plan_with_slack(busy_warehouse(), 0, 500_000, first.plan.paths))
+  expect total < first.plan.total_arrival_time() and floor >= 540
+}
