@@ -42,8 +42,15 @@ pub fn Draft.new(
 
 // Revises the plan until nobody clashes, and returns it. No mover arrives later than `horizon`.
 pub fn Draft.mend(edit self, horizon: Int, edit budget: Budget) -> List<Itinerary> {
+  // At first, all who clash are planned again. Those who reach a closed door first go first, since
+  // a long queue would seldom fall into that order by chance.
+  everyone = List.filled_by(@alone.size, mover => Int(mover))
+  var clashing = everyone.filter(mover => not @movers_met(mover, edit budget).is_empty())
+  @rng.shuffle(edit clashing)
+  @revise(clashing.sorted_by(mover => -@wait_of(mover)), horizon, edit budget)
+
   // One of the two movers in each clash is among the suspects.
-  var suspects = Deque.of(List.filled_by(@alone.size, mover => Int(mover)))
+  var suspects = Deque.of(everyone)
   var is_suspect = List.filled(@alone.size, true)
   while suspects.pop_front() is some(mover) {
     is_suspect[mover] = false
@@ -84,8 +91,8 @@ fn Draft.movers_met(self, mover: Int, edit budget: Budget) -> List<Int> {
   traffic.movers_met(traffic.itineraries[mover], edit budget).filter(other => other != mover)
 }
 
-// Chooses a mover and a few others to plan again. Where it can, it takes one that runs into a
-// member, or that's in the way of a member's quickest path.
+// Chooses a mover and a few others to plan again, in a random order. Where it can, it takes one
+// that runs into a member, or that's in the way of a member's quickest path.
 fn Draft.group_around(edit self, mover: Int, edit budget: Budget) -> List<Int> {
   var group: List<Int> = [mover], nearby = List<Int>()
   for _ in 0..@rng.between(1, largest_group - 1) {
@@ -96,10 +103,18 @@ fn Draft.group_around(edit self, mover: Int, edit budget: Budget) -> List<Int> {
     group.push_unique(@rng.choice(nearby) else @rng.below(@alone.size))
   }
 
+  @rng.shuffle(edit group)
   group
 }
 
-// Plans a group again in a random order, and keeps the new paths unless they clash more. If the
+// How long closures would hold a mover up if it were alone.
+fn Draft.wait_of(self, mover: Int) -> Int {
+  moves =
+    @fleet.layout.distance(mover, @fleet.layout.movers[mover].start) else panic("it has a path")
+  @alone[mover].tick_count() - 1 - moves
+}
+
+// Plans a group again in the order given, and keeps the new paths unless they clash more. If the
 // old ones didn't clash at all, the new ones mustn't be slower either.
 fn Draft.revise(edit self, group: [Int], horizon: Int, edit budget: Budget) {
   var before = List<Route>(), clashes = 0, delay = @delay_of(group)
@@ -109,7 +124,7 @@ fn Draft.revise(edit self, group: [Int], horizon: Int, edit budget: Budget) {
   }
 
   was_clear = clashes == 0
-  for mover in @rng.sample(group, group.size) {
+  for mover in group {
     arrival = if was_clear { @alone[mover].tick_count() - 1 + delay } else { horizon }
     limits = Limits { clashes, arrival }
     itinerary = solo.clearest_path(@fleet.layout, mover, @fleet.traffic, limits, edit budget) else {
@@ -119,7 +134,7 @@ fn Draft.revise(edit self, group: [Int], horizon: Int, edit budget: Budget) {
 
     clashes -= @clash_count(itinerary, edit budget)
     @fleet.follow([Route { mover, itinerary }], edit budget)
-    delay -= @delay_of([mover])
+    if was_clear { delay -= @delay_of([mover]) }
   }
 }
 

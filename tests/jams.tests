@@ -3,6 +3,7 @@
 import random
 import routes { Closure, Edge, Mover, Problem }
 import ./floors { open_floor }
+import ./model { corridor }
 import ./slack { rating }
 
 // Shelves, with aisles that are one cart wide.
@@ -88,4 +89,14 @@ test "an earlier answer can be improved further" {
   :found(first) = routes.plan_with_slack(busy_warehouse(), 1_000) else panic("expected a plan")
   (total, floor, _) = rating(routes.plan_with_slack(busy_warehouse(), 0, 500_000, first.plan.paths))
   expect total < first.plan.total_arrival_time() and floor >= 540
+}
+
+// The first is through the door at tick 101, and each of the others a tick after the one in front.
+test "twenty movers that are held up in single file go through in order" {
+  var rng = random.new(each(0..3))
+  trips = rng.sample(List.filled_by(20, i => (Int(i), i + 40)), 20)
+  closures: List<Closure> = [Closure { place: :edge(29, 30), until: 100 }]
+  (total, _, _) =
+    rating(routes.plan_with_slack(Problem { ..corridor(60, [], trips), closures }, 10))
+  expect total == 20 * 130
 }
