@@ -1,11 +1,14 @@
 // A plan that's revised a few movers at a time, which is known as large neighborhood search. Each
 // revision plans those movers again, one after another, around everyone else. It's undone unless it
 // leaves the plan at least as good.
+//
+// That can't untie movers of whom none can simply go first, so a mover that goes on clashing is
+// planned as a team with those in its way.
 
 import random
 import ./budget { Budget }
 import ./fleet { Fleet, Route }
-import ./itinerary { Itinerary }
+import ./itinerary { Itinerary, longest_of }
 import ./layout { Layout }
 import ./progress { Progress }
 import ./solo { Limits }
@@ -19,8 +22,17 @@ pub type Draft {
   rng: random.Rng,
 }
 
-// This was tuned on the benchmark.
+// The movers that are stuck have no plan even without the others.
+pub type Mended = plan(List<Itinerary>) | stuck(List<Int>)
+
+// How many revisions around a mover have failed in a row, and the steps that all of them have
+// taken.
+type Effort { failures: Int = 0, steps: Int = 0 }
+
+// These were tuned on the benchmark.
 const largest_group = 8
+const largest_team = 4
+const failures_before_team = 3
 
 // Copying this many stops takes about as long as a step of a search.
 const stops_per_step = 64
@@ -41,29 +53,49 @@ pub fn Draft.new(
 }
 
 // Revises the plan until nobody clashes, and returns it. No mover arrives later than `horizon`.
-pub fn Draft.mend(edit self, horizon: Int, edit budget: Budget) -> List<Itinerary> {
+pub fn Draft.mend(edit self, horizon: Int, edit budget: Budget) -> Mended {
   // At first, all who clash are planned again. Those who reach a closed door first go first, since
   // a long queue would seldom fall into that order by chance.
   everyone = List.filled_by(@alone.size, mover => Int(mover))
   var clashing = everyone.filter(mover => not @movers_met(mover, edit budget).is_empty())
   @rng.shuffle(edit clashing)
-  @revise(clashing.sorted_by(mover => -@wait_of(mover)), horizon, edit budget)
+  _ = @revise(clashing.sorted_by(mover => -@wait_of(mover)), horizon, edit budget)
 
   // One of the two movers in each clash is among the suspects.
   var suspects = Deque.of(everyone)
   var is_suspect = List.filled(@alone.size, true)
+  var efforts = List.filled(@alone.size, Effort {})
   while suspects.pop_front() is some(mover) {
     is_suspect[mover] = false
     if @movers_met(mover, edit budget).is_empty() { continue }
 
-    group = @group_around(mover, edit budget)
-    @revise(group, horizon, edit budget)
+    var group = List<Int>()
+    if efforts[mover].failures < failures_before_team {
+      spent_before = budget.spent
+      group = @group_around(mover, edit budget)
+      if @revise(group, horizon, edit budget) {
+        for member in group { efforts[member].failures = 0 }
+      } else {
+        efforts[mover].failures += 1
+      }
+
+      efforts[mover].steps += budget.spent - spent_before
+    } else {
+      size = @rng.between(2, largest_team)
+      group = @movers_near(mover, size, edit budget).sorted()
+      if not @plan_as_team(group, efforts[mover].steps, horizon, edit budget) {
+        return :stuck(group)
+      }
+
+      efforts[mover].failures = 0
+    }
+
     for member in group {
       if not replace(edit is_suspect[member], true) { suspects.push_back(member) }
     }
   }
 
-  @fleet.traffic.itineraries
+  :plan(@fleet.traffic.itineraries)
 }
 
 // Revises a valid plan, and offers each quicker one, until one is close enough.
@@ -71,7 +103,7 @@ pub fn Draft.improve(edit self, edit progress: Progress, edit budget: Budget) {
   while not progress.is_done() {
     group = @group_around(@rng.below(@alone.size), edit budget)
     delay = @delay_of(group)
-    @revise(group, forever, edit budget)
+    _ = @revise(group, forever, edit budget)
     if @delay_of(group) < delay {
       plan = @fleet.traffic.itineraries
       budget.spend(plan.size + stop_count(plan) / stops_per_step)
@@ -91,20 +123,28 @@ fn Draft.movers_met(self, mover: Int, edit budget: Budget) -> List<Int> {
   traffic.movers_met(traffic.itineraries[mover], edit budget).filter(other => other != mover)
 }
 
-// Chooses a mover and a few others to plan again, in a random order. Where it can, it takes one
-// that runs into a member, or that's in the way of a member's quickest path.
+// Chooses a mover and a few others to plan again, in a random order.
 fn Draft.group_around(edit self, mover: Int, edit budget: Budget) -> List<Int> {
-  var group: List<Int> = [mover], nearby = List<Int>()
-  for _ in 0..@rng.between(1, largest_group - 1) {
-    newest = group[group.size - 1]
-    nearby.append(@movers_met(newest, edit budget))
-    nearby.append(@fleet.traffic.movers_met(@alone[newest], edit budget))
-    nearby.retain(other => not group.has(other))
-    group.push_unique(@rng.choice(nearby) else @rng.below(@alone.size))
-  }
-
+  size = @rng.between(2, largest_group)
+  var group = @movers_near(mover, size, edit budget)
+  for _ in group.size..size { group.push_unique(@rng.below(@alone.size)) }
   @rng.shuffle(edit group)
   group
+}
+
+// Chooses up to `size` movers, starting with this one. Each of the others runs into one that was
+// chosen before it, or is in the way of its quickest path.
+fn Draft.movers_near(edit self, mover: Int, size: Int, edit budget: Budget) -> List<Int> {
+  var chosen: List<Int> = [mover], nearby = List<Int>()
+  for _ in 1..size {
+    newest = chosen[chosen.size - 1]
+    nearby.append(@movers_met(newest, edit budget))
+    nearby.append(@fleet.traffic.movers_met(@alone[newest], edit budget))
+    nearby.retain(other => not chosen.has(other))
+    chosen.push(@rng.choice(nearby) else break)
+  }
+
+  chosen
 }
 
 // How long closures would hold a mover up if it were alone.
@@ -115,8 +155,9 @@ fn Draft.wait_of(self, mover: Int) -> Int {
 }
 
 // Plans a group again in the order given, and keeps the new paths unless they clash more. If the
-// old ones didn't clash at all, the new ones mustn't be slower either.
-fn Draft.revise(edit self, group: [Int], horizon: Int, edit budget: Budget) {
+// old ones didn't clash at all, the new ones mustn't be slower either. Returns whether there are
+// now fewer clashes.
+fn Draft.revise(edit self, group: [Int], horizon: Int, edit budget: Budget) -> Bool {
   var before = List<Route>(), clashes = 0, delay = @delay_of(group)
   for mover in group {
     before.append(@fleet.lift([mover], edit budget))
@@ -129,13 +170,34 @@ fn Draft.revise(edit self, group: [Int], horizon: Int, edit budget: Budget) {
     limits = Limits { clashes, arrival }
     itinerary = solo.clearest_path(@fleet.layout, mover, @fleet.traffic, limits, edit budget) else {
       @fleet.follow(before, edit budget)
-      return
+      return false
     }
 
     clashes -= @clash_count(itinerary, edit budget)
     @fleet.follow([Route { mover, itinerary }], edit budget)
     if was_clear { delay -= @delay_of([mover]) }
   }
+
+  clashes > 0
+}
+
+// Gives a team the paths that it would take if it were alone, if about `allowance` steps find them.
+// Those may run into others, which is mended later. Returns false if the team has no paths at all.
+fn Draft.plan_as_team(
+  edit self,
+  team: [Int],
+  allowance: Int,
+  horizon: Int,
+  edit budget: Budget,
+) -> Bool {
+  verdict = @fleet.try_team(team, allowance, edit budget)
+  if verdict is :paths(found) and longest_of(found) - 1 <= horizon {
+    for member, mover in team {
+      @fleet.follow([Route { mover, itinerary: found[member] }], edit budget)
+    }
+  }
+
+  verdict is not :no_paths
 }
 
 // This also pays for putting the path into the traffic, or taking it out.

@@ -27,7 +27,10 @@ pub fn search(problem: Problem, edit progress: Progress, edit budget: Budget) ->
 
   var turn = max(budget.spent, 1)
   while not progress.is_done() {
-    take_drafts_turn(layout, alone, turn, edit progress, edit budget)
+    if take_drafts_turn(layout, alone, turn, edit progress, edit budget) is some(stuck) {
+      return :deadlock(stuck)
+    }
+
     if progress.is_done() { break }
     match budget.within(turn, portion => planner.search_layout(layout, edit portion)) {
       some(:impossible(obstacle)) => return obstacle
@@ -44,13 +47,15 @@ pub fn search(problem: Problem, edit progress: Progress, edit budget: Budget) ->
   none
 }
 
+// Mends a draft if there's no plan yet, and improves the best one with the steps that are left.
+// Returns some movers if it finds that they're stuck.
 fn take_drafts_turn(
   layout: Layout,
   alone: [Itinerary],
   turn: Int,
   edit progress: Progress,
   edit budget: Budget,
-) {
+) -> List<Int>? {
   steps = turn + turn / 2
   end = budget.spent + steps
   if progress.best is none {
@@ -61,13 +66,18 @@ fn take_drafts_turn(
       draft.mend(horizon, edit portion)
     })
 
-    progress.offer(mended else return, edit budget)
+    match take (try mended) {
+      :plan(plan) => progress.offer(plan, edit budget)
+      :stuck(movers) => return movers
+    }
   }
 
-  if progress.is_done() or budget.spent >= end { return }
+  if progress.is_done() or budget.spent >= end { return none }
   _ = budget.within(end - budget.spent, portion => {
     best = progress.best else panic("there's a plan by now")
     var draft = Draft.new(layout, alone, best, turn, edit portion)
     draft.improve(edit progress, edit portion)
   })
+
+  none
 }

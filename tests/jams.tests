@@ -100,3 +100,36 @@ test "twenty movers that are held up in single file go through in order" {
     rating(routes.plan_with_slack(Problem { ..corridor(60, [], trips), closures }, 10))
   expect total == 20 * 130
 }
+
+// The busy warehouse, with a small problem apart from it.
+fn warehouse_beside(small: Problem) -> Problem {
+  var problem = busy_warehouse()
+  shift = problem.node_count
+  problem.node_count += small.node_count
+  for edge in small.edges {
+    problem.edges.push(Edge { from: edge.from + shift, to: edge.to + shift })
+  }
+
+  for mover in small.movers {
+    problem.movers.push(Mover { start: mover.start + shift, goal: mover.goal + shift })
+  }
+
+  problem
+}
+
+test "a warehouse gets a plan though neither mover at a junction can simply go first" {
+  problem = warehouse_beside(corridor(3, [1], [(0, 2), (2, 0)]))
+  (_, floor, is_close_enough) = rating(routes.plan_with_slack(problem, 50))
+  expect is_close_enough and 544 <= floor <= 700
+}
+
+test "two carts come out of a dead end into a busy aisle to change places" {
+  var problem = warehouse_beside(corridor(4, [], [(0, 3), (3, 0)]))
+  problem.edges.push(Edge { from: 16, to: 244 })
+  expect routes.plan_with_slack(problem, 50) is :found(rated) and rated.is_close_enough
+}
+
+test "a deadlock is found beside a jam that's too hard to settle" {
+  problem = warehouse_beside(corridor(5, [], [(0, 4), (4, 0)]))
+  expect routes.plan_with_slack(problem, 0, 1_000_000) == :impossible(:deadlock([30, 31]))
+}
