@@ -91,3 +91,18 @@ test "of two movers that come to a node together, the one that's left is the one
   traffic.set_itinerary(gone, Itinerary.empty(), edit budget)
   expect traffic.movers_met(itinerary_of([0]), edit budget) == [1 - gone]
 }
+
+// A draft relies on this to know that it's valid.
+test "a mover in any traffic meets another exactly when it clashes with one" (paths: List<Path>) {
+  var traffic = Traffic.new(4, paths.size), budget = Budget.new(1 << 56)
+  walks = paths.first_items(4).map(path => path.map(node => Int(node)))
+  for mover, walk in walks {
+    traffic.set_itinerary(mover, itinerary_of(walk), edit budget)
+  }
+
+  for mover, walk in walks {
+    others = walks[..mover] + walks[mover + 1..]
+    expect traffic.movers_met(itinerary_of(walk), edit budget).any(met => met != mover)
+      == others.any(other => first_clash([walk, other]) is not none)
+  }
+}

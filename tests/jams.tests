@@ -24,7 +24,7 @@ fn warehouse(take movers: List<Mover>) -> Problem {
   Problem { node_count: nodes.size, edges, movers }
 }
 
-fn busy_warehouse() -> Problem {
+pub fn busy_warehouse() -> Problem {
   warehouse(List.filled_by(30, i => Mover { start: 37 * i % 244, goal: (101 * i + 50) % 244 }))
 }
 

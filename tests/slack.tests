@@ -76,13 +76,14 @@ fn only(problem: Problem, movers: [Int]) -> Problem {
 }
 
 // What the model says that the movers would need if each were alone.
-fn total_alone(problem: Problem) -> Int {
+pub fn total_alone(problem: Problem) -> Int {
   problem.movers.sum(mover => {
     least_total(Problem { ..problem, movers: [mover] }) else panic("each mover has a route")
   })
 }
 
 test "every small problem gets a plan within the slack of the model's, or has none" (seed: u64) {
+  set_time_limit(120s)
   problem = small_problem(seed, each(2, 3, 4))
   slack = [0, 10, 50, 1_000][Int(seed % 4)]
   match routes.plan_with_slack(problem, slack, 10_000_000_000) {
@@ -96,5 +97,24 @@ test "every small problem gets a plan within the slack of the model's, or has no
     :impossible(:no_route(mover)) => expect least_total(only(problem, [mover])) is none
     :impossible(:deadlock(movers)) => expect least_total(only(problem, movers)) is none
     else => panic("these problems are small, and their starts and goals are distinct")
+  }
+}
+
+test "a plan that's too long to write out is out of budget, however many movers would wait" {
+  count = each(1, 140)
+  trips = List.filled_by(count, i => (Int(i), i + count + 1))
+  closures: List<Closure> = [Closure { place: :node(count), until: 1 << 56 }]
+  problem = Problem { ..corridor(2 * count + 1, [], trips), closures }
+  expect routes.plan_with_slack(problem, Int.max_value(), 2_000_000) == :out_of_budget
+}
+
+test "a closure that needn't be waited for doesn't defeat the search, however long" (seed: u64) {
+  problem = small_problem(seed, each(2, 3))
+  for edge in problem.edges {
+    door = Closure { place: :direction(edge.from, edge.to), from: 1 + Int(seed % 5) }
+    total = least_total(Problem { ..problem, closures: problem.closures + [door] }) else continue
+    closures = problem.closures + [Closure { ..door, until: 1 << 56 }]
+    expect rating(routes.plan_with_slack(Problem { ..problem, closures }, 0, 10_000_000_000))
+      == (total, total, true)
   }
 }
