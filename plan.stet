@@ -20,7 +20,12 @@ pub fn from_paths(take paths: List<List<Int>>, edit budget: Budget) -> Plan {
   }
 
   tick_count = paths.map(path => path.size).max() else 0
-  for _ in paths { budget.spend(tick_count) }
+  for done, _ in paths {
+    invariant budget.has_paid(old budget, done * tick_count)
+
+    budget.spend(tick_count)
+  }
+
   from_paid_paths(paths)
 }
 
@@ -28,6 +33,8 @@ pub fn from_paths(take paths: List<List<Int>>, edit budget: Budget) -> Plan {
 pub fn from_paid_paths(take paths: List<List<Int>>) -> Plan {
   require paths.all(path => path.size > 0)
   claim total_arrival(result.paths) + paths.size <= paths.sum(path => path.size)
+  claim result.paths.sum(path => path.size)
+    == paths.size * (paths.map(path => path.size).max() else 0)
 
   tick_count = paths.map(path => path.size).max() else 0
   for edit path in paths { path.grow_to(tick_count, path[path.size - 1]) }

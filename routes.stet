@@ -8,7 +8,8 @@ import ./clash
 import ./plan as output
 import ./problem as input
 import ./rules {
-  is_valid_plan, is_well_formed, total_arrival, trimmed, trimming_keeps_valid, valid_for_any,
+  arrival_of, is_floor, is_valid_plan, is_well_formed, total_arrival, trimmed, trimming_keeps_valid,
+  valid_for_any,
 }
 import ./search/budget { Budget, OutOfBudget, has_run_out }
 import ./search/itinerary { Itinerary }
@@ -119,6 +120,64 @@ pub fn plan_with_slack(
   budget: Size = default_budget,
   starting_plan: [List<Int>]? = none,
 ) -> SlackOutcome fails InvalidProblem | Fault {
+  claim terminates
+  claim (fails InvalidProblem) == not is_well_formed(problem)
+  claim if is_well_formed(problem) {
+    fails == (starting_plan is some(paths) and not is_valid_plan(problem, paths))
+  }
+
+  claim if fails Fault(fault) {
+    starting_plan is some(paths)
+      and checker.is_real_fault(problem, paths, fault)
+      and checker.is_first_fault(problem, paths, fault)
+  }
+
+  claim if succeeds and result is :found(rated) {
+    is_valid_plan(problem, rated.plan.paths) and keeps_apart(rated.plan, problem.movers.size)
+  }
+
+  claim if succeeds and result is :found(rated) { is_floor(problem, rated.floor) }
+  claim if succeeds and result is :found(rated) {
+    rated.is_close_enough == (100 * total_arrival(rated.plan.paths) <= (100 + slack) * rated.floor)
+  }
+
+  // Whatever the floor is, a marked plan is never more than the slack above any other.
+  claim every rival: List<List<Int>> {
+    if succeeds
+        and result is :found(rated)
+        and rated.is_close_enough
+        and is_valid_plan(problem, rival) {
+      100 * total_arrival(rated.plan.paths) <= (100 + slack) * total_arrival(rival)
+    }
+  }
+
+  claim if succeeds and result is :impossible(obstacle) {
+    planner.is_real_obstacle(problem, obstacle)
+  }
+
+  claim every paths: List<List<Int>> {
+    if succeeds and is_valid_plan(problem, paths) { result is not :impossible(_) }
+  } by {
+    if succeeds and result is :impossible(obstacle) {
+      valid_for_any(problem, paths, obstacle.movers())
+    }
+  }
+
+  // A starting plan is never lost or made slower, if the budget covers writing it out.
+  claim if succeeds and starting_plan is some(paths) and covers(budget, paths) {
+    result is :found(rated) and total_arrival(rated.plan.paths) <= total_arrival(paths)
+  }
+
+  // It only settles for less than a marked plan or an obstacle if it ran out of budget.
+  claim if succeeds
+      and (result is :out_of_budget or (result is :found(rated) and not rated.is_close_enough)) {
+    search_within failed OutOfBudget {}
+  }
+
+  // All the work is charged to one budget, which is the caller's.
+  claim Budget.new.calls.size <= 1
+  claim before Budget.new(steps) { steps == budget }
+
   problem.validate()
   if starting_plan is some(paths) and checker.find_fault(problem, paths) is some(fault) {
     fail fault
@@ -146,6 +205,15 @@ fn search_within(
   starting_plan: [List<Int>]?,
   edit so_far: Progress,
 ) -> Obstacle? {
+  proved require so_far.best is none and so_far.paid_ticks == 0
+  claim so_far.slack == old so_far.slack
+  claim if is_floor(problem, old so_far.floor) { is_floor(problem, so_far.floor) }
+  claim if succeeds and result is some(obstacle) { planner.is_real_obstacle(problem, obstacle) }
+  claim if succeeds and result is none { so_far.is_done() }
+  claim if starting_plan is some(paths) and covers(steps, paths) {
+    so_far.best is not none and so_far.total <= total_arrival(paths)
+  }
+
   var budget = Budget.new(steps)
   if starting_plan is some(paths) {
     so_far.offer(paths.map(path => Itinerary.of(path)), edit budget)
@@ -185,4 +253,9 @@ spec fn is_least(problem: Problem, paths: [List<Int>]) -> Bool {
   every rival: List<List<Int>> {
     if is_valid_plan(problem, rival) { total_arrival(paths) <= total_arrival(rival) }
   }
+}
+
+// Whether a budget has a step for each mover at each tick, up to a plan's last arrival.
+spec fn covers(budget: Int, paths: [List<Int>]) -> Bool {
+  every path in paths { paths.size * (arrival_of(path) + 1) <= budget }
 }

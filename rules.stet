@@ -103,6 +103,13 @@ pub spec fn arrival_of(path: [Int]) -> Int {
 
 pub spec fn total_arrival(paths: [List<Int>]) -> Int { paths.sum(path => arrival_of(path)) }
 
+// Whether no valid plan has a total below this.
+pub spec fn is_floor(problem: Problem, floor: Int) -> Bool {
+  every paths: List<List<Int>> {
+    if is_valid_plan(problem, paths) { floor <= total_arrival(paths) }
+  }
+}
+
 // A plan's paths, each cut off at its arrival.
 pub spec fn trimmed(paths: [List<Int>]) -> [List<Int>] {
   paths.map(path => path[..min(path.size, arrival_of(path) + 1)])
@@ -118,6 +125,22 @@ pub proof fn trimming_keeps_valid(problem: Problem, paths: [List<Int>]) {
       node_at(trimmed(paths)[i], tick) == node_at(paths[i], tick)
         and node_at(trimmed(paths)[i], tick + 1) == node_at(paths[i], tick + 1)
     }
+  }
+}
+
+// A search compares plans by their sizes, and a path has one more node than its arrival time.
+pub proof fn sizes_give_floor(problem: Problem, floor: Int) {
+  require every paths: List<List<Int>> {
+    if is_valid_plan(problem, paths) { floor + problem.movers.size <= paths.sum(path => path.size) }
+  }
+
+  claim is_floor(problem, floor)
+
+  prove every paths: List<List<Int>> {
+    if is_valid_plan(problem, paths) { floor <= total_arrival(paths) }
+  } by {
+    trimming_keeps_valid(problem, paths)
+    prove floor + problem.movers.size <= trimmed(paths).sum(path => path.size)
   }
 }
 

@@ -35,7 +35,7 @@ pub fn Budget.within<T: Owned>(
 ) -> T? fails OutOfBudget {
   require steps >= 0
 
-  var portion = Budget.new(min(steps, @limit - @spent))
+  var portion = Budget { limit: min(steps, @limit - @spent), spent: 0 }
   answer = work(edit portion) catch _ {
     @spend(steps)
     return none

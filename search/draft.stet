@@ -6,8 +6,9 @@
 // planned as a team with those in its way.
 
 import random
+import ../rules { are_stuck, is_valid_for }
 import ./budget { Budget }
-import ./fleet { Fleet, Route }
+import ./fleet { Fleet, Route, is_rival }
 import ./itinerary { Itinerary, longest_of }
 import ./layout { Layout }
 import ./progress { Progress }
@@ -45,6 +46,7 @@ pub fn Draft.new(
   edit budget: Budget,
 ) -> Draft {
   from layout, alone
+  claim if succeeds { identical(result.fleet.layout, layout) }
 
   budget.spend(layout.successors.size + stop_count(itineraries))
   var fleet = Fleet.new(layout)
@@ -54,6 +56,8 @@ pub fn Draft.new(
 
 // Revises the plan until nobody clashes, and returns it. No mover arrives later than `horizon`.
 pub fn Draft.mend(edit self, horizon: Int, edit budget: Budget) -> Mended {
+  claim if succeeds and result is :stuck(movers) { are_stuck((old @fleet).layout.problem, movers) }
+
   // At first, all who clash are planned again. Those who reach a closed door first go first, since
   // a long queue would seldom fall into that order by chance.
   everyone = List.filled_by(@alone.size, mover => Int(mover))
@@ -66,6 +70,10 @@ pub fn Draft.mend(edit self, horizon: Int, edit budget: Budget) -> Mended {
   var is_suspect = List.filled(@alone.size, true)
   var efforts = List.filled(@alone.size, Effort {})
   while suspects.pop_front() is some(mover) {
+    invariant identical(@fleet.layout, old @fleet.layout)
+    decreases budget.steps_left()
+
+    budget.spend(1)
     is_suspect[mover] = false
     if @movers_met(mover, edit budget).is_empty() { continue }
 
@@ -83,6 +91,8 @@ pub fn Draft.mend(edit self, horizon: Int, edit budget: Budget) -> Mended {
     } else {
       size = @rng.between(2, largest_team)
       group = @movers_near(mover, size, edit budget).sorted()
+
+      // allow(slow-guard): A team has only a few movers.
       if not @plan_as_team(group, efforts[mover].steps, horizon, edit budget) {
         return :stuck(group)
       }
@@ -100,7 +110,13 @@ pub fn Draft.mend(edit self, horizon: Int, edit budget: Budget) -> Mended {
 
 // Revises a valid plan, and offers each quicker one, until one is close enough.
 pub fn Draft.improve(edit self, edit progress: Progress, edit budget: Budget) {
+  claim progress.is_as_good_as(old progress) and progress.floor == old progress.floor
+
   while not progress.is_done() {
+    invariant progress.is_as_good_as(old progress) and progress.floor == old progress.floor
+    decreases budget.steps_left()
+
+    budget.spend(1)
     group = @group_around(@rng.below(@alone.size), edit budget)
     delay = @delay_of(group)
     _ = @revise(group, forever, edit budget)
@@ -119,12 +135,17 @@ fn Draft.delay_of(self, movers: [Int]) -> Int {
 
 // The others that a mover runs into.
 fn Draft.movers_met(self, mover: Int, edit budget: Budget) -> List<Int> {
+  claim if succeeds { budget.has_paid(old budget, 0) }
+
   traffic = @fleet.traffic
   traffic.movers_met(traffic.itineraries[mover], edit budget).filter(other => other != mover)
 }
 
 // Chooses a mover and a few others to plan again, in a random order.
 fn Draft.group_around(edit self, mover: Int, edit budget: Budget) -> List<Int> {
+  claim identical(@fleet, old @fleet)
+  claim if succeeds { budget.has_paid(old budget, 0) }
+
   size = @rng.between(2, largest_group)
   var group = @movers_near(mover, size, edit budget)
   for _ in group.size..size { group.push_unique(@rng.below(@alone.size)) }
@@ -135,6 +156,9 @@ fn Draft.group_around(edit self, mover: Int, edit budget: Budget) -> List<Int> {
 // Chooses up to `size` movers, starting with this one. Each of the others runs into one that was
 // chosen before it, or is in the way of its quickest path.
 fn Draft.movers_near(edit self, mover: Int, size: Int, edit budget: Budget) -> List<Int> {
+  claim identical(@fleet, old @fleet)
+  claim if succeeds { budget.has_paid(old budget, 0) }
+
   var chosen: List<Int> = [mover], nearby = List<Int>()
   for _ in 1..size {
     newest = chosen[chosen.size - 1]
@@ -158,6 +182,9 @@ fn Draft.wait_of(self, mover: Int) -> Int {
 // old ones didn't clash at all, the new ones mustn't be slower either. Returns whether there are
 // now fewer clashes.
 fn Draft.revise(edit self, group: [Int], horizon: Int, edit budget: Budget) -> Bool {
+  claim identical(@fleet.layout, old @fleet.layout)
+  claim if succeeds { budget.has_paid(old budget, 0) }
+
   var before = List<Route>(), clashes = 0, delay = @delay_of(group)
   for mover in group {
     before.append(@fleet.lift([mover], edit budget))
@@ -190,14 +217,29 @@ fn Draft.plan_as_team(
   horizon: Int,
   edit budget: Budget,
 ) -> Bool {
+  require every mover in team { 0 <= mover < @fleet.layout.movers.size }
+  require every later in 0..team.size {
+    every earlier in 0..later { team[earlier] < team[later] }
+  }
+
+  claim identical(@fleet.layout, old @fleet.layout)
+  claim if succeeds { budget.has_paid(old budget, 0) }
+  claim if succeeds and not result { are_stuck(@fleet.layout.problem, team) }
+
+  spec problem = @fleet.layout.problem
   verdict = @fleet.try_team(team, allowance, edit budget)
+  prove every rival: List<List<Int>> {
+    if is_valid_for(problem, rival, team) { is_rival(problem, rival, team, []) }
+  }
+
+  if verdict is :no_paths { return false }
   if verdict is :paths(found) and longest_of(found) - 1 <= horizon {
     for member, mover in team {
       @fleet.follow([Route { mover, itinerary: found[member] }], edit budget)
     }
   }
 
-  verdict is not :no_paths
+  true
 }
 
 // This also pays for putting the path into the traffic, or taking it out.

@@ -3,12 +3,13 @@
 // at each turn, and settles the problem once a turn is long enough.
 
 import ../problem { Problem }
+import ../rules { are_stuck, is_floor, is_valid_plan, sizes_give_floor, valid_for_any }
 import ./budget { Budget }
 import ./draft { Draft }
 import ./fleet { Fleet }
 import ./itinerary { Itinerary, longest_of, total_of }
 import ./layout { Layout }
-import ./planner { Obstacle }
+import ./planner { Obstacle, is_real_obstacle }
 import ./progress { Progress }
 
 // Works until it has a plan that's close enough, or returns why there's none. If it runs out of
@@ -18,15 +19,34 @@ import ./progress { Progress }
 // under 2n. So the draft's turns come to under 6n, the planner's earlier ones to under 2n and its
 // last to n, and the draft's horizon adds under n to the cost of writing out.
 pub fn search(problem: Problem, edit progress: Progress, edit budget: Budget) -> Obstacle? {
+  claim progress.is_as_good_as(old progress)
+  claim if is_floor(problem, old progress.floor) { is_floor(problem, progress.floor) }
+  claim if succeeds and result is some(obstacle) { is_real_obstacle(problem, obstacle) }
+  claim if succeeds and result is none { progress.is_done() }
+
   if planner.find_twins(problem) is some(obstacle) { return obstacle }
   layout = Layout.new(problem, edit budget)
   var fleet = Fleet.new(layout)
   if planner.plan_alone(edit fleet, edit budget) is some(obstacle) { return obstacle }
   alone = copy fleet.traffic.itineraries
-  progress.raise_floor(total_of(alone))
+  floor = total_of(alone)
+  prove every rival: List<List<Int>> {
+    if is_valid_plan(problem, rival) { floor + problem.movers.size <= rival.sum(path => path.size) }
+  } by {
+    valid_for_any(problem, rival, range_list(0, problem.movers.size))
+    prove fleet.paths().size == rival.size
+    prove every mover in 0..rival.size { fleet.paths()[mover].size <= rival[mover].size }
+  }
+
+  proof sizes_give_floor(problem, floor)
+  progress.raise_floor(floor)
 
   var turn = max(budget.spent, 1)
   while not progress.is_done() {
+    invariant turn > 0 and progress.is_as_good_as(old progress)
+    invariant if is_floor(problem, old progress.floor) { is_floor(problem, progress.floor) }
+    decreases budget.steps_left()
+
     if take_drafts_turn(layout, alone, turn, edit progress, edit budget) is some(stuck) {
       return :deadlock(stuck)
     }
@@ -35,9 +55,8 @@ pub fn search(problem: Problem, edit progress: Progress, edit budget: Budget) ->
     match budget.within(turn, portion => planner.search_layout(layout, edit portion)) {
       some(:impossible(obstacle)) => return obstacle
       some(:paths(paths)) => {
-        quickest = paths.map(path => Itinerary.of(path))
-        progress.offer(quickest, edit budget)
-        progress.raise_floor(total_of(quickest))
+        proof sizes_give_floor(problem, paths.sum(path => path.size) - paths.size)
+        finish_with(paths, edit progress, edit budget)
         break
       }
       none => turn *= 2
@@ -56,6 +75,10 @@ fn take_drafts_turn(
   edit progress: Progress,
   edit budget: Budget,
 ) -> List<Int>? {
+  claim progress.is_as_good_as(old progress) and progress.floor == old progress.floor
+  claim if succeeds { budget.has_paid(old budget, 0) }
+  claim if succeeds and result is some(movers) { are_stuck(layout.problem, movers) }
+
   steps = turn + turn / 2
   end = budget.spent + steps
   if progress.best is none {
@@ -80,4 +103,15 @@ fn take_drafts_turn(
   })
 
   none
+}
+
+// Takes the planner's paths, whose total is the least that there is.
+fn finish_with(paths: [List<Int>], edit progress: Progress, edit budget: Budget) {
+  claim progress.is_as_good_as(old progress)
+  claim progress.floor <= max(old progress.floor, paths.sum(path => path.size) - paths.size)
+  claim if succeeds { progress.is_done() }
+
+  quickest = paths.map(path => Itinerary.of(path))
+  progress.offer(quickest, edit budget)
+  progress.raise_floor(total_of(quickest))
 }
