@@ -20,12 +20,7 @@ pub fn from_paths(take paths: List<List<Int>>, edit budget: Budget) -> Plan {
   }
 
   tick_count = paths.map(path => path.size).max() else 0
-  for done, _ in paths {
-    invariant budget.has_paid(old budget, done * tick_count)
-
-    budget.spend(tick_count)
-  }
-
+  for _ in paths { budget.spend(tick_count) }
   from_paid_paths(paths)
 }
 

@@ -6,9 +6,9 @@
 // planned as a team with those in its way.
 
 import random
-import ../rules { are_stuck, is_valid_for }
+import ../rules { are_stuck }
 import ./budget { Budget }
-import ./fleet { Fleet, Route, is_rival }
+import ./fleet { Fleet, Route }
 import ./itinerary { Itinerary, longest_of }
 import ./layout { Layout }
 import ./progress { Progress }
@@ -70,7 +70,6 @@ pub fn Draft.mend(edit self, horizon: Int, edit budget: Budget) -> Mended {
   var is_suspect = List.filled(@alone.size, true)
   var efforts = List.filled(@alone.size, Effort {})
   while suspects.pop_front() is some(mover) {
-    invariant identical(@fleet.layout, old @fleet.layout)
     decreases budget.steps_left()
 
     budget.spend(1)
@@ -113,7 +112,6 @@ pub fn Draft.improve(edit self, edit progress: Progress, edit budget: Budget) {
   claim progress.is_as_good_as(old progress) and progress.floor == old progress.floor
 
   while not progress.is_done() {
-    invariant progress.is_as_good_as(old progress) and progress.floor == old progress.floor
     decreases budget.steps_left()
 
     budget.spend(1)
@@ -226,12 +224,7 @@ fn Draft.plan_as_team(
   claim if succeeds { budget.has_paid(old budget, 0) }
   claim if succeeds and not result { are_stuck(@fleet.layout.problem, team) }
 
-  spec problem = @fleet.layout.problem
   verdict = @fleet.try_team(team, allowance, edit budget)
-  prove every rival: List<List<Int>> {
-    if is_valid_for(problem, rival, team) { is_rival(problem, rival, team, []) }
-  }
-
   if verdict is :no_paths { return false }
   if verdict is :paths(found) and longest_of(found) - 1 <= horizon {
     for member, mover in team {

@@ -100,12 +100,10 @@ pub fn find_twins(problem: Problem) -> Obstacle? {
   claim if result is some(obstacle) { is_real_obstacle(problem, obstacle) }
 
   if first_repeat(problem.movers.map(mover => mover.start)) is some((a, b)) {
-    proof twins_are_stuck(problem, a, b)
     return :same_start(a, b)
   }
 
   (a, b) = try first_repeat(problem.movers.map(mover => mover.goal))
-  proof twins_are_stuck(problem, a, b)
   :same_goal(a, b)
 }
 

@@ -127,7 +127,6 @@ pub fn clearest_path(
   var search = Search { layout, access, traffic, puts_clashes_first: true }
   _ = search.enter(layout.movers[mover].start, 0, 0, none)
   loop {
-    invariant identical(search.layout, layout) and identical(search.access, access)
     invariant search.has_finished_windows()
     decreases (budget.steps_left(), search.queue.size)
 

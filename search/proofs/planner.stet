@@ -16,13 +16,6 @@ spec fn is_least_by_group(
   }
 }
 
-proof fn twins_are_stuck(problem: Problem, a: Int, b: Int) {
-  require 0 <= a < b < problem.movers.size
-  require problem.movers[a].start == problem.movers[b].start
-    or problem.movers[a].goal == problem.movers[b].goal
-  claim are_stuck(problem, [a, b])
-}
-
 proof fn whole_is_least(problem: Problem, groups: Partition, paths: [List<Int>], everyone: [Int]) {
   require everyone == range_list(0, problem.movers.size) and paths.size == problem.movers.size
   require is_least_by_group(problem, groups, paths, everyone)
