@@ -25,6 +25,7 @@ pub fn search(problem: Problem, edit progress: Progress, edit budget: Budget) ->
   claim if succeeds and result is none { progress.is_done() }
 
   if planner.find_twins(problem) is some(obstacle) { return obstacle }
+  spent_at_start = budget.spent
   layout = Layout.new(problem, edit budget)
   var fleet = Fleet.new(layout)
   if planner.plan_alone(edit fleet, edit budget) is some(obstacle) { return obstacle }
@@ -41,7 +42,8 @@ pub fn search(problem: Problem, edit progress: Progress, edit budget: Budget) ->
   proof sizes_give_floor(problem, floor)
   progress.raise_floor(floor)
 
-  var turn = max(budget.spent, 1)
+  // The first turn is as long as setting out took, whatever a starting plan cost.
+  var turn = max(budget.spent - spent_at_start, 1)
   while not progress.is_done() {
     invariant turn > 0 and progress.is_as_good_as(old progress)
     invariant if is_floor(problem, old progress.floor) { is_floor(problem, progress.floor) }

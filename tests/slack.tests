@@ -118,3 +118,10 @@ test "a closure that needn't be waited for doesn't defeat the search, however lo
       == (total, total, true)
   }
 }
+
+// The budget covers writing out this starting plan, but not looking through it again.
+test "a very slow starting plan doesn't keep an easy problem from being settled" {
+  dithering = List.filled_by(100_000, tick => tick % 2)
+  expect rating(routes.plan_with_slack(corridor(2, [], [(0, 1)]), 0, 101_000, [dithering]))
+    == (1, 1, true)
+}
