@@ -66,8 +66,9 @@ pub fn Draft.mend(edit self, horizon: Int, edit budget: Budget) -> Mended {
   _ = @revise(clashing.sorted_by(mover => -@wait_of(mover)), horizon, edit budget)
 
   // One of the two movers in each clash is among the suspects.
-  var suspects = Deque.of(everyone)
-  var is_suspect = List.filled(@alone.size, true)
+  var is_suspect = List.filled(@alone.size, false)
+  for mover in clashing { is_suspect[mover] = true }
+  var suspects = Deque.of(clashing)
   var efforts = List.filled(@alone.size, Effort {})
   while suspects.pop_front() is some(mover) {
     decreases budget.steps_left()
