@@ -19,16 +19,8 @@ import ./traffic { Traffic }
 type Visit { node: Int, tick: Int, until: Int, clashes: Int, previous: Int? }
 
 // `estimate` is never later than the mover could really park by way of this visit. `return_tick` is
-// the visit's tick if its window has already been expanded, and otherwise 0. `rank` is its clashes
-// if those come before its time, and otherwise 0.
-type Candidate {
-  rank: Int,
-  estimate: Int,
-  clashes: Int,
-  return_tick: Int,
-  distance: Int,
-  visit: Int,
-}
+// the visit's tick if its window has already been expanded, and otherwise 0.
+type Candidate { estimate: Int, clashes: Int, return_tick: Int, distance: Int, visit: Int }
 
 // The most clashes and the latest arrival that would be of any use.
 pub data Limits { clashes: Int, arrival: Int }
@@ -47,7 +39,7 @@ type Search {
 }
   claim every index, visit in @visits { (visit.previous else -1) < index }
   claim is_ranked(@layout, @access, @visits, @queue.items())
-  claim @puts_clashes_first or every candidate in @queue.items() { candidate.rank == 0 }
+  claim @puts_clashes_first or is_heap(@queue.items(), is_better)
   claim every window, best in @expanded {
     every tick in best.tick..window.1 { reaches(@visits, window.0, tick) }
   }
@@ -130,7 +122,7 @@ pub fn clearest_path(
     invariant search.has_finished_windows()
     decreases (budget.steps_left(), search.queue.size)
 
-    candidate = try search.queue.pop(is_better)
+    candidate = try search.queue.pop(is_clearer)
     if candidate.clashes > limits.clashes { return none }
     if candidate.estimate > limits.arrival { continue }
     visit = search.visits[candidate.visit]
@@ -147,8 +139,13 @@ pub fn clearest_path(
 // take it into a window by a slow way. Quicker ways in wait until last and go earliest first, or
 // each small gain would have all that lies beyond expanded again.
 fn is_better(a: Candidate, b: Candidate) -> Bool {
-  (a.rank, a.estimate, a.clashes, a.return_tick, a.distance, a.visit)
-    < (b.rank, b.estimate, b.clashes, b.return_tick, b.distance, b.visit)
+  (a.estimate, a.clashes, a.return_tick, a.distance, a.visit)
+    < (b.estimate, b.clashes, b.return_tick, b.distance, b.visit)
+}
+
+fn is_clearer(a: Candidate, b: Candidate) -> Bool {
+  (a.clashes, a.estimate, a.return_tick, a.distance, a.visit)
+    < (b.clashes, b.estimate, b.return_tick, b.distance, b.visit)
 }
 
 fn Search.is_dominated(self, visit: Visit) -> Bool {
@@ -229,18 +226,20 @@ fn Search.enter(edit self, node: Int, tick: Int, clashes: Int, previous: Int?) -
   if not @is_dominated(visit) {
     estimate = max(tick + distance, @access.earliest_parking)
     return_tick = if @expanded.has((node, until)) { tick } else { 0 }
-    rank = if @puts_clashes_first { visit.clashes } else { 0 }
-    @queue.push(
-      Candidate {
-        rank,
-        estimate,
-        clashes: visit.clashes,
-        return_tick,
-        distance,
-        visit: @visits.size,
-      },
-      is_better,
-    )
+    candidate = Candidate {
+      estimate,
+      clashes: visit.clashes,
+      return_tick,
+      distance,
+      visit: @visits.size,
+    }
+
+    if @puts_clashes_first {
+      @queue.push(candidate, is_clearer)
+    } else {
+      @queue.push(candidate, is_better)
+    }
+
     @visits.push(visit)
   }
 

@@ -12,7 +12,7 @@ spec fn estimate_for(layout: Layout, access: Access, visit: Visit) -> Int {
 }
 
 spec fn is_ranked(layout: Layout, access: Access, visits: [Visit], queued: [Candidate]) -> Bool {
-  is_heap(queued, is_better) and every candidate in queued {
+  every candidate in queued {
     0 <= candidate.visit < visits.size
       and layout.moves_to_goal(access.mover, visits[candidate.visit].node) >= 0
       and candidate.estimate == estimate_for(layout, access, visits[candidate.visit])
