@@ -1,12 +1,12 @@
 # Notes
 
 ## Open questions about the spec
-- **What does writing out a starting plan cost?** "A step for each mover at each tick, up to its last
-  arrival" is read as the plan's last arrival, since every path of the answer runs that far. So it's
-  the number of movers times the ticks from 0 to that one, which is 14 in the ticket's case 7.
-- **Should a starting plan that's too long for the budget be set aside?** It isn't, and the answer is
-  `:out_of_budget`, even if a shorter plan could have been found. Otherwise a larger budget, which
-  only just covered the starting plan, would raise the total.
+- **What does writing out a starting plan cost?** "A step for each mover at each tick, up to its
+  last arrival" is read as the plan's last arrival, since every path of the answer runs that far. So
+  it's the number of movers times the ticks from 0 to that one, which is 14 in the ticket's case 7.
+- **Should a starting plan that's too long for the budget be set aside?** It isn't, and the answer
+  is `:out_of_budget`, even if a shorter plan could have been found. Otherwise a larger budget,
+  which only just covered the starting plan, would raise the total.
 
 ## Rules that must always hold
 1. No two movers are on one node at the same tick, or swap across an edge, even if one has parked.
@@ -16,17 +16,17 @@
 5. The checker accepts a plan made elsewhere if it keeps rules 1 and 2, and otherwise names a fault
    that's really in it.
 6. Both planning calls stop when their budget is spent, however hard the problem is.
-7. No valid plan has a total below the floor that `plan_with_slack` gives me. Its plan is marked close
-   enough exactly when 100 × total ≤ (100 + slack) × floor, so a marked plan is never more than my
-   slack above the best.
+7. No valid plan has a total below the floor that `plan_with_slack` gives me. Its plan is marked
+   close enough exactly when 100 × total ≤ (100 + slack) × floor, so a marked plan is never more
+   than my slack above the best.
 8. The floor is at least the sum of what each mover would need alone, unless I gave a starting plan
    and the budget is too small to work that sum out.
 9. If my starting plan has a fault, I'm given the checker's fault, whatever the budget. Otherwise I
    get a plan whose total is no greater, provided that the budget covers writing mine out.
 10. With no starting plan, whatever `plan` settles on a tenth of a budget, `plan_with_slack` settles
     on the whole of it, as close enough or impossible.
-11. The same request always gives the same answer. A larger budget never loses a plan, its mark or an
-    "impossible", and never raises the total or lowers the floor.
+11. The same request always gives the same answer. A larger budget never loses a plan, its mark or
+    an "impossible", and never raises the total or lowers the floor.
 
 ## Other rules
 - A shared start or goal is `:impossible`, and not a mistake in the problem. It's reported whatever
@@ -37,10 +37,11 @@
   `:out_of_budget`. Nor does it change a plan that's marked close enough, or an obstacle.
 - The two planning calls may name different obstacles for one problem.
 - A mistake in the problem is reported before a fault in the starting plan.
-- Ticks that a starting plan lists after its last arrival cost nothing, and are left out of the answer.
+- Ticks that a starting plan lists after its last arrival cost nothing, and are left out of the
+  answer.
 - Which of several equally quick plans is returned may change between versions.
-- The checker reports one fault. It looks at each path alone, in order, and then for the earliest clash.
-  Two movers on one node at a tick come before two that set off head-on at that tick.
+- The checker reports one fault. It looks at each path alone, in order, and then for the earliest
+  clash. Two movers on one node at a tick come before two that set off head-on at that tick.
 - If a path ignores several closures, the fault may name any of them.
 - Repeated edges count as one. An edge from a node to itself does nothing, and nor does closing it.
 - A closure whose `until` equals its `from` is allowed, and closes nothing.

@@ -2,7 +2,8 @@
 
 A Stet package that plans timed paths for several movers on one graph, such as carts on a warehouse
 floor. It adds waits and detours so that they never share a node or meet head-on, and it finds the
-plan with the least total arrival time. It can also check a plan that was made elsewhere.
+plan with the least total arrival time, or one that's as close to that as you ask. It can also check
+a plan that was made elsewhere.
 
 ## Using it
 Add this folder to your project with `stet add FOLDER local/routes`.
@@ -38,13 +39,63 @@ it with `stet build demo/main.stet -o tmp/demo`, and run `tmp/demo`.
 | Call | What it gives |
 |-|-|
 | `plan(problem, budget)` | `:planned(plan)`, `:impossible(obstacle)` or `:out_of_budget`. The budget may be left out. |
+| `plan_with_slack(problem, slack, budget, starting_plan)` | `:found(rated)`, `:impossible(obstacle)` or `:out_of_budget`. The last two arguments may be left out. |
+| `rated.plan`, `rated.floor`, `rated.is_close_enough` | A plan, a total that no valid plan is below, and whether this plan's is within the slack of that. |
 | `plan.paths[mover][tick]` | A node, for each tick up to `plan.last_tick()`. |
 | `plan.position(mover, tick)` | The same, for any tick however late. |
 | `plan.arrival_time(mover)`, `plan.total_arrival_time()` | When a mover reaches its goal for the last time, and the sum of those. |
 | `find_fault(problem, paths)` | none if the paths are a valid plan, even a slow one, and otherwise a `Fault`. A mover stays on its last node, so paths may differ in length. |
 
-Both `plan` and `find_fault` fail with `InvalidProblem` if the problem names a node or an edge that
-it doesn't have, or a closure ends before it starts.
+All three calls fail with `InvalidProblem` if the problem names a node or an edge that it doesn't
+have, or a closure ends before it starts. `plan_with_slack` fails with the checker's `Fault` if a
+starting plan has one.
+
+## Which call to use
+Use `plan` if only the least total will do, and movers seldom get in one another's way. It gives the
+best plan or nothing, and on a busy floor that's often nothing.
+
+Use `plan_with_slack` if you'd rather have a slower plan than none, or already have one to improve.
+The slack is a whole percentage.
+
+```stet
+match routes.plan_with_slack(problem, 25) {
+  :found(rated) => Console.print("{rated.plan.total_arrival_time()}, and none is below {rated.floor}")
+  :impossible(obstacle) => Console.print("no plan exists: {obstacle}")
+  :out_of_budget => Console.print("no plan yet, so try a larger budget")
+}
+```
+- It stops once 100 × total ≤ (100 + slack) × floor, and marks that plan close enough. If the budget
+  runs out first, you get its best plan, unmarked. So a generous slack is quick, and a slack of 0
+  gives the best plan that the budget can find.
+- The floor is the sum of what each mover would need alone, until the call has found the least
+  total, and then it's that. On a busy floor the best plan is itself well above that sum, so an
+  unmarked plan may be much better than it looks.
+- A starting plan is in the form that `find_fault` takes, such as an earlier `rated.plan.paths`. You
+  get one that's no slower, if the budget has a step for each mover at each tick up to that plan's
+  last arrival, and otherwise `:out_of_budget`. If too little is left to plan each mover alone, the
+  floor is 0.
+- It shares its budget between two searches, so to be sure of settling what `plan` does, give it ten
+  times as much.
+
+This is what bench/ measures on ten random problems, with the default budget. No call took over 2
+seconds. The last two columns are the median and the worst of the plans that were found.
+
+| Floor | Movers | Planned | Marked with slack 0 | Marked with slack 50 | Above the floor with slack 0 | At worst |
+|-|-:|-:|-:|-:|-:|-:|
+| 34 × 16, aisles one cart wide | 15 | 10 | 1 | 10 | 12% | 21% |
+| | 20 | 10 | 1 | 10 | 13% | 27% |
+| | 30 | 10 | 0 | 10 | 28% | 36% |
+| | 50 | 10 | 0 | 3 | 60% | 79% |
+| | 60 | 5 | 0 | 0 | 70% | 76% |
+| | 70 | 1 | 0 | 0 | 104% | 104% |
+| 100 × 100, aisles one cart wide | 150 | 10 | 0 | 10 | 4% | 7% |
+| 32 × 32, open | 300 | 10 | 0 | 10 | 10% | 14% |
+| 32 × 32, a fifth of it walls | 40 | 10 | 6 | 10 | 0% | 6% |
+| | 200 | 10 | 0 | 10 | 24% | 35% |
+| 6 × 6, a fifth of it walls | 14 | 9 | 1 | 5 | 49% | 91% |
+| 256 × 256, a fifth of it walls | 200 | 10 | 0 | 10 | 1% | 2% |
+
+With 30 carts on the first floor and a slack of 50, the median call takes 5 ms.
 
 ## The rules
 - Nodes are numbered from 0, and a mover is known by its index. At each tick a mover waits or
@@ -57,33 +108,36 @@ it doesn't have, or a closure ends before it starts.
   `:direction(a, b)` closes an edge one way.
 
 ## The budget
-The search plans each mover separately, finds the first clash, and branches on who gives way. Movers
+`plan` plans each mover separately, finds the first clash, and branches on who gives way. Movers
 that keep clashing are planned together as a team, which is also how it finds a deadlock.
+`plan_with_slack` takes turns between that search and one that plans a few movers again at a time,
+around all the others.
 
 That can take exponential time, so a budget limits it. The budget counts steps of work and not
 seconds, so the outcome is the same on every machine. The default of 20 million steps usually runs
 out within 3 seconds and 500 MB.
 
-Within the default budget, bench/ decides this many of ten random problems:
+Within the default budget, `plan` decides this many of ten random problems in bench/:
 
 | Floor | Movers | Decided | Median time |
 |-|-:|-:|-:|
 | 32 × 32, open | 60 | 10 | 60 ms |
 | 32 × 32, a fifth of it walls | 20 | 10 | 2 ms |
 | | 40 | 8 | 150 ms |
+| 34 × 16, aisles one cart wide | 15 | 1 | 1 s |
 | 100 × 100, aisles one cart wide | 20 | 10 | 3 ms |
 | | 40 | 5 | 1 s |
 | 256 × 256, a fifth of it walls | 100 | 10 | 250 ms |
 
-What costs most is movers that have many equally quick ways to clash. Each of these can use up the
-default budget:
+What costs `plan` most is movers that have many equally quick ways to clash. Each of these can use
+up its default budget:
 - Four movers that all queue at one door, or twelve that are held up in single file.
 - Two movers that cross an open 40 × 40 floor diagonally, and clash on every shortest path.
 - Two movers that can't pass in a corridor, if there are a thousand closures, even somewhere else.
 
-So can merely setting out, which takes a step for each node for each mover, or writing out the plan,
-which takes one for each tick for each mover. If a mover has to wait for a long closure, each clash
-costs steps for every tick of that wait.
+In either call, so can merely setting out, which takes a step for each node for each mover, or
+writing out the plan, which takes one for each tick for each mover. If a mover has to wait for a
+long closure, each clash costs `plan` steps for every tick of that wait.
 
 The budget is also the only limit on memory. With a huge one, a hard problem or a wait of billions
 of ticks can use it all, and that ends your program.
@@ -94,34 +148,47 @@ of ticks can use it all, and that ends your program.
 **Proved.** rules.stet and clash.stet have the definitions, and routes.stet has the claims.
 - No valid plan has a smaller total arrival time than the one that `plan` returns, and
   `total_arrival_time()` gives that total.
-- `plan` answers `:impossible` only if there's no valid plan. The movers that the obstacle names
-  would have none even without the others.
-- `plan` answers `:out_of_budget` exactly when a request for steps was refused, because it would have
-  gone over the budget that you gave. So running out is never reported as impossibility, and never
-  gives a plan.
-- Both calls always end. The search pays at least a step for each position that it goes on from or
+- No valid plan has a total below the floor that `plan_with_slack` gives. Its plan is marked exactly
+  when 100 × total ≤ (100 + slack) × floor, so a marked plan is never more than the slack above the
+  best. It gives an unmarked plan or `:out_of_budget` only if a request for steps was refused.
+- A starting plan is refused exactly when it isn't valid, whatever the budget, and with a fault
+  that's really there. A valid one gets a plan that's no slower, if the budget covers writing it
+  out.
+- Either planning call answers `:impossible` only if there's no valid plan. The movers that the
+  obstacle names would have none even without the others.
+- `plan` answers `:out_of_budget` exactly when a request for steps was refused, because it would
+  have gone over the budget that you gave. So running out is never reported as impossibility, and
+  never gives a plan.
+- All three calls always end. `plan` pays at least a step for each position that it goes on from or
   keeps (apart from a mover's start), for each tick of each path that it writes out or looks through
   for a clash, and for each node for each mover as it sets out.
 - `find_fault` accepts exactly the plans in which every mover goes from its start to its goal along
   edges, keeps out of closures, and never shares a node or trades nodes with another, even when
   parked. Any fault that it names is really there. It names a path only if the paths before it are
   each valid, and a clash only if they all are and there's no earlier clash.
-- Both calls refuse a problem only if it has one of the mistakes above, and always do then.
+- All three calls refuse a problem only if it has one of the mistakes above, and always do then.
 
-**Where the proofs stop.** They don't rule out a panic, or running out of memory. They say nothing of
-a plan that's too long for any list to hold. They count steps and not seconds, and don't say that any
-budget is enough.
+**Where the proofs stop.** They don't rule out a panic, or running out of memory. They say nothing
+of a plan that's too long for any list to hold. They count steps and not seconds, and don't say that
+any budget is enough.
 
-**Checked on every call:** that a returned plan is valid. The search isn't proved to keep the rules,
-so its plan goes through the proved checker, and the package would panic instead of returning a bad one.
+**Checked on every call:** that a returned plan is valid. Neither search is proved to keep the
+rules, so a plan goes through the proved checker, and the package would panic instead of returning a
+bad one.
 
 **Only tested:**
-- That `plan` comes to an answer, and doesn't panic. It's compared with a brute-force planner on
-  random problems of up to four movers and seven nodes, with one-way edges and closures. Larger
-  floors have cases that were worked out by hand.
+- That the planning calls come to an answer, and don't panic. Both are compared with a brute-force
+  planner on random problems of up to four movers and seven nodes, with one-way edges and closures.
+  Larger floors have cases that were worked out by hand.
 - That a step takes a short time, and that `find_fault` is quick. tests/sizes.tests has 200,000
   closures on one node, paths that come back to a node as often, and 100,000 movers.
 - That the search doesn't waste its budget. Tests have goals that open late, busy nodes, a long wait
   beside easy jams, and closures until tick 2^56 that no best plan waits for.
-- That a larger budget never changes an answer. The search can't read its limit, and
+- That a larger budget never changes an answer of `plan`. The search can't read its limit, and
   tests/budgets.tests tries budgets on both sides of the least one, on jams that need a team.
+- That `plan_with_slack` finds plans on busy floors (tests/jams.tests), that its floor is at least
+  what the movers would need alone, and that it stops as soon as a plan is close enough.
+- That a larger budget never makes its answer worse, and that it settles whatever `plan` does on a
+  tenth of the budget. search/slack.stet has the arithmetic, and tests/budgets.tests tries both.
+- That each of its turns is charged to your budget. Its time for each step was only measured by
+  hand.

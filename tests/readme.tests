@@ -12,4 +12,5 @@ test "the example in README.md gives what it shows" {
     and plan.paths == [[0, 1, 1, 3, 1, 2], [2, 2, 2, 1, 0, 0]]
   expect routes.find_fault(problem, [[0, 1, 2], [2, 1, 0]])?.text()
     == "movers 0 and 1 are both on node 1 at tick 1"
+  expect routes.plan_with_slack(problem, 25) is :found(rated) and rated.is_close_enough
 }
