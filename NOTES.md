@@ -1,12 +1,10 @@
 # Notes
 
 ## Open questions about the spec
-- **What does writing out a starting plan cost?** "A step for each mover at each tick, up to its
-  last arrival" is read as the plan's last arrival, since every path of the answer runs that far. So
-  it's the number of movers times the ticks from 0 to that one, which is 14 in the ticket's case 7.
-- **Should a starting plan that's too long for the budget be set aside?** It isn't, and the answer
-  is `:out_of_budget`, even if a shorter plan could have been found. Otherwise a larger budget,
-  which only just covered the starting plan, would raise the total.
+- **Should the floor and the mark allow for kept movers?** The ticket doesn't say, so rule 7 stands,
+  and they still compare a plan with every valid plan, even one that reroutes a kept mover. So the
+  best plan that the kept paths allow may come back unmarked, and the answer doesn't say whether
+  it's that plan or the budget ran out.
 
 ## Rules that must always hold
 1. No two movers are on one node at the same tick, or swap across an edge, even if one has parked.
@@ -27,6 +25,10 @@
     on the whole of it, as close enough or impossible.
 11. The same request always gives the same answer. A larger budget never loses a plan, its mark or
     an "impossible", and never raises the total or lowers the floor.
+12. A kept mover is at every tick where my starting plan has it, whatever the slack or the budget.
+    It stays parked once it has arrived, and its arrival counts in the total.
+13. With a slack of 0 and enough budget, I get the least total that the kept paths allow. The call
+    stops once it knows that it has that total, even if the plan isn't marked.
 
 ## Other rules
 - A shared start or goal is `:impossible`, and not a mistake in the problem. It's reported whatever
@@ -36,7 +38,14 @@
 - A larger budget never changes an answer of `plan`, and only settles problems that were
   `:out_of_budget`. Nor does it change a plan that's marked close enough, or an obstacle.
 - The two planning calls may name different obstacles for one problem.
-- A mistake in the problem is reported before a fault in the starting plan.
+- Whatever the budget, a request is refused for the first of these that it has: a mistake in the
+  problem, a kept index that isn't a mover's (the first in the list), a kept mover with no starting
+  plan, and a fault in the starting plan.
+- The order of the kept movers and any repeats make no difference to an answer. An empty list is the
+  same as none.
+- Writing out a starting plan costs the number of movers, kept or not, times the ticks from 0 to the
+  plan's last arrival. A budget that doesn't cover that gives `:out_of_budget`, even if a shorter
+  plan could have been found.
 - Ticks that a starting plan lists after its last arrival cost nothing, and are left out of the
   answer.
 - Which of several equally quick plans is returned may change between versions.
