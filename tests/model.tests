@@ -4,13 +4,18 @@
 import random
 import ../problem { Closure, Edge, Mover, Place, Problem }
 
-// Ticks are counted only up to the last one that a closure names, since the rest are all alike.
+// Ticks are counted only up to the last one that a closure or a kept path names, since the rest are
+// all alike.
 type World { tick: Int, nodes: List<Int>, has_parked: List<Bool> }
 
 // Tries everything that the movers could do together, cheapest first. Each tick costs one for every
-// mover that hasn't parked. Returns none if there's no plan.
-pub fn least_total(problem: Problem) -> Int? {
-  last_tick = problem.closures.map(closure => closure.until else closure.from).max() else 0
+// mover that hasn't parked. Returns none if there's no plan. `kept` has some movers, each with the
+// path that it has to follow.
+pub fn least_total(problem: Problem, kept: [(Int, List<Int>)] = []) -> Int? {
+  last_tick = max(
+    problem.closures.map(closure => closure.until else closure.from).max() else 0,
+    kept.map(((_, path)) => path.size).max() else 0,
+  )
   starts = problem.movers.map(mover => mover.start)
   if Set.of(starts).size < starts.size or starts.any(node => is_closed(problem, :node(node), 0)) {
     return none
@@ -25,6 +30,7 @@ pub fn least_total(problem: Problem) -> Int? {
     if moving == 0 { return total }
 
     for i, mover in problem.movers {
+      if kept.any(((other, path)) => other == i and moves_after(path, world.tick)) { continue }
       if world.nodes[i] == mover.goal and stays_open(problem, mover.goal, world.tick, last_tick) {
         var parked = world
         parked.has_parked[i] = true
@@ -33,6 +39,10 @@ pub fn least_total(problem: Problem) -> Int? {
     }
 
     for nodes in next_nodes(problem, world) {
+      if kept.any(((mover, path)) => nodes[mover] != path[min(world.tick + 1, path.size - 1)]) {
+        continue
+      }
+
       next = World { ..world, tick: min(world.tick + 1, last_tick), nodes }
       if not seen.has(next) { queue.push((total + moving, next), is_cheaper) }
     }
@@ -42,6 +52,10 @@ pub fn least_total(problem: Problem) -> Int? {
 }
 
 fn is_cheaper(a: (Int, World), b: (Int, World)) -> Bool { a.0 < b.0 }
+
+fn moves_after(path: [Int], tick: Int) -> Bool {
+  tick < path.size and path[tick..].any(node => node != path[tick])
+}
 
 // Every way to place the movers at the next tick.
 fn next_nodes(problem: Problem, world: World) -> List<List<Int>> {
@@ -158,4 +172,13 @@ test "the model agrees with cases that were worked out by hand" {
   expect least_total(corridor(3, [], [(0, 2), (2, 0)])) is none
   expect least_total(corridor(3, [1], [(0, 2), (2, 0)])) == 3 + 4
   expect least_total(corridor(4, [2], [(0, 3), (2, 2)])) == 3 + 3
+}
+
+test "the model holds a kept mover to its path, and counts its arrival" {
+  junction = corridor(3, [1], [(0, 2), (2, 0)])
+  expect least_total(junction, [(0, [0, 0, 1, 2, 2, 2])]) == 3 + 4
+  expect least_total(junction, [(0, [0, 0, 0, 0, 1, 2])]) == 5 + 6
+  expect least_total(junction, [(0, [0, 1, 2])]) is none
+  expect least_total(corridor(2, [], [(0, 1)]), [(0, [0, 1, 0, 1])]) == 3
+  expect least_total(corridor(4, [2], [(0, 3), (2, 2)]), [(1, [2])]) is none
 }
