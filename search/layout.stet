@@ -1,9 +1,10 @@
 // A problem, arranged for searching.
 
-import ../problem { Edge, Mover, Problem, allowed_moves }
+import ../problem { Closure, Edge, Mover, Problem, allowed_moves }
 import ../rules { has_edge, is_valid_path }
 import ./budget { Budget, has_run_out }
 import ./timetable { Timetable }
+import ./totals { are_movers }
 
 pub type Layout {
   pub readonly movers: List<Mover>,
@@ -72,6 +73,30 @@ pub fn Layout.new(problem: Problem, edit budget: Budget) -> Layout {
     closures: Timetable.new(problem.closures),
     distances,
     problem: proof_only(problem),
+  }
+}
+
+// The layout of the same graph with only some of the movers, and with these closures in place of
+// its own. It keeps those movers' distances, which can take most of a budget to work out.
+pub fn Layout.narrowed(
+  take self,
+  movers: [Int],
+  closures: [Closure],
+  edit budget: Budget,
+) -> Layout {
+  proved require are_movers(@problem, movers)
+
+  budget.spend(movers.size + closures.size)
+  var distances = List<List<Int>>()
+  for mover in movers { distances.push(replace(edit @distances[mover], [])) }
+  Layout {
+    movers: movers.map(mover => @movers[mover]),
+    successors: take @successors,
+    closures: Timetable.new(closures),
+    distances,
+    problem: proof_only(
+      Problem { ..@problem, movers: movers.map(mover => @movers[mover]), closures }
+    ),
   }
 }
 

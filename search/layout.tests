@@ -29,3 +29,19 @@ test "every mover pays for looking along a dense graph's edges" {
   var budget = Budget.new(50_000)
   expect Layout.new(Problem { node_count: 100, edges, movers }, edit budget) fails OutOfBudget {}
 }
+
+test "a narrowed layout has its movers' distances, and doesn't pay for them again" {
+  problem = Problem {
+    node_count: 100,
+    edges: List.filled_by(99, node => Edge { from: node, to: node + 1 }),
+    movers: List.filled_by(3, i => Mover { start: i, goal: 10 * i + 10 }),
+    closures: [Closure { place: :node(5) }],
+  }
+
+  var budget = Budget.new(1_000), rest = Budget.new(3)
+  whole = Layout.new(problem, edit budget)
+  layout = whole.narrowed([0, 2], [Closure { place: :node(6) }], edit rest)
+  expect layout.movers == [problem.movers[0], problem.movers[2]]
+  expect layout.distance(0, 0) == 10 and layout.distance(1, 0) == 30
+  expect layout.closures.node_at(6, 0).is_closed and not layout.closures.node_at(5, 0).is_closed
+}
