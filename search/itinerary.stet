@@ -40,13 +40,21 @@ pub fn Itinerary.of(path: [Int]) -> Itinerary {
   require path.size > 0
   claim result.path().size == arrival_of(path) + 1
 
-  arrival = path.find_last_where(node => node != path[path.size - 1]).map(tick => tick + 1) else 0
+  arrival = arrival_in(path)
   var trail: List<Stop> = [Stop { node: path[arrival], until: arrival + 1 }]
   for tick in reverse 0..arrival {
     if path[tick] != path[tick + 1] { trail.push(Stop { node: path[tick], until: tick + 1 }) }
   }
 
   Itinerary.from_trail(trail)
+}
+
+// The tick from which a path stays on its last node.
+pub fn arrival_in(path: [Int]) -> Int {
+  require path.size > 0
+  claim result == arrival_of(path)
+
+  path.find_last_where(node => node != path[path.size - 1]).map(tick => tick + 1) else 0
 }
 
 pub fn Itinerary.tick_count(self) -> Int {
