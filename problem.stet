@@ -71,6 +71,27 @@ pub fn Problem.validate(self) fails InvalidProblem {
 
 fn Problem.has_node(self, node: Int) -> Bool { 0 <= node < @node_count }
 
+// A mistake in a list of kept movers. `:no_such_mover` holds the number that isn't a mover's index.
+pub type InvalidKeptMovers = no_such_mover(Int) | no_starting_plan
+
+InvalidKeptMovers is Shown {
+  fn text(self) -> Text {
+    match self {
+      :no_such_mover(index) => "there's no mover {index} to keep"
+      :no_starting_plan => "there's no starting plan to keep a mover's path from"
+    }
+  }
+}
+
+pub fn Problem.validate_kept(self, kept_movers: [Int], has_starting_plan: Bool)
+    fails InvalidKeptMovers {
+  for index in kept_movers {
+    if not 0 <= index < @movers.size { fail :no_such_mover(index) }
+  }
+
+  if not (has_starting_plan or kept_movers.is_empty()) { fail :no_starting_plan }
+}
+
 // Every (from, to) that some edge allows, once each.
 pub fn allowed_moves(edges: [Edge]) -> Set<(Int, Int)> {
   claim every from: Int {

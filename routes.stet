@@ -13,6 +13,7 @@ import ./rules {
 }
 import ./search/budget { Budget, OutOfBudget, has_run_out }
 import ./search/itinerary { Itinerary }
+import ./search/kept { Kept }
 import ./search/planner
 import ./search/progress { Progress, is_close_enough }
 import ./search/slack as slack_search
@@ -23,6 +24,7 @@ pub type Mover = input.Mover
 pub type Closure = input.Closure
 pub type Place = input.Place
 pub type InvalidProblem = input.InvalidProblem
+pub type InvalidKeptMovers = input.InvalidKeptMovers
 pub type Fault = checker.Fault
 pub type Clash = clash.Clash
 pub type ClashKind = clash.ClashKind
@@ -35,8 +37,9 @@ pub type Outcome = planned(Plan) | impossible(Obstacle) | out_of_budget
 // How far above the least total a plan's may be, as a percentage.
 pub type Slack = progress.Slack
 
-// No valid plan has a total arrival time below `floor`. The plan is close enough if its own total
-// is within the slack of that, and otherwise it's the best that the budget found.
+// No valid plan has a total arrival time below `floor`, even one that reroutes a kept mover. The
+// plan is close enough if its own total is within the slack of that, and otherwise it's the best
+// that the budget found or the kept paths allow.
 pub data RatedPlan { plan: Plan, floor: Int, is_close_enough: Bool }
 
 // Unlike an Outcome's, this plan needn't have the least total. `:out_of_budget` means that there's
@@ -114,12 +117,14 @@ fn check_own_plan(problem: Problem, made: Plan) {
 // Finds a valid plan whose total arrival time is at most `slack` percent above the least, or else
 // the best that it can in `budget` steps of work. A starting plan is in the form that `find_fault`
 // takes. The call fails with its fault if it has one, and otherwise never gives a slower plan.
+// The movers whose indexes are in `kept_movers` stay on their paths from the starting plan.
 pub fn plan_with_slack(
   problem: Problem,
   slack: Slack,
   budget: Size = default_budget,
   starting_plan: [List<Int>]? = none,
-) -> SlackOutcome fails InvalidProblem | Fault {
+  kept_movers: [Int] = [],
+) -> SlackOutcome fails InvalidProblem | InvalidKeptMovers | Fault {
   claim terminates
   claim (fails InvalidProblem) == not is_well_formed(problem)
   claim if is_well_formed(problem) {
@@ -179,18 +184,24 @@ pub fn plan_with_slack(
   claim before Budget.new(steps) { steps == budget }
 
   problem.validate()
+  problem.validate_kept(kept_movers, starting_plan is not none)
   if starting_plan is some(paths) and checker.find_fault(problem, paths) is some(fault) {
     fail fault
   }
 
-  var so_far = Progress.new(slack)
+  kept = match starting_plan {
+    some(paths) => Kept.new(paths, kept_movers)
+    none => Kept.nobody(problem.movers.size)
+  }
+
+  var so_far = Progress.new(slack, kept)
   obstacle = search_within(problem, budget, starting_plan, edit so_far) catch OutOfBudget(_) {
     none
   }
 
   if obstacle is some(found) { return :impossible(found) }
   best = so_far.best else return :out_of_budget
-  made = output.from_paid_paths(best.map(itinerary => itinerary.nodes()))
+  made = output.from_paid_paths(so_far.kept.joined_with(best.map(itinerary => itinerary.nodes())))
   check_own_plan(problem, made)
   :found(RatedPlan {
     plan: made,
@@ -216,7 +227,7 @@ fn search_within(
 
   var budget = Budget.new(steps)
   if starting_plan is some(paths) {
-    so_far.offer(paths.map(path => Itinerary.of(path)), edit budget)
+    so_far.offer(so_far.kept.free_movers.map(mover => Itinerary.of(paths[mover])), edit budget)
   }
 
   slack_search.search(problem, edit so_far, edit budget)

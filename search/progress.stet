@@ -2,28 +2,31 @@
 
 import ./budget { Budget }
 import ./itinerary { Itinerary, longest_of, paths_of, total_of }
+import ./kept { Kept }
 
 pub type Slack = Int where it >= 0
 
 // Writing out the best plan is paid for as it's found, so it can be given when no steps are left.
 pub type Progress {
   pub readonly slack: Slack,
-  pub readonly best: List<Itinerary>?,
-  pub readonly floor: i128,
-  pub readonly total: i128,      // The best plan's.
-  pub readonly paid_ticks: Int,  // This many ticks of each mover's path have been paid for.
+  pub readonly kept: Kept,
+  pub readonly best: List<Itinerary>?,  // For the free movers.
+  pub readonly floor: i128,             // For every plan, even one that reroutes a kept mover.
+  pub readonly free_floor: i128,        // For the free movers' total, around the kept ones.
+  pub readonly total: i128,             // The best plan's, with the kept movers.
+  pub readonly paid_ticks: Int,         // This many ticks of each mover's path have been paid for.
 }
   claim if @best is some(plan) {
-    @total == paths_of(plan).sum(path => path.size) - plan.size
+    @total == @kept.total + paths_of(plan).sum(path => path.size) - plan.size
       and every itinerary in plan { itinerary.path().size <= @paid_ticks }
   }
 
-pub fn Progress.new(slack: Slack) -> Progress {
-  Progress { slack, best: none, floor: 0, total: 0, paid_ticks: 0 }
+pub fn Progress.new(slack: Slack, take kept: Kept) -> Progress {
+  Progress { slack, kept, best: none, floor: 0, free_floor: 0, total: 0, paid_ticks: 0 }
 }
 
-// Keeps a valid plan if it's the best so far. Only the last one kept is ever written out, so it
-// pays just for the ticks that no earlier one had.
+// Takes a valid plan for the free movers if it's the best so far. Only the last one taken is ever
+// written out, so it pays just for the ticks that no earlier one had.
 pub fn Progress.offer(edit self, take plan: List<Itinerary>, edit budget: Budget) {
   claim @is_as_good_as(old self) and @floor == old @floor
   claim if succeeds {
@@ -43,20 +46,27 @@ pub fn Progress.offer(edit self, take plan: List<Itinerary>, edit budget: Budget
     }
   }
 
-  total = total_of(plan)
+  total = @kept.total + total_of(plan)
   if @best is not none and total >= @total { return }
 
-  ticks = max(@paid_ticks, longest_of(plan))
-  for _ in plan { budget.spend(ticks - @paid_ticks) }
-  @paid_ticks = ticks
+  ticks = max(@kept.tick_count, longest_of(plan))
+  if ticks > @paid_ticks {
+    for _ in 0..plan.size + @kept.count() { budget.spend(ticks - @paid_ticks) }
+    @paid_ticks = ticks
+  }
+
   @total = total
   @best = plan
 }
 
 pub fn Progress.raise_floor(edit self, floor: i128) { @floor = max(@floor, floor) }
 
+pub fn Progress.raise_free_floor(edit self, floor: i128) { @free_floor = max(@free_floor, floor) }
+
+// Whether the best plan is close enough, or as quick as the kept paths allow.
 pub fn Progress.is_done(self) -> Bool {
-  @best is not none and is_close_enough(@total, @floor, @slack)
+  @best is not none
+    and (is_close_enough(@total, @floor, @slack) or @total <= @kept.total + @free_floor)
 }
 
 pub fn is_close_enough(total: i128, floor: i128, slack: Slack) -> Bool {

@@ -12,12 +12,12 @@ import ./layout { Layout }
 import ./planner { Obstacle, is_real_obstacle }
 import ./progress { Progress }
 
-// Works until it has a plan that's close enough, or returns why there's none. If it runs out of
-// budget, `progress` still has what it found. The problem has to be valid.
+// Works until `progress` is done, or returns why there's no plan. If it runs out of budget,
+// `progress` still has what it found. The problem has to be valid.
 //
-// This takes at most ten times the steps of `planner.search`. If that takes n, the last turn is
-// under 2n. So the draft's turns come to under 6n, the planner's earlier ones to under 2n and its
-// last to n, and the draft's horizon adds under n to the cost of writing out.
+// If nobody is kept, this takes at most ten times the steps of `planner.search`. If that takes n,
+// the last turn is under 2n. So the draft's turns come to under 6n, the planner's earlier ones to
+// under 2n and its last to n, and the draft's horizon adds under n to the cost of writing out.
 pub fn search(problem: Problem, edit progress: Progress, edit budget: Budget) -> Obstacle? {
   claim progress.is_as_good_as(old progress)
   claim if is_floor(problem, old progress.floor) { is_floor(problem, progress.floor) }
@@ -42,11 +42,57 @@ pub fn search(problem: Problem, edit progress: Progress, edit budget: Budget) ->
   proof sizes_give_floor(problem, floor)
   progress.raise_floor(floor)
 
+  if progress.kept.count() > 0 {
+    if not progress.is_done() {
+      search_around_kept(problem, layout, spent_at_start, edit progress, edit budget)
+    }
+
+    return none
+  }
+
+  // Everyone is free, so a floor for the free movers is one for every plan.
+  obstacle = take_turns(layout, alone, spent_at_start, edit progress, edit budget)
+  progress.raise_floor(progress.free_floor)
+  obstacle
+}
+
+// Searches a smaller problem, which has only the free movers, and closures where the kept ones go.
+// Its least total says nothing of plans that reroute a kept mover, so it never raises the floor.
+fn search_around_kept(
+  problem: Problem,
+  take whole: Layout,
+  spent_at_start: Int,
+  edit progress: Progress,
+  edit budget: Budget,
+) {
+  closures = progress.kept.closures(edit budget) + problem.closures
+  layout = whole.narrowed(progress.kept.free_movers, closures, edit budget)
+  var fleet = Fleet.new(layout)
+  obstacle = planner.plan_alone(edit fleet, edit budget)
+    else take_turns(layout, fleet.traffic.itineraries, spent_at_start, edit progress, edit budget)
+  if obstacle is not none {
+    panic("the starting plan gets the free movers past the kept ones")
+  }
+}
+
+// The layout has the free movers, and `alone` has the quickest path for each of them.
+fn take_turns(
+  layout: Layout,
+  alone: [Itinerary],
+  spent_at_start: Int,
+  edit progress: Progress,
+  edit budget: Budget,
+) -> Obstacle? {
+  progress.raise_free_floor(total_of(alone))
+
   // The first turn is as long as setting out took, whatever a starting plan cost.
   var turn = max(budget.spent - spent_at_start, 1)
   while not progress.is_done() {
     invariant turn > 0 and progress.is_as_good_as(old progress)
-    invariant if is_floor(problem, old progress.floor) { is_floor(problem, progress.floor) }
+    invariant if is_floor(layout.problem, old progress.free_floor) {
+      is_floor(layout.problem, progress.free_floor)
+    }
+
     decreases budget.steps_left()
 
     if take_drafts_turn(layout, alone, turn, edit progress, edit budget) is some(stuck) {
@@ -57,7 +103,7 @@ pub fn search(problem: Problem, edit progress: Progress, edit budget: Budget) ->
     match budget.within(turn, portion => planner.search_layout(layout, edit portion)) {
       some(:impossible(obstacle)) => return obstacle
       some(:paths(paths)) => {
-        proof sizes_give_floor(problem, paths.sum(path => path.size) - paths.size)
+        proof sizes_give_floor(layout.problem, paths.sum(path => path.size) - paths.size)
         finish_with(paths, edit progress, edit budget)
         break
       }
@@ -110,10 +156,11 @@ fn take_drafts_turn(
 // Takes the planner's paths, whose total is the least that there is.
 fn finish_with(paths: [List<Int>], edit progress: Progress, edit budget: Budget) {
   claim progress.is_as_good_as(old progress)
-  claim progress.floor <= max(old progress.floor, paths.sum(path => path.size) - paths.size)
+  claim progress.free_floor
+    <= max(old progress.free_floor, paths.sum(path => path.size) - paths.size)
   claim if succeeds { progress.is_done() }
 
   quickest = paths.map(path => Itinerary.of(path))
   progress.offer(quickest, edit budget)
-  progress.raise_floor(total_of(quickest))
+  progress.raise_free_floor(total_of(quickest))
 }

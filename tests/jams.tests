@@ -28,7 +28,7 @@ pub fn busy_warehouse() -> Problem {
   warehouse(List.filled_by(30, i => Mover { start: 37 * i % 244, goal: (101 * i + 50) % 244 }))
 }
 
-fn queue_at_door() -> Problem {
+pub fn queue_at_door() -> Problem {
   Problem {
     node_count: 21,
     edges: List.filled_by(20, i => Edge { from: 10, to: if i < 10 { i } else { i + 1 } }),

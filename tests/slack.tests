@@ -3,7 +3,7 @@
 import routes { Closure, Mover, Problem, RatedPlan, Slack, SlackOutcome }
 import ./model { corridor, least_total, small_problem }
 
-fn junction() -> Problem { corridor(3, [1], [(0, 2), (2, 0)]) }
+pub fn junction() -> Problem { corridor(3, [1], [(0, 2), (2, 0)]) }
 
 fn slow_start() -> List<List<Int>> { [[0, 0, 0, 1, 3, 1, 2], [2, 2, 2, 2, 1, 0]] }
 
