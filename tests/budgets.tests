@@ -2,6 +2,7 @@
 
 import routes { Closure, Edge, Mover, Outcome, Problem, Slack, SlackOutcome }
 import ./jams { busy_warehouse }
+import ./keeping { Request, expect_kept, small_request }
 import ./model { corridor, small_problem }
 import ./slack { rating, total_alone }
 
@@ -86,10 +87,11 @@ fn expect_steady_gains(
   slack: Slack,
   largest: Int,
   starting_plan: [List<Int>]? = none,
+  kept: [Int] = [],
 ) -> SlackOutcome {
   var earlier = SlackOutcome.out_of_budget, budget = 0
   while budget <= largest {
-    outcome = routes.plan_with_slack(problem, slack, budget, starting_plan)
+    outcome = routes.plan_with_slack(problem, slack, budget, starting_plan, kept)
     if is_settled(earlier) { expect outcome == earlier }
     if earlier is :found(_) {
       expect rating(outcome).0 <= rating(earlier).0 and rating(outcome).1 >= rating(earlier).1
@@ -98,6 +100,7 @@ fn expect_steady_gains(
     if outcome is :found(_) {
       (total, floor, is_close_enough) = rating(outcome)
       expect is_close_enough == (100 * total <= (100 + slack) * floor)
+      if starting_plan is some(start) { expect_kept(outcome, start, kept) }
     }
 
     earlier = outcome
@@ -127,5 +130,12 @@ test "a starting plan is never lost or made slower, once the budget covers it" (
   expect rating(routes.plan_with_slack(problem, 0, cost, start.paths)).0
     == start.total_arrival_time()
   outcome = expect_steady_gains(problem, each(0, 1_000), 20_000, start.paths)
+  expect rating(outcome).1 >= total_alone(problem)
+}
+
+test "no slack or budget changes a kept path, and a larger budget never hurts" (seed: u64) {
+  set_time_limit(120s)
+  Request { problem, start, kept } = small_request(seed, 4)
+  outcome = expect_steady_gains(problem, each(0, 50, 1_000), 20_000, start, kept)
   expect rating(outcome).1 >= total_alone(problem)
 }

@@ -1,9 +1,11 @@
 // Tests of keeping some movers on their paths from a starting plan.
 
-import routes { Edge, Problem, SlackOutcome }
-import ./jams { queue_at_door }
-import ./model { corridor }
-import ./slack { junction, rating }
+import random
+import routes { Edge, Mover, Problem, SlackOutcome }
+import ./floors { open_floor }
+import ./jams { busy_warehouse, queue_at_door }
+import ./model { corridor, least_total, small_problem }
+import ./slack { junction, rating, total_alone }
 
 // A call that went on until it had spent this would never end.
 const huge_budget = 1 << 56
@@ -112,4 +114,110 @@ test "a mistake in the list says what's wrong" {
   expect routes.InvalidKeptMovers.no_such_mover(-1).text() == "there's no mover -1 to keep"
   expect routes.InvalidKeptMovers.no_starting_plan.text()
     == "there's no starting plan to keep a mover's path from"
+}
+
+pub data Request { problem: Problem, start: List<List<Int>>, kept: List<Int> }
+
+// The movers of a small problem wander at random, and their goals are where they end up. Only the
+// closures that they happen to keep out of are left. At least one mover is kept.
+pub fn small_request(seed: u64, mover_count: Size) -> Request {
+  var rng = random.new(seed)
+  drawn = small_problem(seed, mover_count)
+  open = Problem { ..drawn, closures: [] }
+  var start: List<List<Int>> = drawn.movers.map(mover => [mover.start])
+  for _ in 0..rng.below(10) {
+    for edit path in start { path.push(path[path.size - 1]) }
+    for mover in 0..mover_count {
+      var tried = start
+      tried[mover][start[mover].size - 1] = rng.below(drawn.node_count)
+      if routes.find_fault(ending_with(open, tried), tried) is none { start = tried }
+    }
+  }
+
+  problem = ending_with(open, start)
+  closures = drawn.closures.filter(closure => {
+    routes.find_fault(Problem { ..problem, closures: [closure] }, start) is none
+  })
+
+  kept = List.filled_by(rng.between(1, mover_count - 1), _ => Int(rng.below(mover_count)))
+  Request { problem: Problem { ..problem, closures }, start, kept }
+}
+
+fn ending_with(problem: Problem, paths: [List<Int>]) -> Problem {
+  movers = paths.map(path => Mover { start: path[0], goal: path[path.size - 1] })
+  Problem { ..problem, movers }
+}
+
+// Compares positions until after both plans have ended.
+pub fn expect_kept(outcome: SlackOutcome, start: [List<Int>], kept: [Int]) {
+  :found(rated) = outcome else panic("expected a plan")
+  for mover in kept {
+    path = start[mover]
+    for tick in 0..=path.size + rated.plan.last_tick() {
+      expect rated.plan.position(mover, tick) == path[min(tick, path.size - 1)]
+    }
+  }
+}
+
+test "with no slack, the total is the least that the model finds around the kept paths" (
+  seed: u64,
+) {
+  set_time_limit(120s)
+  Request { problem, start, kept } = small_request(seed, each(2, 3, 4))
+  outcome = routes.plan_with_slack(problem, 0, huge_budget, start, kept)
+  expect_kept(outcome, start, kept)
+  expect routes.find_fault(problem, paths_in(outcome)) is none
+
+  (total, floor, is_close_enough) = rating(outcome)
+  expect total == least_total(problem, kept.map(mover => (mover, start[mover])))
+  expect least_total(problem) is some(least) and total_alone(problem) <= floor <= least
+  expect is_close_enough == (total == floor)
+}
+
+test "the list's order and repeats make no difference, whatever the budget" (seed: u64) {
+  Request { problem, start, kept } = small_request(seed, 4)
+  budget = each(50, 150, 400, 5_000)
+  expect routes.plan_with_slack(problem, 0, budget, start, kept.reversed() + kept)
+    == routes.plan_with_slack(problem, 0, budget, start, kept)
+}
+
+// Mover 1 has the furthest to go, and has to lose a tick to save mover 2 four.
+test "a kept mover stays parked if the quicker plan ends later than the starting one" {
+  problem = Problem {
+    ..corridor(7, [1, 1, 6], [(9, 9), (0, 6), (7, 8)]),
+    closures: [routes.Closure { place: :edge(7, 1), from: 1, until: 4 }],
+  }
+
+  start: List<List<Int>> = [[9], [0, 1, 2, 3, 4, 5, 6], [7, 7, 7, 7, 7, 1, 8]]
+  expect routes.plan_with_slack(problem, 0, huge_budget, start, [0]) is :found(rated)
+    and rated.plan.paths == [List.filled(8, 9), [0, 0, 1, 2, 3, 4, 5, 6], [7, 1, 8, 8, 8, 8, 8, 8]]
+}
+
+fn quick_warehouse_plan() -> routes.Plan {
+  :found(rated) = routes.plan_with_slack(busy_warehouse(), 1_000) else panic("expected a plan")
+  rated.plan
+}
+
+test "a warehouse's quick plan is improved around the carts that have their routes" {
+  quick = quick_warehouse_plan()
+  kept = List.filled_by(each(3, 15), i => 2 * i)
+  outcome = routes.plan_with_slack(busy_warehouse(), 0, 500_000, quick.paths, kept)
+  expect_kept(outcome, quick.paths, kept)
+  expect rating(outcome).0 < quick.total_arrival_time() and rating(outcome).1 == 540
+}
+
+test "the call stops in a warehouse that's too busy to settle, if most carts are kept" {
+  quick = quick_warehouse_plan()
+  first = each(0..30)
+  kept = List.filled_by(25, i => (first + i) % 30)
+  outcome = routes.plan_with_slack(busy_warehouse(), 0, huge_budget, quick.paths, kept)
+  expect_kept(outcome, quick.paths, kept)
+}
+
+// Working out everyone's distances takes about 150,000 steps, so there's no room to do it twice.
+test "keeping a mover doesn't double the cost of setting out" {
+  movers = List.filled_by(50, x => Mover { start: x, goal: x + 50 })
+  start: List<List<Int>> = movers.map(mover => [mover.start, mover.start, mover.goal])
+  expect rating(routes.plan_with_slack(open_floor(50, movers), 0, 200_000, start, [0]))
+    == (51, 50, false)
 }

@@ -88,3 +88,18 @@ test "checking takes time in proportion to what's given, though it's large in ev
     expect fault is none
   }
 }
+
+test "a kept mover may have a very long path, and be listed very often" {
+  set_time_limit(60s)
+  dithering = List.filled_by(200_000, tick => tick % 2)
+  start: List<List<Int>> = [dithering, [3, 3, 3, 2]]
+  problem = corridor(4, [], [(0, 1), (3, 2)])
+  expect routes.plan_with_slack(
+    problem,
+    0,
+    starting_plan: start,
+    kept_movers: List.filled(200_000, 0),
+  ) is :found(rated)
+    and rated.plan.paths[0] == dithering
+    and rated.plan.arrival_time(1) == 1
+}
