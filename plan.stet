@@ -1,7 +1,7 @@
 // A finished plan, with a position for every mover at every tick.
 
 import ./clash
-import ./rules { arrival_of, total_arrival }
+import ./rules { arrival_of, is_same_route, total_arrival }
 import ./search/budget { Budget }
 
 // `paths[mover][tick]` is a node. The paths all run from tick 0 until the last mover arrives.
@@ -27,6 +27,8 @@ pub fn from_paths(take paths: List<List<Int>>, edit budget: Budget) -> Plan {
 // The same, for a caller that has already paid a step for each mover at each tick.
 pub fn from_paid_paths(take paths: List<List<Int>>) -> Plan {
   require paths.all(path => path.size > 0)
+  claim result.paths.size == paths.size
+    and every mover, path in paths { is_same_route(result.paths[mover], path) }
   claim total_arrival(result.paths) + paths.size <= paths.sum(path => path.size)
   claim result.paths.sum(path => path.size)
     == paths.size * (paths.map(path => path.size).max() else 0)

@@ -1,6 +1,6 @@
 // What a user asks for: a graph, the movers on it, and the times when parts of it are closed.
 
-import ./rules { has_edge, is_well_formed }
+import ./rules { can_keep, has_edge, is_well_formed }
 
 // Nodes are numbered from 0, and a mover is known by its index in `movers`.
 pub data Problem {
@@ -85,6 +85,8 @@ InvalidKeptMovers is Shown {
 
 pub fn Problem.validate_kept(self, kept_movers: [Int], has_starting_plan: Bool)
     fails InvalidKeptMovers {
+  claim succeeds == can_keep(self, kept_movers, has_starting_plan)
+
   for index in kept_movers {
     if not 0 <= index < @movers.size { fail :no_such_mover(index) }
   }

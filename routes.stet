@@ -8,12 +8,12 @@ import ./clash
 import ./plan as output
 import ./problem as input
 import ./rules {
-  arrival_of, is_floor, is_valid_plan, is_well_formed, total_arrival, trimmed, trimming_keeps_valid,
-  valid_for_any,
+  arrival_of, can_keep, is_floor, is_valid_plan, is_well_formed, keeps_routes, total_arrival,
+  trimmed, trimming_keeps_valid, valid_for_any,
 }
 import ./search/budget { Budget, OutOfBudget, has_run_out }
-import ./search/itinerary { Itinerary }
-import ./search/kept { Kept }
+import ./search/itinerary { Itinerary, paths_of }
+import ./search/kept { Kept, is_free_floor, total_splits }
 import ./search/planner
 import ./search/progress { Progress, is_close_enough }
 import ./search/slack as slack_search
@@ -125,9 +125,11 @@ pub fn plan_with_slack(
   starting_plan: [List<Int>]? = none,
   kept_movers: [Int] = [],
 ) -> SlackOutcome fails InvalidProblem | InvalidKeptMovers | Fault {
+  spec may_keep = can_keep(problem, kept_movers, starting_plan is not none)
   claim terminates
   claim (fails InvalidProblem) == not is_well_formed(problem)
-  claim if is_well_formed(problem) {
+  claim (fails InvalidKeptMovers) == (is_well_formed(problem) and not may_keep)
+  claim if is_well_formed(problem) and may_keep {
     fails == (starting_plan is some(paths) and not is_valid_plan(problem, paths))
   }
 
@@ -173,9 +175,31 @@ pub fn plan_with_slack(
     result is :found(rated) and total_arrival(rated.plan.paths) <= total_arrival(paths)
   }
 
-  // It only settles for less than a marked plan or an obstacle if it ran out of budget.
+  // A kept mover is at every tick where the starting plan has it.
+  claim if succeeds and starting_plan is some(paths) and result is :found(rated) {
+    keeps_routes(rated.plan.paths, paths, kept_movers)
+  }
+
+  // Nobody is sent to a node that a kept mover's old route has it on, even after it has parked.
+  claim if succeeds and starting_plan is some(paths) and result is :found(rated) {
+    every sent in kept_movers { gives_way_to(rated.plan, sent, paths[sent]) }
+  }
+
+  // With nobody kept, it only settles for less than a marked plan or an obstacle if it ran out of
+  // budget.
   claim if succeeds
-      and (result is :out_of_budget or (result is :found(rated) and not rated.is_close_enough)) {
+      and (result is :out_of_budget
+        or (result is :found(rated) and not rated.is_close_enough and kept_movers.is_empty())) {
+    search_within failed OutOfBudget {}
+  }
+
+  // Unless the budget ran out, a plan that's unmarked or had no slack is the quickest that the kept
+  // paths allow.
+  claim if succeeds
+      and result is :found(rated)
+      and (slack == 0 or not rated.is_close_enough)
+      and starting_plan is some(paths)
+      and not is_least_keeping(problem, total_arrival(rated.plan.paths), paths, kept_movers) {
     search_within failed OutOfBudget {}
   }
 
@@ -194,6 +218,7 @@ pub fn plan_with_slack(
     none => Kept.nobody(problem.movers.size)
   }
 
+  prove if kept_movers.is_empty() { kept.count() == 0 }
   var so_far = Progress.new(slack, kept)
   obstacle = search_within(problem, budget, starting_plan, edit so_far) catch OutOfBudget(_) {
     none
@@ -201,7 +226,27 @@ pub fn plan_with_slack(
 
   if obstacle is some(found) { return :impossible(found) }
   best = so_far.best else return :out_of_budget
-  made = output.from_paid_paths(so_far.kept.joined_with(best.map(itinerary => itinerary.nodes())))
+  free_paths = best.map(itinerary => itinerary.nodes())
+  prove free_paths == paths_of(best)
+  made = output.from_paid_paths(so_far.kept.joined_with(free_paths))
+  prove best.size == so_far.kept.free_movers.size
+  prove total_arrival(made.paths) <= so_far.total
+  prove if starting_plan is some(paths) and is_free_floor(problem, so_far.kept, so_far.free_floor) {
+    is_least_keeping(problem, so_far.kept.total + so_far.free_floor, paths, kept_movers)
+  }
+
+  spec total = total_arrival(made.paths)
+  prove is_floor(problem, so_far.floor) and so_far.slack == slack
+  prove if so_far.is_done() and (slack == 0 or 100 * total > (100 + slack) * so_far.floor) {
+    total <= so_far.floor or total <= so_far.kept.total + so_far.free_floor
+  }
+
+  prove if starting_plan is some(paths)
+      and is_free_floor(problem, so_far.kept, so_far.free_floor)
+      and (total <= so_far.floor or total <= so_far.kept.total + so_far.free_floor) {
+    is_least_keeping(problem, total, paths, kept_movers)
+  }
+
   check_own_plan(problem, made)
   :found(RatedPlan {
     plan: made,
@@ -216,18 +261,38 @@ fn search_within(
   starting_plan: [List<Int>]?,
   edit so_far: Progress,
 ) -> Obstacle? {
-  proved require so_far.best is none and so_far.paid_ticks == 0
-  claim so_far.slack == old so_far.slack
-  claim if is_floor(problem, old so_far.floor) { is_floor(problem, so_far.floor) }
+  proved require so_far.best is none
+    and so_far.paid_ticks == 0
+    and so_far.floor == so_far.free_floor == 0
+  proved require so_far.kept.paths.size == problem.movers.size
+  proved require if starting_plan is some(paths) { so_far.kept.is_kept_by(paths) }
+  claim so_far.slack == old so_far.slack and identical(so_far.kept, old so_far.kept)
+  claim is_floor(problem, so_far.floor)
   claim if succeeds and result is some(obstacle) { planner.is_real_obstacle(problem, obstacle) }
-  claim if succeeds and result is none { so_far.is_done() }
+  claim if succeeds and result is none {
+    so_far.is_done() and is_free_floor(problem, so_far.kept, so_far.free_floor)
+  }
+
+  claim if succeeds and result is none and so_far.kept.count() == 0 {
+    is_close_enough(so_far.total, so_far.floor, so_far.slack)
+  }
+
   claim if starting_plan is some(paths) and covers(steps, paths) {
     so_far.best is not none and so_far.total <= total_arrival(paths)
   }
 
+  prove is_floor(problem, 0)
   var budget = Budget.new(steps)
   if starting_plan is some(paths) {
-    so_far.offer(so_far.kept.free_movers.map(mover => Itinerary.of(paths[mover])), edit budget)
+    free_plan = so_far.kept.free_movers.map(mover => Itinerary.of(paths[mover]))
+    proof total_splits(so_far.kept, paths)
+    prove every index, path in paths_of(free_plan) {
+      path.size == arrival_of(so_far.kept.free_part(paths)[index]) + 1
+    }
+
+    prove paths_of(free_plan).sum(path => path.size)
+      == total_arrival(so_far.kept.free_part(paths)) + free_plan.size
+    so_far.offer(free_plan, edit budget)
   }
 
   slack_search.search(problem, edit so_far, edit budget)
@@ -260,9 +325,26 @@ spec fn keeps_apart(made: Plan, mover_count: Size) -> Bool {
   }
 }
 
+spec fn gives_way_to(made: Plan, mover: Int, route: [Int]) -> Bool {
+  every other in 0..made.paths.size {
+    every tick in 0..1 << 56 {
+      other == mover or made.position(other, tick) != clash.node_at(route, tick)
+    }
+  }
+}
+
 spec fn is_least(problem: Problem, paths: [List<Int>]) -> Bool {
   every rival: List<List<Int>> {
     if is_valid_plan(problem, rival) { total_arrival(paths) <= total_arrival(rival) }
+  }
+}
+
+// Whether no valid plan that keeps some movers to a starting plan has a total below this.
+spec fn is_least_keeping(problem: Problem, total: Int, start: [List<Int>], movers: [Int]) -> Bool {
+  every rival: List<List<Int>> {
+    if is_valid_plan(problem, rival) and keeps_routes(rival, start, movers) {
+      total <= total_arrival(rival)
+    }
   }
 }
 

@@ -22,6 +22,11 @@ spec fn has_place(problem: Problem, place: Place) -> Bool {
   }
 }
 
+// Whether a list names only movers that the problem has, and there's a plan to keep them to.
+pub spec fn can_keep(problem: Problem, movers: [Int], has_starting_plan: Bool) -> Bool {
+  every mover in movers { 0 <= mover < problem.movers.size and has_starting_plan }
+}
+
 pub spec fn is_valid_plan(problem: Problem, paths: [List<Int>]) -> Bool {
   paths.size == problem.movers.size
     and (every i in 0..paths.size { is_valid_path(problem, problem.movers[i], paths[i]) })
@@ -108,6 +113,17 @@ pub spec fn is_floor(problem: Problem, floor: Int) -> Bool {
   every paths: List<List<Int>> {
     if is_valid_plan(problem, paths) { floor <= total_arrival(paths) }
   }
+}
+
+// Whether some movers are at every tick where a starting plan has them.
+pub spec fn keeps_routes(paths: [List<Int>], start: [List<Int>], movers: [Int]) -> Bool {
+  paths.size == start.size and every mover in movers {
+    0 <= mover < paths.size and is_same_route(paths[mover], start[mover])
+  }
+}
+
+pub spec fn is_same_route(a: [Int], b: [Int]) -> Bool {
+  a.size > 0 and b.size > 0 and every tick: Int { node_at(a, tick) == node_at(b, tick) }
 }
 
 // A plan's paths, each cut off at its arrival.

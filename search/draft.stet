@@ -110,7 +110,7 @@ pub fn Draft.mend(edit self, horizon: Int, edit budget: Budget) -> Mended {
 
 // Revises a valid plan, and offers each quicker one, until one is close enough.
 pub fn Draft.improve(edit self, edit progress: Progress, edit budget: Budget) {
-  claim progress.is_as_good_as(old progress) and progress.floor == old progress.floor
+  claim progress.is_as_good_as(old progress) and progress.has_floors_of(old progress)
 
   while not progress.is_done() {
     decreases budget.steps_left()

@@ -85,18 +85,29 @@ pub fn Layout.narrowed(
   edit budget: Budget,
 ) -> Layout {
   proved require are_movers(@problem, movers)
+  claim if succeeds {
+    is_narrowed(result.problem, (old self).problem, movers, closures)
+  }
 
   budget.spend(movers.size + closures.size)
-  var distances = List<List<Int>>()
-  for mover in movers { distances.push(replace(edit @distances[mover], [])) }
+  chosen = movers.map(mover => @movers[mover])
+  spec problem = Problem { ..@problem, movers: chosen, closures }
+  spec whole = @distances
+  var distances = List<List<Int>>(), rest = take @distances
+  for done, mover in movers {
+    invariant distances == movers[..done].map(taken => whole[taken])
+    invariant rest.size == whole.size
+      and every later in done..movers.size { rest[movers[later]] == whole[movers[later]] }
+
+    distances.push(replace(edit rest[mover], []))
+  }
+
   Layout {
-    movers: movers.map(mover => @movers[mover]),
+    movers: chosen,
     successors: take @successors,
     closures: Timetable.new(closures),
     distances,
-    problem: proof_only(
-      Problem { ..@problem, movers: movers.map(mover => @movers[mover]), closures }
-    ),
+    problem: proof_only(problem),
   }
 }
 
@@ -152,6 +163,18 @@ fn distances_to(goal: Int, predecessors: [List<Int>]) -> List<Int> {
   }
 
   distances
+}
+
+pub spec fn is_narrowed(
+  small: Problem,
+  whole: Problem,
+  movers: [Int],
+  closures: [Closure],
+) -> Bool {
+  small.edges == whole.edges
+    and small.closures == closures
+    and small.movers.size == movers.size
+    and every index, mover in movers { whole.movers.get(mover) == small.movers[index] }
 }
 
 // What `distance` gives, or -1 for none.

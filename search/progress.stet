@@ -19,6 +19,7 @@ pub type Progress {
   claim if @best is some(plan) {
     @total == @kept.total + paths_of(plan).sum(path => path.size) - plan.size
       and every itinerary in plan { itinerary.path().size <= @paid_ticks }
+      and @kept.tick_count <= @paid_ticks
   }
 
 pub fn Progress.new(slack: Slack, take kept: Kept) -> Progress {
@@ -28,21 +29,23 @@ pub fn Progress.new(slack: Slack, take kept: Kept) -> Progress {
 // Takes a valid plan for the free movers if it's the best so far. Only the last one taken is ever
 // written out, so it pays just for the ticks that no earlier one had.
 pub fn Progress.offer(edit self, take plan: List<Itinerary>, edit budget: Budget) {
-  claim @is_as_good_as(old self) and @floor == old @floor
+  spec mover_count = (old plan).size + (old @kept).count()
+  claim @is_as_good_as(old self) and @has_floors_of(old self)
   claim if succeeds {
-    @best is not none and @total <= paths_of(old plan).sum(path => path.size) - (old plan).size
+    @best is not none
+      and @total <= @kept.total + paths_of(old plan).sum(path => path.size) - (old plan).size
   }
 
   // It pays for each new tick of each mover, and no more.
   claim if succeeds {
     @paid_ticks >= old @paid_ticks
       and budget.steps_left()
-        == (old budget).steps_left() - (old plan).size * (@paid_ticks - old @paid_ticks)
+        == (old budget).steps_left() - mover_count * (@paid_ticks - old @paid_ticks)
   }
 
   claim if fails {
-    any itinerary in old plan {
-      (old budget).steps_left() < (old plan).size * (itinerary.path().size - old @paid_ticks)
+    any path in paths_of(old plan) + @kept.paths {
+      (old budget).steps_left() < mover_count * (path.size - old @paid_ticks)
     }
   }
 
@@ -76,5 +79,10 @@ pub fn is_close_enough(total: i128, floor: i128, slack: Slack) -> Bool {
 // Whether there's still a plan if there was one, and it's no slower.
 pub spec fn Progress.is_as_good_as(self, earlier: Progress) -> Bool {
   @slack == earlier.slack
+    and identical(@kept, earlier.kept)
     and (earlier.best is none or (@best is not none and @total <= earlier.total))
+}
+
+pub spec fn Progress.has_floors_of(self, earlier: Progress) -> Bool {
+  @floor == earlier.floor and @free_floor == earlier.free_floor
 }

@@ -2,15 +2,21 @@
 // A draft soon comes to a valid plan, but can't show that it's the best. The planner starts afresh
 // at each turn, and settles the problem once a turn is long enough.
 
+part proofs/slack
+
 import ../problem { Problem }
-import ../rules { are_stuck, is_floor, is_valid_plan, sizes_give_floor, valid_for_any }
+import ../rules {
+  are_stuck, is_floor, is_valid_for, is_valid_plan, sizes_give_floor, valid_for_any,
+}
 import ./budget { Budget }
 import ./draft { Draft }
 import ./fleet { Fleet }
-import ./itinerary { Itinerary, longest_of, total_of }
+import ./itinerary { Itinerary, longest_of, paths_of, total_of }
+import ./kept { floor_carries_over, is_free_floor, zero_is_free_floor }
 import ./layout { Layout }
 import ./planner { Obstacle, is_real_obstacle }
-import ./progress { Progress }
+import ./progress { Progress, is_close_enough }
+import ./totals { size_of }
 
 // Works until `progress` is done, or returns why there's no plan. If it runs out of budget,
 // `progress` still has what it found. The problem has to be valid.
@@ -19,30 +25,31 @@ import ./progress { Progress }
 // the last turn is under 2n. So the draft's turns come to under 6n, the planner's earlier ones to
 // under 2n and its last to n, and the draft's horizon adds under n to the cost of writing out.
 pub fn search(problem: Problem, edit progress: Progress, edit budget: Budget) -> Obstacle? {
+  proved require progress.floor == progress.free_floor == 0
+    and progress.kept.paths.size == problem.movers.size
   claim progress.is_as_good_as(old progress)
-  claim if is_floor(problem, old progress.floor) { is_floor(problem, progress.floor) }
+  claim is_floor(problem, progress.floor)
   claim if succeeds and result is some(obstacle) { is_real_obstacle(problem, obstacle) }
-  claim if succeeds and result is none { progress.is_done() }
+  claim if succeeds and result is none {
+    progress.is_done() and is_free_floor(problem, progress.kept, progress.free_floor)
+  }
 
+  claim if succeeds and result is none and progress.kept.count() == 0 {
+    is_close_enough(progress.total, progress.floor, progress.slack)
+  }
+
+  prove is_floor(problem, 0)
   if planner.find_twins(problem) is some(obstacle) { return obstacle }
   spent_at_start = budget.spent
   layout = Layout.new(problem, edit budget)
   var fleet = Fleet.new(layout)
   if planner.plan_alone(edit fleet, edit budget) is some(obstacle) { return obstacle }
   alone = copy fleet.traffic.itineraries
-  floor = total_of(alone)
-  prove every rival: List<List<Int>> {
-    if is_valid_plan(problem, rival) { floor + problem.movers.size <= rival.sum(path => path.size) }
-  } by {
-    valid_for_any(problem, rival, range_list(0, problem.movers.size))
-    prove fleet.paths().size == rival.size
-    prove every mover in 0..rival.size { fleet.paths()[mover].size <= rival[mover].size }
-  }
-
-  proof sizes_give_floor(problem, floor)
-  progress.raise_floor(floor)
+  proof alone_gives_floor(problem, alone)
+  progress.raise_floor(total_of(alone))
 
   if progress.kept.count() > 0 {
+    proof zero_is_free_floor(problem, progress.kept)
     if not progress.is_done() {
       search_around_kept(problem, layout, spent_at_start, edit progress, edit budget)
     }
@@ -51,6 +58,8 @@ pub fn search(problem: Problem, edit progress: Progress, edit budget: Budget) ->
   }
 
   // Everyone is free, so a floor for the free movers is one for every plan.
+  prove every path in progress.kept.paths { path.size == 0 }
+  prove progress.kept.total == 0
   obstacle = take_turns(layout, alone, spent_at_start, edit progress, edit budget)
   progress.raise_floor(progress.free_floor)
   obstacle
@@ -65,14 +74,27 @@ fn search_around_kept(
   edit progress: Progress,
   edit budget: Budget,
 ) {
+  proved require whole.problem == problem and progress.kept.paths.size == problem.movers.size
+  proved require progress.free_floor == 0
+  claim progress.is_as_good_as(old progress) and progress.floor == old progress.floor
+  claim if succeeds {
+    progress.is_done() and is_free_floor(problem, progress.kept, progress.free_floor)
+  }
+
   closures = progress.kept.closures(edit budget) + problem.closures
   layout = whole.narrowed(progress.kept.free_movers, closures, edit budget)
   var fleet = Fleet.new(layout)
-  obstacle = planner.plan_alone(edit fleet, edit budget)
-    else take_turns(layout, fleet.traffic.itineraries, spent_at_start, edit progress, edit budget)
-  if obstacle is not none {
-    panic("the starting plan gets the free movers past the kept ones")
+  if planner.plan_alone(edit fleet, edit budget) is not none {
+    panic("the starting plan has a path for each")
   }
+
+  alone = fleet.traffic.itineraries
+  proof alone_gives_floor(layout.problem, alone)
+  if take_turns(layout, alone, spent_at_start, edit progress, edit budget) is not none {
+    panic("the starting plan gets them all past one another")
+  }
+
+  proof floor_carries_over(problem, layout.problem, progress.kept, progress.free_floor)
 }
 
 // The layout has the free movers, and `alone` has the quickest path for each of them.
@@ -83,16 +105,20 @@ fn take_turns(
   edit progress: Progress,
   edit budget: Budget,
 ) -> Obstacle? {
+  proved require progress.free_floor == 0
+    and is_floor(layout.problem, paths_of(alone).sum(path => path.size) - alone.size)
+  claim progress.is_as_good_as(old progress) and progress.floor == old progress.floor
+  claim if succeeds { is_floor(layout.problem, progress.free_floor) }
+  claim if succeeds and result is some(obstacle) { is_real_obstacle(layout.problem, obstacle) }
+  claim if succeeds and result is none { progress.is_done() }
+
   progress.raise_free_floor(total_of(alone))
 
   // The first turn is as long as setting out took, whatever a starting plan cost.
   var turn = max(budget.spent - spent_at_start, 1)
   while not progress.is_done() {
     invariant turn > 0 and progress.is_as_good_as(old progress)
-    invariant if is_floor(layout.problem, old progress.free_floor) {
-      is_floor(layout.problem, progress.free_floor)
-    }
-
+    invariant progress.floor == old progress.floor and is_floor(layout.problem, progress.free_floor)
     decreases budget.steps_left()
 
     if take_drafts_turn(layout, alone, turn, edit progress, edit budget) is some(stuck) {
@@ -123,7 +149,7 @@ fn take_drafts_turn(
   edit progress: Progress,
   edit budget: Budget,
 ) -> List<Int>? {
-  claim progress.is_as_good_as(old progress) and progress.floor == old progress.floor
+  claim progress.is_as_good_as(old progress) and progress.has_floors_of(old progress)
   claim if succeeds { budget.has_paid(old budget, 0) }
   claim if succeeds and result is some(movers) { are_stuck(layout.problem, movers) }
 
@@ -155,7 +181,7 @@ fn take_drafts_turn(
 
 // Takes the planner's paths, whose total is the least that there is.
 fn finish_with(paths: [List<Int>], edit progress: Progress, edit budget: Budget) {
-  claim progress.is_as_good_as(old progress)
+  claim progress.is_as_good_as(old progress) and progress.floor == old progress.floor
   claim progress.free_floor
     <= max(old progress.free_floor, paths.sum(path => path.size) - paths.size)
   claim if succeeds { progress.is_done() }

@@ -1,0 +1,29 @@
+// Why the movers' quickest paths alone add up to a floor.
+
+part of slack
+
+// This requires what `planner.plan_alone` claims.
+proof fn alone_gives_floor(problem: Problem, alone: [Itinerary]) {
+  spec everyone = range_list(0, problem.movers.size)
+  spec paths = paths_of(alone)
+
+  require alone.size == problem.movers.size and every rival: List<List<Int>> {
+    if is_valid_for(problem, rival, everyone) {
+      every mover in everyone { size_of(paths, mover) <= size_of(rival, mover) }
+    }
+  }
+
+  claim is_floor(problem, paths.sum(path => path.size) - alone.size)
+
+  prove every rival: List<List<Int>> {
+    if is_valid_plan(problem, rival) {
+      paths.sum(path => path.size) <= rival.sum(path => path.size)
+    }
+  } by {
+    valid_for_any(problem, rival, everyone)
+    prove paths.size == rival.size
+    prove every mover in 0..rival.size { paths[mover].size <= rival[mover].size }
+  }
+
+  sizes_give_floor(problem, paths.sum(path => path.size) - alone.size)
+}
