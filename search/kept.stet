@@ -74,8 +74,6 @@ pub fn Kept.closures(self, edit budget: Budget) -> List<Closure> {
 
   var closures = List<Closure>()
   for path in @paths {
-    invariant every closure in closures { @justifies(closure) }
-
     if not path.is_empty() { close_path(path, edit closures, edit budget) }
   }
 
@@ -91,7 +89,6 @@ fn close_path(path: [Int], edit closures: List<Closure>, edit budget: Budget) {
   var since: Size = 0
   for tick in 0..path.size - 1 {
     invariant since <= tick and every stayed in since..tick { path[stayed] == path[tick] }
-    invariant every closure in closures { (old closures).has(closure) or is_in_way(path, closure) }
 
     (here, next) = (path[tick], path[tick + 1])
     if here == next { continue }

@@ -95,7 +95,6 @@ pub fn Layout.narrowed(
   spec whole = @distances
   var distances = List<List<Int>>(), rest = take @distances
   for done, mover in movers {
-    invariant distances == movers[..done].map(taken => whole[taken])
     invariant rest.size == whole.size
       and every later in done..movers.size { rest[movers[later]] == whole[movers[later]] }
 

@@ -19,7 +19,6 @@ pub proof fn floor_carries_over(whole: Problem, small: Problem, kept: Kept, floo
   } by {
     free_part_is_valid(whole, small, kept, plan)
     total_splits(kept, plan)
-    prove floor <= total_arrival(kept.free_part(plan))
   }
 }
 
@@ -84,8 +83,4 @@ pub proof fn total_splits(kept: Kept, plan: [List<Int>]) {
 proof fn same_arrival(a: [Int], b: [Int]) {
   require is_same_route(a, b) and max(a.size, b.size) <= 1 << 56
   claim arrival_of(a) == arrival_of(b)
-
-  prove node_at(a, max(a.size, b.size)) == node_at(b, max(a.size, b.size))
-  prove node_at(a, arrival_of(a) - 1) == node_at(b, arrival_of(a) - 1)
-  prove node_at(a, arrival_of(b) - 1) == node_at(b, arrival_of(b) - 1)
 }

@@ -15,15 +15,5 @@ proof fn alone_gives_floor(problem: Problem, alone: [Itinerary]) {
 
   claim is_floor(problem, paths.sum(path => path.size) - alone.size)
 
-  prove every rival: List<List<Int>> {
-    if is_valid_plan(problem, rival) {
-      paths.sum(path => path.size) <= rival.sum(path => path.size)
-    }
-  } by {
-    valid_for_any(problem, rival, everyone)
-    prove paths.size == rival.size
-    prove every mover in 0..rival.size { paths[mover].size <= rival[mover].size }
-  }
-
   sizes_give_floor(problem, paths.sum(path => path.size) - alone.size)
 }
