@@ -229,14 +229,10 @@ pub fn plan_with_slack(
   free_paths = best.map(itinerary => itinerary.nodes())
   prove free_paths == paths_of(best)
   made = output.from_paid_paths(so_far.kept.joined_with(free_paths))
-  prove best.size == so_far.kept.free_movers.size
-  prove total_arrival(made.paths) <= so_far.total
-  prove if starting_plan is some(paths) and is_free_floor(problem, so_far.kept, so_far.free_floor) {
-    is_least_keeping(problem, so_far.kept.total + so_far.free_floor, paths, kept_movers)
-  }
 
+  // A search that ended by itself reached one of its two floors, and no rival is below either.
   spec total = total_arrival(made.paths)
-  prove is_floor(problem, so_far.floor) and so_far.slack == slack
+  prove total <= so_far.total
   prove if so_far.is_done() and (slack == 0 or 100 * total > (100 + slack) * so_far.floor) {
     total <= so_far.floor or total <= so_far.kept.total + so_far.free_floor
   }

@@ -5,9 +5,7 @@
 part proofs/slack
 
 import ../problem { Problem }
-import ../rules {
-  are_stuck, is_floor, is_valid_for, is_valid_plan, sizes_give_floor, valid_for_any,
-}
+import ../rules { are_stuck, is_floor, is_valid_for, sizes_give_floor }
 import ./budget { Budget }
 import ./draft { Draft }
 import ./fleet { Fleet }
