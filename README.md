@@ -39,7 +39,7 @@ it with `stet build demo/main.stet -o tmp/demo`, and run `tmp/demo`.
 | Call | What it gives |
 |-|-|
 | `plan(problem, budget)` | `:planned(plan)`, `:impossible(obstacle)` or `:out_of_budget`. The budget may be left out. |
-| `plan_with_slack(problem, slack, budget, starting_plan)` | `:found(rated)`, `:impossible(obstacle)` or `:out_of_budget`. The last two arguments may be left out. |
+| `plan_with_slack(problem, slack, budget, starting_plan, kept_movers)` | `:found(rated)`, `:impossible(obstacle)` or `:out_of_budget`. The last three arguments may be left out. |
 | `rated.plan`, `rated.floor`, `rated.is_close_enough` | A plan, a total that no valid plan is below, and whether this plan's is within the slack of that. |
 | `plan.paths[mover][tick]` | A node, for each tick up to `plan.last_tick()`. |
 | `plan.position(mover, tick)` | The same, for any tick however late. |
@@ -48,7 +48,7 @@ it with `stet build demo/main.stet -o tmp/demo`, and run `tmp/demo`.
 
 All three calls fail with `InvalidProblem` if the problem names a node or an edge that it doesn't
 have, or a closure ends before it starts. `plan_with_slack` fails with the checker's `Fault` if a
-starting plan has one.
+starting plan has one, and with `InvalidKeptMovers` for a mistake in `kept_movers`.
 
 ## Which call to use
 Use `plan` if only the least total will do, and movers seldom get in one another's way. It gives the
@@ -97,6 +97,32 @@ seconds. The last two columns are the median and the worst of the plans that wer
 
 With 30 carts on the first floor and a slack of 50, the median call takes 5 ms.
 
+## Keeping routes that you've already sent
+List those movers by index in `kept_movers`. Each is then at every tick where the starting plan has
+it, and stays parked once it has arrived. The others are improved around them. With the problem from
+the first example:
+
+```stet
+sent: List<List<Int>> = [[0, 0, 0, 0, 1, 2], [2, 2, 1, 3, 3, 3, 3, 3, 1, 0]]
+if routes.plan_with_slack(problem, 0, starting_plan: sent, kept_movers: [0]) is :found(rated) {
+  Console.print("{rated.plan.paths}")
+}
+```
+```text
+[[0, 0, 0, 0, 1, 2, 2], [2, 1, 1, 3, 3, 1, 0]]
+```
+- With a slack of 0 and enough budget, you get the least total that the kept paths allow. Their
+  arrivals count in it. The call stops once it knows that it has that total, which is usually soon
+  if only a few movers are left to plan. If those are in a jam that `plan` couldn't settle, such as
+  eight at one door, it goes on trying until the budget is spent.
+- **The floor and the mark still compare your plan with every valid plan,** even one that reroutes a
+  kept mover. The floor stays at the sum of what each mover would need alone. So the best plan that
+  the kept paths allow may be unmarked, as this one is. Don't retry until you get a mark.
+- The list's order and any repeats make no difference, and an empty list is the same as none.
+- The call fails with `:no_such_mover(index)` for the first index that isn't a mover's, and otherwise
+  with `:no_starting_plan` if you keep a mover without one. Whatever the budget, those come after a
+  mistake in the problem and before a fault in the starting plan.
+
 ## The rules
 - Nodes are numbered from 0, and a mover is known by its index. At each tick a mover waits or
   crosses one edge. An edge goes both ways unless it has `is_one_way: true`.
@@ -137,7 +163,8 @@ up its default budget:
 
 In either call, so can merely setting out, which takes a step for each node for each mover, or
 writing out the plan, which takes one for each tick for each mover. If a mover has to wait for a
-long closure, each clash costs `plan` steps for every tick of that wait.
+long closure, each clash costs `plan` steps for every tick of that wait. Planning around a kept mover
+costs 14 steps for each move that it makes.
 
 The budget is also the only limit on memory. With a huge one, a hard problem or a wait of billions
 of ticks can use it all, and that ends your program.
@@ -150,10 +177,16 @@ of ticks can use it all, and that ends your program.
   `total_arrival_time()` gives that total.
 - No valid plan has a total below the floor that `plan_with_slack` gives. Its plan is marked exactly
   when 100 × total ≤ (100 + slack) × floor, so a marked plan is never more than the slack above the
-  best. It gives an unmarked plan or `:out_of_budget` only if a request for steps was refused.
-- A starting plan is refused exactly when it isn't valid, whatever the budget, and with a fault
-  that's really there. A valid one gets a plan that's no slower, if the budget covers writing it
-  out.
+  best. It gives `:out_of_budget`, or an unmarked plan with nobody kept, only if a request for steps
+  was refused.
+- In a request with no other mistake, a starting plan is refused exactly when it isn't valid,
+  whatever the budget, and with a fault that's really there. A valid one gets a plan that's no
+  slower, whoever is kept, if the budget covers writing it out.
+- A kept mover is at every tick where the starting plan has it, whatever the slack or the budget.
+  Unless a request for steps was refused, a plan that's unmarked or had a slack of 0 has the least
+  total that the kept paths allow.
+- If the problem has no mistake, a list of kept movers is refused exactly when it has an index that
+  isn't a mover's, or keeps a mover with no starting plan.
 - Either planning call answers `:impossible` only if there's no valid plan. The movers that the
   obstacle names would have none even without the others.
 - `plan` answers `:out_of_budget` exactly when a request for steps was refused, because it would
@@ -190,5 +223,8 @@ bad one.
   what the movers would need alone, and that it stops as soon as a plan is close enough.
 - That a larger budget never makes its answer worse, and that it settles whatever `plan` does on a
   tenth of the budget. search/slack.stet has the arithmetic, and tests/budgets.tests tries both.
+- That with kept movers it stops on a huge budget, and that their order and repeats make no
+  difference. tests/keeping.tests compares it with the brute-force planner, and tries a warehouse.
+  It also tests which mistake in a list is named.
 - That each of its turns is charged to your budget. Its time for each step was only measured by
   hand.

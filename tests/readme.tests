@@ -13,4 +13,10 @@ test "the example in README.md gives what it shows" {
   expect routes.find_fault(problem, [[0, 1, 2], [2, 1, 0]])?.text()
     == "movers 0 and 1 are both on node 1 at tick 1"
   expect routes.plan_with_slack(problem, 25) is :found(rated) and rated.is_close_enough
+
+  sent: List<List<Int>> = [[0, 0, 0, 0, 1, 2], [2, 2, 1, 3, 3, 3, 3, 3, 1, 0]]
+  expect routes.plan_with_slack(problem, 0, starting_plan: sent, kept_movers: [0])
+      is :found(improved)
+    and improved.plan.paths == [[0, 0, 0, 0, 1, 2, 2], [2, 1, 1, 3, 3, 1, 0]]
+    and not improved.is_close_enough
 }
