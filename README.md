@@ -173,33 +173,43 @@ of ticks can use it all, and that ends your program.
 
 ## What's proved and what's tested
 **Proved.** rules.stet and clash.stet have the definitions, and routes.stet has the claims.
-- No valid plan has a smaller total arrival time than the one that `plan` returns, and
+
+Of `plan`:
+- No valid plan has a smaller total arrival time than the one that it returns, and
   `total_arrival_time()` gives that total.
-- No valid plan has a total below the floor that `plan_with_slack` gives. Its plan is marked exactly
-  when 100 × total ≤ (100 + slack) × floor, so a marked plan is never more than the slack above the
-  best. It gives `:out_of_budget`, or an unmarked plan with nobody kept, only if a request for steps
-  was refused.
-- In a request with no other mistake, a starting plan is refused exactly when it isn't valid,
-  whatever the budget, and with a fault that's really there. A valid one gets a plan that's no
-  slower, whoever is kept, if the budget covers writing it out.
+- It answers `:out_of_budget` exactly when its next piece of work would have gone over your budget.
+  So running out is never reported as impossibility, and never gives a plan.
+- It charges the budget for setting out, for the positions that it searches, and for the paths that
+  it writes out or looks through for a clash.
+
+Of `plan_with_slack`:
+- No valid plan has a total below its floor. Its plan is marked exactly when
+  100 × total ≤ (100 + slack) × floor, so a marked plan is never more than the slack above the best.
+- A valid starting plan gets you one that's no slower, whoever is kept, if the budget covers writing
+  it out.
 - A kept mover is at every tick where the starting plan has it, whatever the slack or the budget.
-  Unless a request for steps was refused, a plan that's unmarked or had a slack of 0 has the least
-  total that the kept paths allow.
+- If its search finishes, you get a marked plan, `:impossible`, or a plan with the least total that
+  the kept paths allow. With a slack of 0, a finished search's plan always has that least total.
+  **It's only tested that nothing but a spent budget stops the search from finishing.**
 - If the problem has no mistake, a list of kept movers is refused exactly when it has an index that
   isn't a mover's, or keeps a mover with no starting plan.
-- Either planning call answers `:impossible` only if there's no valid plan. The movers that the
-  obstacle names would have none even without the others.
-- `plan` answers `:out_of_budget` exactly when a request for steps was refused, because it would
-  have gone over the budget that you gave. So running out is never reported as impossibility, and
-  never gives a plan.
-- All three calls always end. `plan` pays at least a step for each position that it goes on from or
-  keeps (apart from a mover's start), for each tick of each path that it writes out or looks through
-  for a clash, and for each node for each mover as it sets out.
-- `find_fault` accepts exactly the plans in which every mover goes from its start to its goal along
-  edges, keeps out of closures, and never shares a node or trades nodes with another, even when
-  parked. Any fault that it names is really there. It names a path only if the paths before it are
-  each valid, and a clash only if they all are and there's no earlier clash.
-- All three calls refuse a problem only if it has one of the mistakes above, and always do then.
+- If the request has no other mistake, a starting plan is refused exactly when it isn't valid,
+  whatever the budget, and with a fault that's really there.
+
+Of both planning calls:
+- They answer `:impossible` only if there's no valid plan. The movers that the obstacle names would
+  have none even without the others.
+
+Of `find_fault`:
+- It accepts exactly the plans in which every mover goes from its start to its goal along edges,
+  keeps out of closures, and never shares a node or trades nodes with another, even when parked.
+- Any fault that it names is really there. It names the first path that has a fault of its own, or
+  else the earliest clash.
+
+Of all three calls:
+- They refuse a problem exactly when it names a node or an edge that it doesn't have, or a closure
+  ends before it starts.
+- They always end, though with a huge budget that may take longer than you can wait.
 
 **Where the proofs stop.** They don't rule out a panic, or running out of memory. They say nothing
 of a plan that's too long for any list to hold. They count steps and not seconds, and don't say that
@@ -223,8 +233,9 @@ bad one.
   what the movers would need alone, and that it stops as soon as a plan is close enough.
 - That a larger budget never makes its answer worse, and that it settles whatever `plan` does on a
   tenth of the budget. search/slack.stet has the arithmetic, and tests/budgets.tests tries both.
-- That with kept movers it stops on a huge budget, and that their order and repeats make no
-  difference. tests/keeping.tests compares it with the brute-force planner, and tries a warehouse.
-  It also tests which mistake in a list is named.
-- That each of its turns is charged to your budget. Its time for each step was only measured by
-  hand.
+- That with kept movers it stops early on a huge budget, on small problems and in a warehouse with
+  five carts left to plan (tests/keeping.tests). Some small jams take minutes, as REVIEWS.md shows.
+- That the kept movers' order and repeats make no difference, and which mistake is named in a list
+  or a problem.
+- That `plan_with_slack` charges all its work to your budget. Its time for each step was only
+  measured by hand.
