@@ -65,3 +65,76 @@ README.md or NOTES.md names each of these gaps. I tried them, and they could hur
 - README.md's list of what's proved, against the claims. One thing was overstated: in a scratch
   copy where `plan_with_slack` gives up after one turn, whatever its budget, every claim is still
   proved. So it's only tested that the call doesn't give up early.
+
+## 2027-01-07, a second review, of commit e8e3133
+I looked at long closures, dead ends, merges and problems with no plan. I found no invalid plan,
+changed kept route, wrong total, false "impossible" or panic. I found three more bugs of cost, none
+of which needs a closure or a kept mover, and numbered them on from those above.
+
+Unless I say otherwise, edges go both ways, the slack is 1,000,000, so that any plan will do, and
+there's no starting plan. A huge budget is 2^56. Times are from `stet build`, with four runs at once.
+
+### Bugs
+**4. `plan_with_slack` can't get a cart out from behind eight that are parked in a dead-end lane.**
+- Input: nodes 0 to 24 are an open 5 × 5 floor, numbered by rows. Nodes 25 to 33 are a line, and 25
+  is joined to 2. Mover i, for i from 0 to 7, has node 25 + i as both its start and its goal. Mover 8
+  goes from 33 to 24.
+- Right answer: a plan, in seconds. All nine drive out in file, the first eight along 2, 1, 0, 5, 10,
+  15, 20, 21, 22. Those stop at tick 9, wait one tick and go back the same way, while mover 8 takes
+  2, 3, 4, 9, 14, 19, 24. `find_fault` accepts that, and its total is 167. README.md says that "a
+  generous slack is quick", and doesn't warn of dead ends.
+- What it did: `:out_of_budget` on the default budget. With a huge one, I stopped it after 4 minutes
+  and 1.2 GB, with no answer. Lanes with six and seven parked carts also get no plan on the default
+  budget, though a huge one finds theirs within 3 s. Five take 40 ms.
+
+**5. It can't merge two queues of seven carts that only have to take turns.**
+- Input: nodes 0 to 6, 7 to 13 and 14 to 28 are three lines, and 6 and 13 are both joined to 14. For
+  i from 0 to 6, mover i goes from i to 15 + 2i, and mover 7 + i from 7 + i to 16 + 2i.
+- Right answer: a plan, in seconds. The mover whose goal is g waits at its start, and then drives
+  without stopping, so that it's on node 14 at tick 29 − g. Nobody backs up or leaves a shortest
+  route. `find_fault` accepts that, and everyone arrives at tick 15, for a total of 210.
+- What it did: `:out_of_budget` on the default budget, as it did for two queues of five or six. With
+  a huge one, five took 3 s, and six took 61 s and 1.3 GB. I stopped seven after 209 s and 5 GB.
+
+**6. It takes minutes to find that three carts can't change their order on a one-way loop.**
+- Input: nodes 0 to 99, with a one-way edge from each to the next, and from 99 to 0. Mover 0 goes
+  from 0 to 34. Movers 1 and 2 start on their goals, which are 33 and 66.
+- Right answer: `:impossible`, in seconds. Nobody can overtake, and the goals are in another order
+  round the loop than the starts. One mistaken goal is enough to give a user this problem.
+- What it did: both calls gave `:out_of_budget` on the default budget, and README.md's examples then
+  say to try a larger one. With a huge one they gave the deadlock, `plan_with_slack` after 145 s and
+  `plan` after 41 s, each with nearly 1 GB.
+- Two movers that trade ends of a line of 1,000 nodes took `plan` 25 s and 1.8 GB, and I stopped
+  `plan_with_slack`, with a slack of 0, after 4 minutes. The default budget doesn't settle 300 nodes
+  in `plan`, or 100 in `plan_with_slack`. README.md only warns of such a corridor "if there are a
+  thousand closures".
+
+### For the owner to decide
+README.md or NOTES.md names each of these gaps. I tried them, and they could hurt a user.
+- **Should a huge budget be able to end the caller's program?** Take two joined nodes, one mover from
+  0 to 1, and node 1 closed until tick 2^50, as someone might write for "until further notice". With
+  a huge budget, either call ends the program with "out of memory". The default budget gives
+  `:out_of_budget`. The ticket expects callers to use huge budgets.
+- **Should `plan_with_slack` give nothing where `plan` gives the best plan on the same budget?**
+  Rule 10 allows it, but this is the call for those who'd "rather have a slower plan than none". Take
+  the ticket's junction and its two movers, and close node 3 by 3,000 closures of one tick each, from
+  tick 0. On the default budget `plan` gives the total 6,003 in 0.2 s, and a slack of 0 or 1,000 gives
+  `:out_of_budget`. With a single closure until tick 10,000, both calls plan it within 20 ms.
+
+### What I tried
+All but the last of these went through a program that added the package as README.md says.
+- About 120,000 problems built from a known valid plan, with two to nine movers on grids, trees and
+  loops of up to 64 nodes. They had waits of up to 200 ticks, and up to 100 closures, which started
+  or ended as late as 2^56. None was called impossible, and no total of `plan` was above the known
+  plan's. About 500 got no plan from `plan_with_slack` on the default budget, with any total allowed.
+- For the 113,000 that `plan` settled in 200,000 steps, I renumbered the nodes and shuffled every
+  list, which never changed a total. Rule 10 held at exactly ten times `plan`'s least budget.
+- Each problem with some movers kept, on budgets from one step below the cost of writing out.
+- "Answered as before, and as quickly": with nobody kept, each problem got the same paths, floor and
+  mark from `plan_with_slack` as at commit 620c9d3, before the ticket, in about the same time in all.
+- Work that the budget might not count: a hub with 200,000 edges, a random graph of 300,000 nodes,
+  19 million unused nodes, a full loop of 2,500 movers, 1,000 separate jams, and 100,000 closures.
+  No call on the default budget took over 5 s or 900 MB.
+- demo/, which runs, and bench/, whose counts and percentages match both of README.md's tables.
+
+I didn't go through README.md's list of what's proved again.
