@@ -143,7 +143,7 @@ pub fn small_request(seed: u64, mover_count: Size) -> Request {
   Request { problem: Problem { ..problem, closures }, start, kept }
 }
 
-fn ending_with(problem: Problem, paths: [List<Int>]) -> Problem {
+pub fn ending_with(problem: Problem, paths: [List<Int>]) -> Problem {
   movers = paths.map(path => Mover { start: path[0], goal: path[path.size - 1] })
   Problem { ..problem, movers }
 }

@@ -4,6 +4,7 @@
 import random
 import routes { Closure, Edge, Mover, Problem }
 import ./floors { open_floor }
+import ./keeping { ending_with }
 import ./model { corridor }
 import ./slack { rating }
 
@@ -73,4 +74,70 @@ test "queues and a dead end get a plan, however their movers are listed" {
 
   expect routes.plan_with_slack(problem, 10_000) is :found(_)
   expect rating(routes.plan_with_slack(problem, 0, small_budget)).0 <= total
+}
+
+// The problem of following some paths, which have to be a valid plan on a floor.
+fn problem_for(floor: Problem, take paths: List<List<Int>>, edit rng: random.Rng) -> Problem {
+  rng.shuffle(edit paths)
+  var problem = ending_with(floor, paths)
+  rng.shuffle(edit problem.edges)
+  expect routes.find_fault(problem, paths) is none
+  problem
+}
+
+fn expect_as_quick_as(floor: Problem, paths: [List<Int>], edit rng: random.Rng) {
+  outcome = routes.plan_with_slack(problem_for(floor, paths, edit rng), 0, small_budget)
+  expect rating(outcome).0 <= paths.sum(path => path.size - 1)
+}
+
+// Some of the places in a row of this length, in order.
+fn scattered(count: Size, length: Size, edit rng: random.Rng) -> List<Int> {
+  rng.sample(List.filled_by(length, place => Int(place)), count).sorted()
+}
+
+// Up to three queues, with gaps in them, feed one lane through node 0, which may be closed at
+// first. Each mover waits at its start and then drives without stopping, and the first goes
+// furthest.
+test "queues that only have to take turns are planned as well as by hand" (seed: u64) {
+  set_time_limit(120s)
+  var rng = random.new(seed), floor = corridor(1, [], [])
+  opening = rng.between(0, 30)
+  floor.closures.push(Closure { place: :node(0), until: opening })
+  var queues = List<List<List<Int>>>()
+  for _ in 0..rng.between(1, 3) {
+    count = rng.between(1, 12)
+    lane = add_lane(edit floor, 0, count + rng.below(4))
+    places = scattered(count, lane.size, edit rng)
+    queues.push(places.reversed().map(place => lane[..place + 1].reversed()))
+  }
+
+  count = queues.sum(queue => queue.size)
+  exit = add_lane(edit floor, 0, count + rng.below(4))
+  var paths = List<List<Int>>(), tick = opening
+  for goal in reverse scattered(count, exit.size, edit rng) {
+    queues.retain(queue => not queue.is_empty())
+    way_in = queues[rng.below(queues.size)].pop() else panic("a queue has a mover")
+    tick = max(tick, way_in.size)
+    paths.push(List.filled(tick - way_in.size, way_in[0]) + way_in + [0] + exit[..goal + 1])
+    tick += 1
+  }
+
+  expect_as_quick_as(floor, paths, edit rng)
+}
+
+// Everyone drives out in file. The parked ones go on round the side of the floor until the last
+// mover is out, and then go back the same way.
+test "a mover gets out from behind any that are parked, as quickly as by hand" (seed: u64) {
+  set_time_limit(120s)
+  var rng = random.new(seed), floor = open_floor(5, [])
+  count = rng.between(1, 12)
+  lane = add_lane(edit floor, 2, count + 1 + rng.below(3))
+  side: List<Int> = [2, 1, 0, 5, 10, 15, 20, 21, 22, 17, 16, 11, 6, 7, 12, 13]
+  var paths = scattered(count, lane.size - 1, edit rng).map(place => {
+    out = (lane[..place + 1].reversed() + side)[..lane.size + 1]
+    out + out.reversed()
+  })
+
+  paths.push(lane.reversed() + [2, 3, 4, 9, 14, 19, 24])
+  expect_as_quick_as(floor, paths, edit rng)
 }
