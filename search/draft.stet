@@ -11,6 +11,7 @@ import ./budget { Budget }
 import ./fleet { Fleet, Route }
 import ./itinerary { Itinerary, longest_of }
 import ./layout { Layout }
+import ./precedence
 import ./progress { Progress }
 import ./solo { Limits }
 import ./timetable { forever }
@@ -52,6 +53,15 @@ pub fn Draft.new(
   var fleet = Fleet.new(layout)
   for mover, itinerary in itineraries { fleet.follow([Route { mover, itinerary }], edit budget) }
   Draft { fleet, alone, rng: random.new(seed) }
+}
+
+// Plans everyone again in order of precedence, unless that makes the plan worse.
+pub fn Draft.line_up(edit self, horizon: Int, edit budget: Budget) {
+  claim identical(@fleet.layout, old @fleet.layout)
+
+  var everyone = List.filled_by(@alone.size, mover => Int(mover))
+  @rng.shuffle(edit everyone)
+  _ = @revise(precedence.in_order(everyone, @alone, edit budget), horizon, edit budget)
 }
 
 // Revises the plan until nobody clashes, and returns it. No mover arrives later than `horizon`.
@@ -119,12 +129,18 @@ pub fn Draft.improve(edit self, edit progress: Progress, edit budget: Budget) {
     group = @group_around(@rng.below(@alone.size), edit budget)
     delay = @delay_of(group)
     _ = @revise(group, forever, edit budget)
-    if @delay_of(group) < delay {
-      plan = @fleet.traffic.itineraries
-      budget.spend(plan.size + stop_count(plan) / stops_per_step)
-      progress.offer(plan, edit budget)
-    }
+    if @delay_of(group) < delay { @offer(edit progress, edit budget) }
   }
+}
+
+// The plan has to be valid.
+pub fn Draft.offer(self, edit progress: Progress, edit budget: Budget) {
+  claim progress.is_as_good_as(old progress) and progress.has_floors_of(old progress)
+  claim if succeeds { budget.has_paid(old budget, 0) }
+
+  plan = @fleet.traffic.itineraries
+  budget.spend(plan.size + stop_count(plan) / stops_per_step)
+  progress.offer(plan, edit budget)
 }
 
 // How much later some movers arrive in all than they would alone.

@@ -14,6 +14,7 @@ import ./kept { floor_carries_over, is_free_floor, zero_is_free_floor }
 import ./layout { Layout }
 import ./planner { Obstacle, is_real_obstacle }
 import ./progress { Progress, is_close_enough }
+import ./timetable { forever }
 import ./totals { size_of }
 
 // Works until `progress` is done, or returns why there's no plan. If it runs out of budget,
@@ -113,13 +114,16 @@ fn take_turns(
   progress.raise_free_floor(total_of(alone))
 
   // The first turn is as long as setting out took, whatever a starting plan cost.
-  var turn = max(budget.spent - spent_at_start, 1)
+  first_turn = max(budget.spent - spent_at_start, 1)
+  var turn = first_turn
   while not progress.is_done() {
     invariant turn > 0 and progress.is_as_good_as(old progress)
     invariant progress.floor == old progress.floor and is_floor(layout.problem, progress.free_floor)
     decreases budget.steps_left()
 
-    if take_drafts_turn(layout, alone, turn, edit progress, edit budget) is some(stuck) {
+    // Lining up makes a slower plan where there's room to go round, and one turn is enough there.
+    lines_up = turn > first_turn
+    if take_drafts_turn(layout, alone, turn, lines_up, edit progress, edit budget) is some(stuck) {
       return :deadlock(stuck)
     }
 
@@ -144,6 +148,7 @@ fn take_drafts_turn(
   layout: Layout,
   alone: [Itinerary],
   turn: Int,
+  lines_up: Bool,
   edit progress: Progress,
   edit budget: Budget,
 ) -> List<Int>? {
@@ -158,6 +163,7 @@ fn take_drafts_turn(
     horizon = longest_of(alone) - 1 + turn / 2 / max(alone.size, 1)
     mended = budget.within(steps, portion => {
       var draft = Draft.new(layout, alone, alone, turn, edit portion)
+      if lines_up { draft.line_up(horizon, edit portion) }
       draft.mend(horizon, edit portion)
     })
 
@@ -171,6 +177,11 @@ fn take_drafts_turn(
   _ = budget.within(end - budget.spent, portion => {
     best = progress.best else panic("there's a plan by now")
     var draft = Draft.new(layout, alone, best, turn, edit portion)
+    if lines_up {
+      draft.line_up(forever, edit portion)
+      draft.offer(edit progress, edit portion)
+    }
+
     draft.improve(edit progress, edit portion)
   })
 
