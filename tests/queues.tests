@@ -4,6 +4,7 @@
 import random
 import routes { Closure, Edge, Mover, Problem }
 import ./floors { open_floor }
+import ./jams { busy_warehouse }
 import ./keeping { ending_with }
 import ./model { corridor }
 import ./slack { rating }
@@ -140,4 +141,55 @@ test "a mover gets out from behind any that are parked, as quickly as by hand" (
 
   paths.push(lane.reversed() + [2, 3, 4, 9, 14, 19, 24])
   expect_as_quick_as(floor, paths, edit rng)
+}
+
+// No one order for everybody gets through the jams below.
+
+fn expect_planned(take problem: Problem, edit rng: random.Rng) {
+  rng.shuffle(edit problem.movers)
+  expect routes.plan_with_slack(problem, 10_000) is :found(_)
+}
+
+// Those at the back cross the goals of those in front, but mustn't go first.
+test "a queue waits at a closed door, and then spreads out over a floor" {
+  set_time_limit(120s)
+  var rng = random.new(each(0..5)), problem = open_floor(8, [])
+  lane = add_lane(edit problem, 3, each(13, 21))
+  goals = rng.sample(List.filled_by(64, node => Int(node)), lane.size - 1)
+  problem.movers = List.filled_by(goals.size, i => Mover { start: lane[i + 1], goal: goals[i] })
+  problem.closures.push(Closure { place: :node(lane[0]), until: 20 })
+  expect_planned(problem, edit rng)
+}
+
+// Adds a lane that's full of parked movers, but for its last node. One more mover goes from there
+// to a node outside, or the other way.
+fn add_dead_end(edit problem: Problem, mouth: Int, parked: Size, outside: Int, is_leaving: Bool) {
+  lane = add_lane(edit problem, mouth, parked + 1)
+  for node in lane[..parked] { problem.movers.push(Mover { start: node, goal: node }) }
+  (start, goal) = if is_leaving { (lane[parked], outside) } else { (outside, lane[parked]) }
+  problem.movers.push(Mover { start, goal })
+}
+
+test "a mover gets into or out of the back of a dead end, even one that's closed at first" {
+  set_time_limit(120s)
+  var rng = random.new(each(0..3)), problem = open_floor(5, [])
+  add_dead_end(edit problem, 2, each(6, 8, 12), 24, each(true, false))
+  problem.closures.push(Closure { place: :node(2), until: each(0, 7, 100) })
+  expect_planned(problem, edit rng)
+}
+
+test "movers get into and out of several dead ends at once" {
+  set_time_limit(120s)
+  var rng = random.new(each(0..5)), problem = open_floor(8, [])
+  add_dead_end(edit problem, 2, 8, 63, false)
+  add_dead_end(edit problem, 5, 8, 56, true)
+  add_dead_end(edit problem, 60, 8, 0, false)
+  expect_planned(problem, edit rng)
+}
+
+test "a mover gets out of a dead end that opens onto a busy warehouse" {
+  set_time_limit(120s)
+  var rng = random.new(each(0..5)), problem = busy_warehouse()
+  add_dead_end(edit problem, 11, 8, 200, true)
+  expect_planned(problem, edit rng)
 }
