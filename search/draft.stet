@@ -2,8 +2,9 @@
 // revision plans those movers again, one after another, around everyone else. It's undone unless it
 // leaves the plan at least as good.
 //
-// That can't untie movers of whom none can simply go first, so a mover that goes on clashing is
-// planned as a team with those in its way.
+// That can't untie a long queue, or movers of whom none can simply go first. So if a mover goes on
+// clashing, its whole jam is planned in order of precedence, or else it's planned as a team with
+// those in its way.
 
 import random
 import ../rules { are_stuck }
@@ -11,7 +12,7 @@ import ./budget { Budget }
 import ./fleet { Fleet, Route }
 import ./itinerary { Itinerary, longest_of }
 import ./layout { Layout }
-import ./precedence
+import ./precedence { Slot, Tactic }
 import ./progress { Progress }
 import ./solo { Limits }
 import ./timetable { forever }
@@ -61,7 +62,7 @@ pub fn Draft.line_up(edit self, horizon: Int, edit budget: Budget) {
 
   var everyone = List.filled_by(@alone.size, mover => Int(mover))
   @rng.shuffle(edit everyone)
-  _ = @revise(precedence.in_order(everyone, @alone, edit budget), horizon, edit budget)
+  _ = @revise(precedence.slots(everyone, @alone, :push, 0, edit budget), horizon, edit budget)
 }
 
 // Revises the plan until nobody clashes, and returns it. No mover arrives later than `horizon`.
@@ -73,7 +74,7 @@ pub fn Draft.mend(edit self, horizon: Int, edit budget: Budget) -> Mended {
   everyone = List.filled_by(@alone.size, mover => Int(mover))
   var clashing = everyone.filter(mover => not @movers_met(mover, edit budget).is_empty())
   @rng.shuffle(edit clashing)
-  _ = @revise(clashing.sorted_by(mover => -@wait_of(mover)), horizon, edit budget)
+  _ = @revise(slots_of(clashing.sorted_by(mover => -@wait_of(mover))), horizon, edit budget)
 
   // One of the two movers in each clash is among the suspects.
   var is_suspect = List.filled(@alone.size, false)
@@ -91,7 +92,7 @@ pub fn Draft.mend(edit self, horizon: Int, edit budget: Budget) -> Mended {
     if efforts[mover].failures < failures_before_team {
       spent_before = budget.spent
       group = @group_around(mover, edit budget)
-      if @revise(group, horizon, edit budget) {
+      if @revise(slots_of(group), horizon, edit budget) {
         for member in group { efforts[member].failures = 0 }
       } else {
         efforts[mover].failures += 1
@@ -99,12 +100,17 @@ pub fn Draft.mend(edit self, horizon: Int, edit budget: Budget) -> Mended {
 
       efforts[mover].steps += budget.spent - spent_before
     } else {
-      size = @rng.between(2, largest_team)
-      group = @movers_near(mover, size, edit budget).sorted()
+      group = @jam_around(mover, edit budget)
+      if not @untangle(group, horizon, edit budget) {
+        size = @rng.between(2, largest_team)
+        team = @movers_near(mover, size, edit budget).sorted()
 
-      // allow(slow-guard): A team has only a few movers.
-      if not @plan_as_team(group, efforts[mover].steps, horizon, edit budget) {
-        return :stuck(group)
+        // allow(slow-guard): A team has only a few movers.
+        if not @plan_as_team(team, efforts[mover].steps, horizon, edit budget) {
+          return :stuck(team)
+        }
+
+        group.extend(team)
       }
 
       efforts[mover].failures = 0
@@ -128,7 +134,7 @@ pub fn Draft.improve(edit self, edit progress: Progress, edit budget: Budget) {
     budget.spend(1)
     group = @group_around(@rng.below(@alone.size), edit budget)
     delay = @delay_of(group)
-    _ = @revise(group, forever, edit budget)
+    _ = @revise(slots_of(group), forever, edit budget)
     if @delay_of(group) < delay { @offer(edit progress, edit budget) }
   }
 }
@@ -186,6 +192,56 @@ fn Draft.movers_near(edit self, mover: Int, size: Int, edit budget: Budget) -> L
   chosen
 }
 
+// Chooses any number of movers, starting with this one, in a random order. Each of the others runs
+// into one that was chosen before it, or has its start or its goal on that one's quickest path.
+fn Draft.jam_around(edit self, mover: Int, edit budget: Budget) -> List<Int> {
+  claim identical(@fleet, old @fleet)
+  claim if succeeds { budget.has_paid(old budget, 0) }
+
+  budget.spend(@alone.size)
+  var residents = Map<Int, List<Int>>()
+  for other, trip in @fleet.layout.movers {
+    residents.get_or_insert(trip.start, []).push(other)
+    residents.get_or_insert(trip.goal, []).push(other)
+  }
+
+  // Half the time that leaves room for everyone, since a queue has to be untangled all at once.
+  size = @rng.between(2, 2 * @alone.size)
+  var jam: List<Int> = [mover], chosen = Set.of(jam)
+  for next in 0..size {
+    member = jam.get(next) else break
+    budget.spend(@alone[member].stops.size)
+    var nearby = @movers_met(member, edit budget)
+    for stop in @alone[member].stops { nearby.extend(residents.get(stop.node) else continue) }
+    for other in nearby {
+      if jam.size < size and not chosen.has(other) {
+        chosen.add(other)
+        jam.push(other)
+      }
+    }
+  }
+
+  @rng.shuffle(edit jam)
+  jam
+}
+
+// Plans a jam again by a random tactic. Returns whether there are now fewer clashes.
+fn Draft.untangle(edit self, jam: [Int], horizon: Int, edit budget: Budget) -> Bool {
+  claim identical(@fleet.layout, old @fleet.layout)
+  claim if succeeds { budget.has_paid(old budget, 0) }
+
+  // If everyone stays put until the way is open, nobody is crushed against what's blocking it.
+  longest = jam.map(mover => @alone[mover].tick_count()).max() else panic("a jam has a mover")
+  (tactic, pause) = match @rng.below(4) {
+    0 => (Tactic.follow, 0)
+    1 => (Tactic.push, 0)
+    2 => (Tactic.push, @rng.below(longest))
+    else => (Tactic.let_out, @rng.below(longest))
+  }
+
+  @revise(precedence.slots(jam, @alone, tactic, pause, edit budget), horizon, edit budget)
+}
+
 // How long closures would hold a mover up if it were alone.
 fn Draft.wait_of(self, mover: Int) -> Int {
   moves =
@@ -196,20 +252,23 @@ fn Draft.wait_of(self, mover: Int) -> Int {
 // Plans a group again in the order given, and keeps the new paths unless they clash more. If the
 // old ones didn't clash at all, the new ones mustn't be slower either. Returns whether there are
 // now fewer clashes.
-fn Draft.revise(edit self, group: [Int], horizon: Int, edit budget: Budget) -> Bool {
+fn Draft.revise(edit self, slots: [Slot], horizon: Int, edit budget: Budget) -> Bool {
   claim identical(@fleet.layout, old @fleet.layout)
   claim if succeeds { budget.has_paid(old budget, 0) }
 
+  group = slots.map(slot => slot.mover)
   var before = List<Route>(), clashes = 0, delay = @delay_of(group)
   for mover in group {
     before.append(@fleet.lift([mover], edit budget))
     clashes += @clash_count(before[before.size - 1].itinerary, edit budget)
   }
 
+  // Holding a mover back loses time, so it has to get rid of a clash.
+  least_gain = Int(slots.any(slot => slot.departure > 0))
   was_clear = clashes == 0
-  for mover in group {
+  for Slot { mover, departure } in slots {
     arrival = if was_clear { @alone[mover].tick_count() - 1 + delay } else { horizon }
-    limits = Limits { clashes, arrival }
+    limits = Limits { clashes: clashes - least_gain, arrival, departure }
     itinerary = solo.clearest_path(@fleet.layout, mover, @fleet.traffic, limits, edit budget) else {
       @fleet.follow(before, edit budget)
       return false
@@ -257,6 +316,8 @@ fn Draft.clash_count(self, itinerary: Itinerary, edit budget: Budget) -> Int {
   budget.spend(itinerary.stops.size)
   @fleet.traffic.clash_count(itinerary)
 }
+
+fn slots_of(group: [Int]) -> List<Slot> { group.map(mover => Slot { mover }) }
 
 fn stop_count(itineraries: [Itinerary]) -> Int {
   itineraries.sum(itinerary => itinerary.stops.size)

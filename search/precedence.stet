@@ -4,12 +4,27 @@
 import ./budget { Budget }
 import ./itinerary { Itinerary }
 
-// Of the movers that aren't in the order yet, `crossing` pass over this one's goal, and `ahead`
-// start on its path. `depth` is how many stops the latest in the order took to reach that goal.
+// With `:push`, a mover goes before those whose goals it crosses, and drives them ahead of it if
+// it has to. With `:let_out`, it stays at its start while they come out towards it instead. With
+// `:follow`, it goes after those that start on its path.
+pub type Tactic = push | let_out | follow
+
+// A mover that's to be planned, and the first tick at which it may leave its start.
+pub data Slot { mover: Int, departure: Int = 0 }
+
+// Of the movers that have no slot yet, `crossing` pass over this one's goal, and `ahead`
+// start on its path. `depth` is how many stops the last to get one took to reach that goal.
 type Rank { crossing: Int = 0, ahead: Int = 0, depth: Int = 0, member: Int }
 
-// Puts a group in the order to plan it. Ties go to the mover that's listed first.
-pub fn in_order(group: [Int], alone: [Itinerary], edit budget: Budget) -> List<Int> {
+// Gives each mover of a group a slot, in the order to plan them. Ties go to the one that's listed
+// first. Nobody sets off before the tick `pause`.
+pub fn slots(
+  group: [Int],
+  alone: [Itinerary],
+  tactic: Tactic,
+  pause: Int,
+  edit budget: Budget,
+) -> List<Slot> {
   claim if succeeds { budget.has_paid(old budget, 0) }
 
   budget.spend(group.sum(mover => alone[mover].stops.size))
@@ -33,34 +48,41 @@ pub fn in_order(group: [Int], alone: [Itinerary], edit budget: Budget) -> List<I
   }
 
   // A rank is queued again whenever it changes, and its old entries are passed over.
-  var queue = Heap.of(copy ranks, is_sooner)
-  var order = List<Int>(), is_placed = List.filled(group.size, false)
-  while queue.pop(is_sooner) is some(rank) {
+  var queue = Heap.of(copy ranks, (a, b) => tactic.prefers(a, b))
+  var order = List<Slot>(), has_slot = List.filled(group.size, false)
+  while queue.pop((a, b) => tactic.prefers(a, b)) is some(rank) {
     decreases (budget.steps_left(), queue.size)
 
-    if is_placed[rank.member] or rank != ranks[rank.member] { continue }
+    if has_slot[rank.member] or rank != ranks[rank.member] { continue }
     budget.spend(paths[rank.member].size + 1)
-    is_placed[rank.member] = true
-    order.push(group[rank.member])
+    has_slot[rank.member] = true
+    departure = if tactic is :let_out { pause + rank.ahead } else { pause }
+    order.push(Slot { mover: group[rank.member], departure })
     for depth, node in paths[rank.member] {
       other = goals.get(node) else continue
       ranks[other].crossing -= 1
       ranks[other].depth = depth
-      queue.push(ranks[other], is_sooner)
+      queue.push(ranks[other], (a, b) => tactic.prefers(a, b))
     }
 
     for other in behind[rank.member] {
       ranks[other].ahead -= 1
-      queue.push(ranks[other], is_sooner)
+      queue.push(ranks[other], (a, b) => tactic.prefers(a, b))
     }
   }
 
   order
 }
 
-// A mover goes before those whose goals it crosses, and failing that, after those ahead of it. If
-// it has to drive some out of a lane, the nearest go first, since they have to be the first back
-// in.
-fn is_sooner(a: Rank, b: Rank) -> Bool {
-  (a.crossing, a.ahead, a.depth, a.member) < (b.crossing, b.ahead, b.depth, b.member)
+fn Tactic.prefers(self, a: Rank, b: Rank) -> Bool { @key(a) < @key(b) }
+
+// Movers that have to leave a lane are planned in the order that they go back in, deepest first.
+// Those are the nearest to a mover that pushes them, and the furthest from one that lets them out.
+fn Tactic.key(self, rank: Rank) -> (Int, Int, Int, Int) {
+  Rank { crossing, ahead, depth, member } = rank
+  match self {
+    :push => (crossing, ahead, depth, member)
+    :let_out => (crossing, ahead, -depth, member)
+    :follow => (ahead, crossing, depth, member)
+  }
 }

@@ -7,7 +7,8 @@
 
 part proofs/solo
 
-import ./access { Access }
+import ../problem { Closure, Mover }
+import ./access { Access, Ban }
 import ./budget { Budget, has_run_out }
 import ./itinerary { Itinerary, Stop }
 import ./layout { Layout }
@@ -22,8 +23,9 @@ type Visit { node: Int, tick: Int, until: Int, clashes: Int, previous: Int? }
 // the visit's tick if its window has already been expanded, and otherwise 0.
 type Candidate { estimate: Int, clashes: Int, return_tick: Int, distance: Int, visit: Int }
 
-// The most clashes and the latest arrival that would be of any use.
-pub data Limits { clashes: Int, arrival: Int }
+// The most clashes and the latest arrival that would be of any use, and the first tick at which the
+// mover may leave its start.
+pub data Limits { clashes: Int, arrival: Int, departure: Int = 0 }
 
 // The earliest tick and the fewest clashes among a window's expanded visits.
 type Best { tick: Int, clashes: Int }
@@ -112,12 +114,21 @@ pub fn clearest_path(
 ) -> Itinerary? {
   claim if succeeds { budget.has_paid(old budget, 0) }
 
+  Mover { start, goal } = layout.movers[mover]
+  var bans = List<Ban>()
+  if limits.departure > 0 {
+    until = Size.of(limits.departure)  // No budget could write out a longer wait.
+    budget.spend(layout.successors[start].size)
+    for next in layout.successors[start] {
+      bans.push(:keep_out(Closure { place: :direction(start, next), until }))
+    }
+  }
+
   // The search goes on until the last mover has left the goal, so that it counts those clashes too.
-  goal = layout.movers[mover].goal
-  var access = Access.new(layout, mover, [])
+  var access = Access.new(layout, mover, bans)
   access.put_off_parking(traffic.last_departure(goal))
   var search = Search { layout, access, traffic, puts_clashes_first: true }
-  _ = search.enter(layout.movers[mover].start, 0, 0, none)
+  _ = search.enter(start, 0, 0, none)
   loop {
     invariant search.has_finished_windows()
     decreases (budget.steps_left(), search.queue.size)

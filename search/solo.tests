@@ -140,6 +140,13 @@ test "the clearest path steps aside, unless that would arrive too late" {
   expect clearest_for(problem, others, Limits { clashes: 0, arrival: 4 }) is none
 }
 
+test "the clearest path stays at its start until it may leave" {
+  problem = corridor(3, [], [(0, 2)])
+  limits = Limits { clashes: 0, arrival: forever, departure: 2 }
+  expect clearest_for(problem, [], limits) == [0, 0, 0, 1, 2]
+  expect clearest_for(problem, [], Limits { ..limits, departure: 1 << 57 }) is none
+}
+
 test "the clearest path ends on arrival, even if another mover then has to run into it" {
   problem = Problem { ..corridor(3, [], [(1, 1)]), edges: [] }
   expect clearest_for(problem, [[0, 0, 0, 1, 2]]) == [1]
