@@ -1,10 +1,7 @@
 # Notes
 
 ## Open questions about the spec
-- **Should the floor and the mark allow for kept movers?** The ticket doesn't say, so rule 7 stands,
-  and they still compare a plan with every valid plan, even one that reroutes a kept mover. So the
-  best plan that the kept paths allow may come back unmarked, and the answer doesn't say whether
-  it's that plan or the budget ran out.
+None.
 
 ## Rules that must always hold
 1. No two movers are on one node at the same tick, or swap across an edge, even if one has parked.
@@ -14,21 +11,24 @@
 5. The checker accepts a plan made elsewhere if it keeps rules 1 and 2, and otherwise names a fault
    that's really in it.
 6. Both planning calls stop when their budget is spent, however hard the problem is.
-7. No valid plan has a total below the floor that `plan_with_slack` gives me. Its plan is marked
-   close enough exactly when 100 × total ≤ (100 + slack) × floor, so a marked plan is never more
-   than my slack above the best.
+7. No valid plan has a total below the floor that `plan_with_slack` gives me, even one that reroutes
+   a kept mover. Its plan is marked close enough exactly when 100 × total ≤ (100 + slack) × floor, so
+   a marked plan is never more than my slack above the best.
 8. The floor is at least the sum of what each mover would need alone, unless I gave a starting plan
    and the budget is too small to work that sum out.
 9. If my starting plan has a fault, I'm given the checker's fault, whatever the budget. Otherwise I
    get a plan whose total is no greater, provided that the budget covers writing mine out.
 10. With no starting plan, whatever `plan` settles on a tenth of a budget, `plan_with_slack` settles
     on the whole of it, as close enough or impossible.
-11. The same request always gives the same answer. A larger budget never loses a plan, its mark or
-    an "impossible", and never raises the total or lowers the floor.
+11. The same request always gives the same answer. A larger budget never loses a plan, its mark,
+    "known best" or an "impossible", and never raises the total or lowers the floor.
 12. A kept mover is at every tick where my starting plan has it, whatever the slack or the budget.
     It stays parked once it has arrived, and its arrival counts in the total.
 13. With a slack of 0 and enough budget, I get the least total that the kept paths allow. The call
     stops once it knows that it has that total, even if the plan isn't marked.
+14. A plan is called known best only if no valid plan in which the kept movers keep their paths has
+    a smaller total, and always if its total equals the floor. If it's neither known best nor close
+    enough, the budget ran out.
 
 ## Other rules
 - A shared start or goal is `:impossible`, and not a mistake in the problem. It's reported whatever

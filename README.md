@@ -41,6 +41,7 @@ it with `stet build demo/main.stet -o tmp/demo`, and run `tmp/demo`.
 | `plan(problem, budget)` | `:planned(plan)`, `:impossible(obstacle)` or `:out_of_budget`. The budget may be left out. |
 | `plan_with_slack(problem, slack, budget, starting_plan, kept_movers)` | `:found(rated)`, `:impossible(obstacle)` or `:out_of_budget`. The last three arguments may be left out. |
 | `rated.plan`, `rated.floor`, `rated.is_close_enough` | A plan, a total that no valid plan is below, and whether this plan's is within the slack of that. |
+| `rated.is_known_best` | Whether the call has shown that no plan has a smaller total, given the paths of any kept movers. |
 | `plan.paths[mover][tick]` | A node, for each tick up to `plan.last_tick()`. |
 | `plan.position(mover, tick)` | The same, for any tick however late. |
 | `plan.arrival_time(mover)`, `plan.total_arrival_time()` | When a mover reaches its goal for the last time, and the sum of those. |
@@ -77,6 +78,24 @@ match routes.plan_with_slack(problem, 25) {
 - It shares its budget between two searches, so to be sure of settling what `plan` does, give it ten
   times as much.
 
+### Would a larger budget help?
+```stet
+if routes.plan_with_slack(problem, 25) is :found(rated) {
+  if rated.is_known_best {
+    Console.print("no budget can better this")
+  } else if rated.is_close_enough {
+    Console.print("only a smaller slack might better this")
+  } else {
+    Console.print("the budget ran out, so a larger one might better this")
+  }
+}
+```
+A plan is known best only if no valid plan in which the kept movers keep their paths has a smaller
+total. With nobody kept, that's the least total of all. A plan whose total equals the floor is always
+known best, and a larger budget never takes that away. One that isn't known best may still be the
+best, since showing that can take far longer than finding it.
+
+### On busy floors
 This is what bench/ measures on ten random problems, with the default budget. No call took over 2
 seconds. The last two columns are the median and the worst of the plans that were found.
 
@@ -117,7 +136,8 @@ if routes.plan_with_slack(problem, 0, starting_plan: sent, kept_movers: [0]) is 
   eight at one door, it goes on trying until the budget is spent.
 - **The floor and the mark still compare your plan with every valid plan,** even one that reroutes a
   kept mover. The floor stays at the sum of what each mover would need alone. So the best plan that
-  the kept paths allow may be unmarked, as this one is. Don't retry until you get a mark.
+  the kept paths allow may be unmarked, as this one is. Look at `is_known_best`, which is true
+  here, before you retry.
 - The list's order and any repeats make no difference, and an empty list is the same as none.
 - The call fails with `:no_such_mover(index)` for the first index that isn't a mover's, and otherwise
   with `:no_starting_plan` if you keep a mover without one. Whatever the budget, those come after a
@@ -188,8 +208,10 @@ Of `plan_with_slack`:
 - A valid starting plan gets you one that's no slower, whoever is kept, if the budget covers writing
   it out.
 - A kept mover is at every tick where the starting plan has it, whatever the slack or the budget.
-- If its search finishes, you get a marked plan, `:impossible`, or a plan with the least total that
-  the kept paths allow. With a slack of 0, a finished search's plan always has that least total.
+- A plan is called known best only if the kept paths allow no smaller total, whatever the budget,
+  and always if its total equals the floor.
+- If its search finishes, you get `:impossible`, or a plan that's marked or known best. With a slack
+  of 0, a finished search's plan is always known best.
   **It's only tested that nothing but a spent budget stops the search from finishing.**
 - If the problem has no mistake, a list of kept movers is refused exactly when it has an index that
   isn't a mover's, or keeps a mover with no starting plan.
@@ -231,8 +253,9 @@ bad one.
   tests/budgets.tests tries budgets on both sides of the least one, on jams that need a team.
 - That `plan_with_slack` finds plans on busy floors (tests/jams.tests), that its floor is at least
   what the movers would need alone, and that it stops as soon as a plan is close enough.
-- That a larger budget never makes its answer worse, and that it settles whatever `plan` does on a
-  tenth of the budget. search/slack.stet has the arithmetic, and tests/budgets.tests tries both.
+- That a larger budget never makes its answer worse or takes "known best" away, and that it settles
+  whatever `plan` does on a tenth of the budget. search/slack.stet has the arithmetic, and
+  tests/budgets.tests tries them all.
 - That with kept movers it stops early on a huge budget, on small problems and in a warehouse with
   five carts left to plan (tests/keeping.tests). Some small jams take minutes, as REVIEWS.md shows.
 - That the kept movers' order and repeats make no difference, and which mistake is named in a list

@@ -13,7 +13,7 @@ import ./rules {
 }
 import ./search/budget { Budget, OutOfBudget, has_run_out }
 import ./search/itinerary { Itinerary, paths_of }
-import ./search/kept { Kept, is_free_floor, total_splits }
+import ./search/kept { Kept, is_free_floor, total_splits, zero_is_free_floor }
 import ./search/planner
 import ./search/progress { Progress, is_close_enough }
 import ./search/slack as slack_search
@@ -38,9 +38,9 @@ pub type Outcome = planned(Plan) | impossible(Obstacle) | out_of_budget
 pub type Slack = progress.Slack
 
 // No valid plan has a total arrival time below `floor`, even one that reroutes a kept mover. The
-// plan is close enough if its own total is within the slack of that, and otherwise it's the best
-// that the budget found or the kept paths allow.
-pub data RatedPlan { plan: Plan, floor: Int, is_close_enough: Bool }
+// plan is close enough if its own total is within the slack of that. It's known best only if no
+// valid plan that has the kept paths has a smaller total. If it's neither, the budget ran out.
+pub data RatedPlan { plan: Plan, floor: Int, is_close_enough: Bool, is_known_best: Bool }
 
 // Unlike an Outcome's, this plan needn't have the least total. `:out_of_budget` means that there's
 // no valid plan to give yet.
@@ -185,6 +185,23 @@ pub fn plan_with_slack(
     every sent in kept_movers { gives_way_to(rated.plan, sent, paths[sent]) }
   }
 
+  // A plan is only called known best if the kept paths allow no smaller total.
+  claim if succeeds
+      and result is :found(rated)
+      and rated.is_known_best
+      and starting_plan is some(paths) {
+    is_least_keeping(problem, total_arrival(rated.plan.paths), paths, kept_movers)
+  }
+
+  // With nobody kept, a user who stops at that word never misses a quicker plan of any kind.
+  claim if succeeds and result is :found(rated) and rated.is_known_best and kept_movers.is_empty() {
+    is_least(problem, rated.plan.paths)
+  }
+
+  claim if succeeds and result is :found(rated) and total_arrival(rated.plan.paths) == rated.floor {
+    rated.is_known_best
+  }
+
   // With nobody kept, it only settles for less than a marked plan or an obstacle if it ran out of
   // budget.
   claim if succeeds
@@ -193,13 +210,11 @@ pub fn plan_with_slack(
     search_within failed OutOfBudget {}
   }
 
-  // Unless the budget ran out, a plan that's unmarked or had no slack is the quickest that the kept
-  // paths allow.
+  // Unless the budget ran out, a plan that's unmarked or had no slack is known best.
   claim if succeeds
       and result is :found(rated)
       and (slack == 0 or not rated.is_close_enough)
-      and starting_plan is some(paths)
-      and not is_least_keeping(problem, total_arrival(rated.plan.paths), paths, kept_movers) {
+      and not rated.is_known_best {
     search_within failed OutOfBudget {}
   }
 
@@ -238,7 +253,6 @@ pub fn plan_with_slack(
   }
 
   prove if starting_plan is some(paths)
-      and is_free_floor(problem, so_far.kept, so_far.free_floor)
       and (total <= so_far.floor or total <= so_far.kept.total + so_far.free_floor) {
     is_least_keeping(problem, total, paths, kept_movers)
   }
@@ -248,6 +262,7 @@ pub fn plan_with_slack(
     plan: made,
     floor: Int(so_far.floor),
     is_close_enough: is_close_enough(made.total_arrival_time(), so_far.floor, slack),
+    is_known_best: so_far.is_known_best(made.total_arrival_time()),
   })
 }
 
@@ -263,12 +278,9 @@ fn search_within(
   proved require so_far.kept.paths.size == problem.movers.size
   proved require if starting_plan is some(paths) { so_far.kept.is_kept_by(paths) }
   claim so_far.slack == old so_far.slack and identical(so_far.kept, old so_far.kept)
-  claim is_floor(problem, so_far.floor)
+  claim is_floor(problem, so_far.floor) and is_free_floor(problem, so_far.kept, so_far.free_floor)
   claim if succeeds and result is some(obstacle) { planner.is_real_obstacle(problem, obstacle) }
-  claim if succeeds and result is none {
-    so_far.is_done() and is_free_floor(problem, so_far.kept, so_far.free_floor)
-  }
-
+  claim if succeeds and result is none { so_far.is_done() }
   claim if succeeds and result is none and so_far.kept.count() == 0 {
     is_close_enough(so_far.total, so_far.floor, so_far.slack)
   }
@@ -278,6 +290,7 @@ fn search_within(
   }
 
   prove is_floor(problem, 0)
+  proof zero_is_free_floor(problem, so_far.kept)
   var budget = Budget.new(steps)
   if starting_plan is some(paths) {
     free_plan = so_far.kept.free_movers.map(mover => Itinerary.of(paths[mover]))

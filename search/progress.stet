@@ -68,8 +68,12 @@ pub fn Progress.raise_free_floor(edit self, floor: i128) { @free_floor = max(@fr
 
 // Whether the best plan is close enough, or as quick as the kept paths allow.
 pub fn Progress.is_done(self) -> Bool {
-  @best is not none
-    and (is_close_enough(@total, @floor, @slack) or @total <= @kept.total + @free_floor)
+  @best is not none and (is_close_enough(@total, @floor, @slack) or @is_known_best(@total))
+}
+
+// Whether the floors show that the kept paths allow no total below this one.
+pub fn Progress.is_known_best(self, total: i128) -> Bool {
+  total <= @floor or total <= @kept.total + @free_floor
 }
 
 pub fn is_close_enough(total: i128, floor: i128, slack: Slack) -> Bool {

@@ -28,16 +28,15 @@ pub fn search(problem: Problem, edit progress: Progress, edit budget: Budget) ->
     and progress.kept.paths.size == problem.movers.size
   claim progress.is_as_good_as(old progress)
   claim is_floor(problem, progress.floor)
+    and is_free_floor(problem, progress.kept, progress.free_floor)
   claim if succeeds and result is some(obstacle) { is_real_obstacle(problem, obstacle) }
-  claim if succeeds and result is none {
-    progress.is_done() and is_free_floor(problem, progress.kept, progress.free_floor)
-  }
-
+  claim if succeeds and result is none { progress.is_done() }
   claim if succeeds and result is none and progress.kept.count() == 0 {
     is_close_enough(progress.total, progress.floor, progress.slack)
   }
 
   prove is_floor(problem, 0)
+  proof zero_is_free_floor(problem, progress.kept)
   if planner.find_twins(problem) is some(obstacle) { return obstacle }
   spent_at_start = budget.spent
   layout = Layout.new(problem, edit budget)
@@ -48,7 +47,6 @@ pub fn search(problem: Problem, edit progress: Progress, edit budget: Budget) ->
   progress.raise_floor(total_of(alone))
 
   if progress.kept.count() > 0 {
-    proof zero_is_free_floor(problem, progress.kept)
     if not progress.is_done() {
       search_around_kept(problem, layout, spent_at_start, edit progress, edit budget)
     }
@@ -76,10 +74,10 @@ fn search_around_kept(
   proved require whole.problem == problem and progress.kept.paths.size == problem.movers.size
   proved require progress.free_floor == 0
   claim progress.is_as_good_as(old progress) and progress.floor == old progress.floor
-  claim if succeeds {
-    progress.is_done() and is_free_floor(problem, progress.kept, progress.free_floor)
-  }
+  claim is_free_floor(problem, progress.kept, progress.free_floor)
+  claim if succeeds { progress.is_done() }
 
+  proof zero_is_free_floor(problem, progress.kept)
   closures = progress.kept.closures(edit budget) + problem.closures
   layout = whole.narrowed(progress.kept.free_movers, closures, edit budget)
   var fleet = Fleet.new(layout)
@@ -89,11 +87,17 @@ fn search_around_kept(
 
   alone = fleet.traffic.itineraries
   proof alone_gives_floor(layout.problem, alone)
+
+  // The budget may run out with any floor.
+  prove every floor: i128 {
+    if is_floor(layout.problem, floor) { is_free_floor(problem, progress.kept, floor) }
+  } by {
+    floor_carries_over(problem, layout.problem, progress.kept, floor)
+  }
+
   if take_turns(layout, alone, spent_at_start, edit progress, edit budget) is not none {
     panic("the starting plan gets them all past one another")
   }
-
-  proof floor_carries_over(problem, layout.problem, progress.kept, progress.free_floor)
 }
 
 // The layout has the free movers, and `alone` has the quickest path for each of them.
@@ -107,7 +111,7 @@ fn take_turns(
   proved require progress.free_floor == 0
     and is_floor(layout.problem, paths_of(alone).sum(path => path.size) - alone.size)
   claim progress.is_as_good_as(old progress) and progress.floor == old progress.floor
-  claim if succeeds { is_floor(layout.problem, progress.free_floor) }
+  claim is_floor(layout.problem, progress.free_floor)
   claim if succeeds and result is some(obstacle) { is_real_obstacle(layout.problem, obstacle) }
   claim if succeeds and result is none { progress.is_done() }
 

@@ -4,7 +4,7 @@ import routes { Closure, Edge, Mover, Outcome, Problem, Slack, SlackOutcome }
 import ./jams { busy_warehouse }
 import ./keeping { Request, expect_kept, small_request }
 import ./model { corridor, small_problem }
-import ./slack { rating, total_alone }
+import ./slack { is_known_best, rating, total_alone }
 
 // Finds the least budget that settles a problem, and tries others on both sides of it.
 fn least_budget(problem: Problem) -> Int {
@@ -93,6 +93,10 @@ fn expect_steady_gains(
   while budget <= largest {
     outcome = routes.plan_with_slack(problem, slack, budget, starting_plan, kept)
     if is_settled(earlier) { expect outcome == earlier }
+    if is_known_best(earlier) {
+      expect is_known_best(outcome) and rating(outcome).0 == rating(earlier).0
+    }
+
     if earlier is :found(_) {
       expect rating(outcome).0 <= rating(earlier).0 and rating(outcome).1 >= rating(earlier).1
     }
@@ -100,6 +104,7 @@ fn expect_steady_gains(
     if outcome is :found(_) {
       (total, floor, is_close_enough) = rating(outcome)
       expect is_close_enough == (100 * total <= (100 + slack) * floor)
+      if total == floor { expect is_known_best(outcome) }
       if starting_plan is some(start) { expect_kept(outcome, start, kept) }
     }
 

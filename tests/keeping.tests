@@ -5,7 +5,7 @@ import routes { Edge, Mover, Problem, SlackOutcome }
 import ./floors { open_floor }
 import ./jams { busy_warehouse, queue_at_door }
 import ./model { corridor, least_total, small_problem }
-import ./slack { junction, rating, total_alone }
+import ./slack { is_known_best, junction, rating, total_alone }
 
 // A call that went on until it had spent this would never end.
 const huge_budget = 1 << 56
@@ -35,6 +35,16 @@ test "the other mover at the junction can be kept instead" {
   start: List<List<Int>> = [[0, 1, 3, 3, 3, 1, 2], [2, 2, 1, 0]]
   outcome = routes.plan_with_slack(junction(), 0, starting_plan: start, kept_movers: [1])
   expect paths_in(outcome) == [[0, 1, 3, 1, 2], [2, 2, 1, 0]] and rating(outcome).0 == 7
+}
+
+test "a plan can be known best without being close enough" {
+  start: List<List<Int>> = [[0, 0, 0, 0, 1, 2], [2, 2, 1, 3, 3, 3, 3, 3, 1, 0]]
+  outcome = routes.plan_with_slack(junction(), 0, starting_plan: start, kept_movers: [0])
+  (total, floor, is_close_enough) = rating(outcome)
+  expect total == 11 and is_known_best(outcome) and 4 <= floor <= 7 and not is_close_enough
+
+  hurried = routes.plan_with_slack(junction(), 0, 20, start, [0])
+  expect rating(hurried).0 <= 14 and (rating(hurried).0 == 11 or not is_known_best(hurried))
 }
 
 fn crossroads() -> Problem { corridor(1, [0, 0, 0, 0], [(1, 2), (3, 4)]) }
@@ -87,7 +97,7 @@ test "if everyone is kept, the starting plan comes back with its floor" {
   start: List<List<Int>> = [[0, 0, 1, 2], [2, 1, 3, 1, 0]]
   budget = each(routes.default_budget, huge_budget)
   outcome = routes.plan_with_slack(junction(), 0, budget, start, [0, 1])
-  expect paths_in(outcome) == start and rating(outcome) == (7, 4, false)
+  expect paths_in(outcome) == start and rating(outcome) == (7, 4, false) and is_known_best(outcome)
 }
 
 test "a mistake in the list is refused whatever the budget" {
@@ -171,7 +181,7 @@ test "with no slack, the total is the least that the model finds around the kept
   (total, floor, is_close_enough) = rating(outcome)
   expect total == least_total(problem, kept.map(mover => (mover, start[mover])))
   expect least_total(problem) is some(least) and total_alone(problem) <= floor <= least
-  expect is_close_enough == (total == floor)
+  expect is_close_enough == (total == floor) and is_known_best(outcome)
 }
 
 test "the list's order and repeats make no difference, whatever the budget" (seed: u64) {

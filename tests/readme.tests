@@ -19,4 +19,5 @@ test "the example in README.md gives what it shows" {
       is :found(improved)
     and improved.plan.paths == [[0, 0, 0, 0, 1, 2, 2], [2, 1, 1, 3, 3, 1, 0]]
     and not improved.is_close_enough
+    and improved.is_known_best
 }

@@ -13,8 +13,13 @@ pub fn rating(outcome: SlackOutcome) -> (Int, Int, Bool) {
   (rated.plan.total_arrival_time(), rated.floor, rated.is_close_enough)
 }
 
+pub fn is_known_best(outcome: SlackOutcome) -> Bool {
+  outcome is :found(rated) and rated.is_known_best
+}
+
 test "two movers pass at a junction" {
   expect rating(routes.plan_with_slack(junction(), 0)) == (7, 7, true)
+  expect is_known_best(routes.plan_with_slack(junction(), 0))
   (_, floor, is_close_enough) = rating(routes.plan_with_slack(junction(), 100))
   expect is_close_enough and 4 <= floor <= 7
   expect routes.plan_with_slack(junction(), 0, 0) == :out_of_budget
@@ -36,8 +41,9 @@ test "what plan settles with no budget at all is settled here too" {
 
 test "a slow starting plan is improved, or given back if that's all the budget covers" {
   expect rating(routes.plan_with_slack(junction(), 0, starting_plan: slow_start())) == (7, 7, true)
-  (total, floor, _) = rating(routes.plan_with_slack(junction(), 0, 14, slow_start()))
-  expect total <= 11 and floor <= 7
+  outcome = routes.plan_with_slack(junction(), 0, 14, slow_start())
+  (total, floor, _) = rating(outcome)
+  expect total <= 11 and floor <= 7 and (total == 7 or not is_known_best(outcome))
   expect routes.plan_with_slack(junction(), 0, 13, slow_start()) == :out_of_budget
 }
 
@@ -93,6 +99,7 @@ test "every small problem gets a plan within the slack of the model's, or has no
       expect total_alone(problem) <= rated.floor <= least
       expect rated.is_close_enough
         and 100 * rated.plan.total_arrival_time() <= (100 + slack) * least
+      expect rated.plan.total_arrival_time() == least or not rated.is_known_best
     }
     :impossible(:no_route(mover)) => expect least_total(only(problem, [mover])) is none
     :impossible(:deadlock(movers)) => expect least_total(only(problem, movers)) is none
