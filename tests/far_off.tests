@@ -47,3 +47,48 @@ test "keeping a far-off mover doesn't spoil the rest, even on one floor" {
   settled = routes.plan_with_slack(problem, 0, 100_000_000, start, [2])
   expect rating(settled).0 == 594 and is_known_best(settled)
 }
+
+// The first budget, doubling from 1,000, on which a plan is known best, and its total.
+fn cost_of_settling(floor: Problem, start: [List<Int>], kept: [Int]) -> (Int, Int) {
+  var budget = 1_000
+  loop {
+    outcome = routes.plan_with_slack(ending_with(floor, start), 0, budget, start, kept)
+    if is_known_best(outcome) { return (budget, rating(outcome).0) }
+    budget *= 2
+  }
+}
+
+// The line is nodes 0 to 29 and the siding is 30. The annex is 31 to 130, and is joined to node 0.
+fn each_harmless_path() -> List<Int> {
+  each(
+    drive(31, 130),
+    drive(130, 31),  // The others could get to it in time, but have no reason to.
+    drive(24, 0) + drive(31, 130),  // It leaves by the same line, ahead of them.
+    List.filled(27, 0) + drive(31, 130),  // It gets out of the way just in time.
+    List.filled_by(300_000, tick => 33 + tick % 2),
+  )
+}
+
+test "a kept mover that's in nobody's way costs little more than reading its path" {
+  set_time_limit(120s)
+  var floor = siding_and_annex(30, 100), start = slow_trade(30), kept = List<Int>()
+  floor.edges.push(Edge { from: 0, to: 31 })
+
+  // Another kept mover may be holding them up.
+  if each(false, true) {
+    floor.edges.push(Edge { from: 26, to: 131 })
+    floor.node_count += 1
+    start.push([26, 26, 26, 26, 131])
+    kept.push(2)
+  }
+
+  (budget, total) = cost_of_settling(floor, start, kept)
+  path = each_harmless_path()
+  kept.push(start.size)
+  start.push(path)
+
+  // It takes a step for each mover at each tick to write a plan out, and the search's turns double.
+  allowed = 2 * budget + start.size * path.size
+  outcome = routes.plan_with_slack(ending_with(floor, start), 0, allowed, start, kept)
+  expect is_known_best(outcome) and rating(outcome).0 == total + path.size - 1
+}
