@@ -24,6 +24,9 @@ const unreachable = -1
 // Looking along this many edges takes about as long as a step of a search.
 const edges_per_step = 16
 
+// So does copying this many distances.
+const distances_per_step = 16
+
 // The problem has to be valid.
 pub fn Layout.new(problem: Problem, edit budget: Budget) -> Layout {
   claim fails == has_run_out()
@@ -108,6 +111,18 @@ pub fn Layout.narrowed(
     distances,
     problem: proof_only(problem),
   }
+}
+
+// A copy of the layout, with these closures in place of its own.
+pub fn Layout.with_closures(self, closures: [Closure], edit budget: Budget) -> Layout {
+  claim if succeeds {
+    result.problem == Problem { ..@problem, closures } and budget.has_paid(old budget, 1)
+  }
+
+  budget.spend(1 + closures.size + @successors.sum(next => 1 + next.size / edges_per_step))
+  for _ in @movers { budget.spend(@successors.size / distances_per_step) }
+  spec problem = Problem { ..@problem, closures }
+  Layout { ..self, closures: Timetable.new(closures), problem: proof_only(problem) }
 }
 
 // The fewest moves from a node to a mover's goal if nothing were closed, or none if there's no way.

@@ -14,6 +14,7 @@ import ./kept { floor_carries_over, is_free_floor, zero_is_free_floor }
 import ./layout { Layout }
 import ./planner { Obstacle, is_real_obstacle }
 import ./progress { Progress, is_close_enough }
+import ./reservations { Reservations }
 import ./timetable { forever }
 import ./totals { size_of }
 
@@ -48,7 +49,7 @@ pub fn search(problem: Problem, edit progress: Progress, edit budget: Budget) ->
 
   if progress.kept.count() > 0 {
     if not progress.is_done() {
-      search_around_kept(problem, layout, spent_at_start, edit progress, edit budget)
+      search_around_kept(problem, layout, alone, spent_at_start, edit progress, edit budget)
     }
 
     return none
@@ -57,16 +58,20 @@ pub fn search(problem: Problem, edit progress: Progress, edit budget: Budget) ->
   // Everyone is free, so a floor for the free movers is one for every plan.
   prove every path in progress.kept.paths { path.size == 0 }
   prove progress.kept.total == 0
-  obstacle = take_turns(layout, alone, spent_at_start, edit progress, edit budget)
+  var reservations = Reservations.new(problem.closures, [])
+  obstacle =
+    take_turns(layout, edit reservations, alone, spent_at_start, edit progress, edit budget)
   progress.raise_floor(progress.free_floor)
   obstacle
 }
 
 // Searches a smaller problem, which has only the free movers, and closures where the kept ones go.
 // Its least total says nothing of plans that reroute a kept mover, so it never raises the floor.
+// `unhindered` has the path that each mover of the whole layout would take alone.
 fn search_around_kept(
   problem: Problem,
   take whole: Layout,
+  unhindered: [Itinerary],
   spent_at_start: Int,
   edit progress: Progress,
   edit budget: Budget,
@@ -78,8 +83,14 @@ fn search_around_kept(
   claim if succeeds { progress.is_done() }
 
   proof zero_is_free_floor(problem, progress.kept)
-  closures = progress.kept.closures(edit budget) + problem.closures
-  layout = whole.narrowed(progress.kept.free_movers, closures, edit budget)
+  reserved = progress.kept.closures(edit budget)
+  layout = whole.narrowed(progress.kept.free_movers, reserved + problem.closures, edit budget)
+
+  // A kept mover that's plainly in the way is heeded at once, since a jam may be harder without it.
+  var reservations = Reservations.new(problem.closures, reserved)
+  direct = progress.kept.free_movers.map(mover => unhindered[mover].write_out(edit budget))
+  _ = reservations.heed_along(direct, layout.closures, edit budget)
+
   var fleet = Fleet.new(layout)
   if planner.plan_alone(edit fleet, edit budget) is not none {
     panic("the starting plan has a path for each")
@@ -95,7 +106,8 @@ fn search_around_kept(
     floor_carries_over(problem, layout.problem, progress.kept, floor)
   }
 
-  if take_turns(layout, alone, spent_at_start, edit progress, edit budget) is not none {
+  if take_turns(layout, edit reservations, alone, spent_at_start, edit progress, edit budget)
+      is not none {
     panic("the starting plan gets them all past one another")
   }
 }
@@ -103,6 +115,7 @@ fn search_around_kept(
 // The layout has the free movers, and `alone` has the quickest path for each of them.
 fn take_turns(
   layout: Layout,
+  edit reservations: Reservations,
   alone: [Itinerary],
   spent_at_start: Int,
   edit progress: Progress,
@@ -110,6 +123,7 @@ fn take_turns(
 ) -> Obstacle? {
   proved require progress.free_floor == 0
     and is_floor(layout.problem, paths_of(alone).sum(path => path.size) - alone.size)
+  proved require every closure in reservations.closures { layout.problem.closures.has(closure) }
   claim progress.is_as_good_as(old progress) and progress.floor == old progress.floor
   claim is_floor(layout.problem, progress.free_floor)
   claim if succeeds and result is some(obstacle) { is_real_obstacle(layout.problem, obstacle) }
@@ -132,7 +146,7 @@ fn take_turns(
     }
 
     if progress.is_done() { break }
-    match budget.within(turn, portion => planner.search_layout(layout, edit portion)) {
+    match budget.within(turn, portion => reservations.search(layout, edit portion)) {
       some(:impossible(obstacle)) => return obstacle
       some(:paths(paths)) => {
         proof sizes_give_floor(layout.problem, paths.sum(path => path.size) - paths.size)

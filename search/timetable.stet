@@ -95,6 +95,17 @@ pub fn Timetable.open_for_good(self, node: Int) -> Int {
   spans[spans.size - 1].until
 }
 
+// Whether a mover may follow a path, and then stay on its last node for good.
+pub fn Timetable.allows(self, path: [Int]) -> Bool {
+  for tick in 0..path.size - 1 {
+    (here, next) = (path[tick], path[tick + 1])
+    if @node_at(here, tick).is_closed { return false }
+    if here != next and @move_at(here, next, tick).is_closed { return false }
+  }
+
+  @open_for_good(path[path.size - 1]) < path.size
+}
+
 // Nothing at all opens or closes after this tick and before the one that's returned.
 pub fn Timetable.next_change(self, tick: Int) -> Int {
   claim tick >= forever or tick < result
