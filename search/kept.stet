@@ -66,22 +66,22 @@ fn from_paths(take paths: List<List<Int>>) -> Kept {
 
 pub fn Kept.count(self) -> Int { @paths.size - @free_movers.size }
 
-// A free mover keeps out of these exactly if it never clashes with a kept one.
-pub fn Kept.closures(self, edit budget: Budget) -> List<Closure> {
+// Up to `last_tick`, a free mover keeps out of these exactly if it never clashes with a kept one.
+pub fn Kept.closures(self, last_tick: i128, edit budget: Budget) -> List<Closure> {
   claim if succeeds {
     every closure in result { @justifies(closure) }
   }
 
   var closures = List<Closure>()
   for path in @paths {
-    if not path.is_empty() { close_path(path, edit closures, edit budget) }
+    if not path.is_empty() { close_path(path, last_tick, edit closures, edit budget) }
   }
 
   closures
 }
 
 // Closes each node for as long as the mover is there, and the way back as it crosses each edge.
-fn close_path(path: [Int], edit closures: List<Closure>, edit budget: Budget) {
+fn close_path(path: [Int], last_tick: i128, edit closures: List<Closure>, edit budget: Budget) {
   claim if succeeds {
     every closure in closures { (old closures).has(closure) or is_in_way(path, closure) }
   }
@@ -96,6 +96,7 @@ fn close_path(path: [Int], edit closures: List<Closure>, edit budget: Budget) {
     closures.push(Closure { place: :node(here), from: since, until: tick + 1 })
     closures.push(Closure { place: :direction(next, here), from: tick, until: tick + 1 })
     since = tick + 1
+    if since > last_tick { return }
   }
 
   closures.push(Closure { place: :node(path[path.size - 1]), from: since })

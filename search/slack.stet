@@ -83,7 +83,10 @@ fn search_around_kept(
   claim if succeeds { progress.is_done() }
 
   proof zero_is_free_floor(problem, progress.kept)
-  reserved = progress.kept.closures(edit budget)
+
+  // In any plan that's no slower, the free movers have all parked by the tick of their total. From
+  // then on they're where the starting plan has them, which is in no kept mover's way.
+  reserved = progress.kept.closures(progress.total - progress.kept.total, edit budget)
   layout = whole.narrowed(progress.kept.free_movers, reserved + problem.closures, edit budget)
 
   // A kept mover that's plainly in the way is heeded at once, since a jam may be harder without it.
