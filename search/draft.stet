@@ -162,12 +162,13 @@ fn Draft.movers_met(self, mover: Int, edit budget: Budget) -> List<Int> {
   traffic.movers_met(traffic.itineraries[mover], edit budget).filter(other => other != mover)
 }
 
-// Chooses a mover and a few others to plan again, in a random order.
+// Chooses a mover and up to a few others to plan again, in a random order.
 fn Draft.group_around(edit self, mover: Int, edit budget: Budget) -> List<Int> {
   claim identical(@fleet, old @fleet)
   claim if succeeds { budget.has_paid(old budget, 0) }
 
-  size = @rng.between(2, largest_group)
+  // A mover can often gain alone where the same group always fails, as two that trade places do.
+  size = @rng.between(1, largest_group)
   var group = @movers_near(mover, size, edit budget)
   for _ in group.size..size { group.push_unique(@rng.below(@alone.size)) }
   @rng.shuffle(edit group)
