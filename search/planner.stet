@@ -52,6 +52,7 @@ pub fn search(problem: Problem, edit budget: Budget) -> Answer {
 pub fn search_layout(layout: Layout, edit budget: Budget) -> Answer {
   spec problem = layout.problem
   claim fails == has_run_out()
+  claim if succeeds { budget.has_paid(old budget, 0) }
   claim if succeeds and result is :impossible(obstacle) { is_real_obstacle(problem, obstacle) }
   claim if succeeds and result is :paths(paths) { paths.size == problem.movers.size }
   claim every rival: List<List<Int>> {
@@ -112,6 +113,7 @@ pub fn plan_alone(edit fleet: Fleet, edit budget: Budget) -> Obstacle? {
   spec problem = (old fleet).layout.problem
   spec everyone = range_list(0, problem.movers.size)
   claim fails == has_run_out()
+  claim if succeeds { budget.has_paid(old budget, 0) }
   claim identical(fleet.layout, old fleet.layout)
   claim if succeeds and result is some(obstacle) { is_real_obstacle(problem, obstacle) }
   claim every rival: List<List<Int>> {
