@@ -264,8 +264,8 @@ fn Draft.revise(edit self, slots: [Slot], horizon: Int, edit budget: Budget) -> 
     clashes += @clash_count(before[before.size - 1].itinerary, edit budget)
   }
 
-  // Holding a mover back loses time, so it has to get rid of a clash.
-  least_gain = Int(slots.any(slot => slot.departure > 0))
+  // Holding movers back loses time, so it has to get rid of half their clashes.
+  least_gain = if slots.any(slot => slot.departure > 0) { clashes.ceil_div(2) } else { 0 }
   was_clear = clashes == 0
   for Slot { mover, departure } in slots {
     arrival = if was_clear { @alone[mover].tick_count() - 1 + delay } else { horizon }
