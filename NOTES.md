@@ -46,6 +46,10 @@ None.
 - Writing out a starting plan costs the number of movers, kept or not, times the ticks from 0 to the
   plan's last arrival. A budget that doesn't cover that gives `:out_of_budget`, even if a shorter
   plan could have been found.
+- With no starting plan, movers that only have to take turns in a queue, a merge or a dead-end lane get
+  a plan on the default budget, in whatever order they're listed. README.md names the exceptions.
+- A kept mover that can't be in anybody's way costs little more than reading its path.
+- The call stops at a plan that's close enough, without trying to show that it's known best.
 - Ticks that a starting plan lists after its last arrival cost nothing, and are left out of the
   answer.
 - Which of several equally quick plans is returned may change between versions.

@@ -102,19 +102,28 @@ seconds. The last two columns are the median and the worst of the plans that wer
 | Floor | Movers | Planned | Marked with slack 0 | Marked with slack 50 | Above the floor with slack 0 | At worst |
 |-|-:|-:|-:|-:|-:|-:|
 | 34 × 16, aisles one cart wide | 15 | 10 | 1 | 10 | 12% | 21% |
-| | 20 | 10 | 1 | 10 | 13% | 27% |
-| | 30 | 10 | 0 | 10 | 28% | 36% |
-| | 50 | 10 | 0 | 3 | 60% | 79% |
-| | 60 | 5 | 0 | 0 | 70% | 76% |
-| | 70 | 1 | 0 | 0 | 104% | 104% |
-| 100 × 100, aisles one cart wide | 150 | 10 | 0 | 10 | 4% | 7% |
-| 32 × 32, open | 300 | 10 | 0 | 10 | 10% | 14% |
+| | 20 | 10 | 1 | 10 | 13% | 24% |
+| | 30 | 10 | 0 | 10 | 27% | 44% |
+| | 50 | 10 | 0 | 2 | 58% | 72% |
+| | 60 | 7 | 0 | 0 | 77% | 96% |
+| | 70 | 0 | 0 | 0 | | |
+| 100 × 100, aisles one cart wide | 150 | 10 | 0 | 10 | 5% | 6% |
+| 32 × 32, open | 300 | 10 | 0 | 10 | 11% | 13% |
 | 32 × 32, a fifth of it walls | 40 | 10 | 6 | 10 | 0% | 6% |
-| | 200 | 10 | 0 | 10 | 24% | 35% |
-| 6 × 6, a fifth of it walls | 14 | 9 | 1 | 5 | 49% | 91% |
+| | 200 | 10 | 0 | 10 | 24% | 32% |
+| 6 × 6, a fifth of it walls | 14 | 9 | 1 | 5 | 46% | 82% |
 | 256 × 256, a fifth of it walls | 200 | 10 | 0 | 10 | 1% | 2% |
 
-With 30 carts on the first floor and a slack of 50, the median call takes 5 ms.
+With 30 carts on the first floor and a slack of 50, the median call takes 10 ms.
+
+### In queues and lanes
+Movers that only have to take turns usually get a plan within milliseconds, in whatever order they're
+listed. That covers a queue that waits for a closure, queues that merge, and a cart that has to get
+past others that are parked in a dead end. It has planned a line of 4,000, two queues of 200, and a
+lane with 100 parked carts, each on the default budget.
+
+It can still run out if a long lane opens onto a crowded floor, or if the cart that's bound for the
+back of a lane starts on its mouth, and so has to back away first.
 
 ## Keeping routes that you've already sent
 List those movers by index in `kept_movers`. Each is then at every tick where the starting plan has
@@ -138,6 +147,8 @@ if routes.plan_with_slack(problem, 0, starting_plan: sent, kept_movers: [0]) is 
   kept mover. The floor stays at the sum of what each mover would need alone. So the best plan that
   the kept paths allow may be unmarked, as this one is. Look at `is_known_best`, which is true
   here, before you retry.
+- A kept mover that nobody runs into costs little more than reading its path. That's a step for each
+  tick to write it out, and 14 for each move that it makes while the others could still be moving.
 - The list's order and any repeats make no difference, and an empty list is the same as none.
 - The call fails with `:no_such_mover(index)` for the first index that isn't a mover's, and otherwise
   with `:no_starting_plan` if you keep a mover without one. Whatever the budget, those come after a
@@ -157,7 +168,8 @@ if routes.plan_with_slack(problem, 0, starting_plan: sent, kept_movers: [0]) is 
 `plan` plans each mover separately, finds the first clash, and branches on who gives way. Movers
 that keep clashing are planned together as a team, which is also how it finds a deadlock.
 `plan_with_slack` takes turns between that search and one that plans a few movers again at a time,
-around all the others.
+around all the others. That one plans a whole queue in an order that it works out from who starts and
+ends in whose way.
 
 That can take exponential time, so a budget limits it. The budget counts steps of work and not
 seconds, so the outcome is the same on every machine. The default of 20 million steps usually runs
@@ -183,8 +195,7 @@ up its default budget:
 
 In either call, so can merely setting out, which takes a step for each node for each mover, or
 writing out the plan, which takes one for each tick for each mover. If a mover has to wait for a
-long closure, each clash costs `plan` steps for every tick of that wait. Planning around a kept mover
-costs 14 steps for each move that it makes.
+long closure, each clash costs `plan` steps for every tick of that wait.
 
 The budget is also the only limit on memory. With a huge one, a hard problem or a wait of billions
 of ticks can use it all, and that ends your program.
@@ -251,8 +262,10 @@ bad one.
   beside easy jams, and closures until tick 2^56 that no best plan waits for.
 - That a larger budget never changes an answer of `plan`. The search can't read its limit, and
   tests/budgets.tests tries budgets on both sides of the least one, on jams that need a team.
-- That `plan_with_slack` finds plans on busy floors (tests/jams.tests), that its floor is at least
-  what the movers would need alone, and that it stops as soon as a plan is close enough.
+- That `plan_with_slack` finds plans on busy floors (tests/jams.tests) and in queues and lanes
+  (tests/queues.tests), that its floor is at least what the movers would need alone, and that it
+  stops as soon as a plan is close enough.
+- That a kept mover that nobody runs into costs little (tests/far_off.tests).
 - That a larger budget never makes its answer worse or takes "known best" away, and that it settles
   whatever `plan` does on a tenth of the budget. search/slack.stet has the arithmetic, and
   tests/budgets.tests tries them all.
