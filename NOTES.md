@@ -12,8 +12,8 @@ None.
    that's really in it.
 6. Both planning calls stop when their budget is spent, however hard the problem is.
 7. No valid plan has a total below the floor that `plan_with_slack` gives me, even one that reroutes
-   a kept mover. Its plan is marked close enough exactly when 100 × total ≤ (100 + slack) × floor, so
-   a marked plan is never more than my slack above the best.
+   a kept mover. Its plan is marked close enough exactly when 100 × total ≤ (100 + slack) × floor,
+   so a marked plan is never more than my slack above the best.
 8. The floor is at least the sum of what each mover would need alone, unless I gave a starting plan
    and the budget is too small to work that sum out.
 9. If my starting plan has a fault, I'm given the checker's fault, whatever the budget. Otherwise I
@@ -29,6 +29,9 @@ None.
 14. A plan is called known best only if no valid plan in which the kept movers keep their paths has
     a smaller total, and always if its total equals the floor. If it's neither known best nor close
     enough, the budget ran out.
+15. Movers that only have to take turns in a queue, a merge or a dead-end lane get a plan from
+    `plan_with_slack` on the default budget, in whatever order I list them. README.md has the limits.
+16. A kept mover that can't be in anybody's way costs little more than reading its path.
 
 ## Other rules
 - A shared start or goal is `:impossible`, and not a mistake in the problem. It's reported whatever
@@ -46,10 +49,7 @@ None.
 - Writing out a starting plan costs the number of movers, kept or not, times the ticks from 0 to the
   plan's last arrival. A budget that doesn't cover that gives `:out_of_budget`, even if a shorter
   plan could have been found.
-- With no starting plan, movers that only have to take turns in a queue, a merge or a dead-end lane get
-  a plan on the default budget, in whatever order they're listed. README.md names the exceptions.
-- A kept mover that can't be in anybody's way costs little more than reading its path.
-- The call stops at a plan that's close enough, without trying to show that it's known best.
+- `plan_with_slack` stops at a plan that's close enough, without trying to show that it's the best.
 - Ticks that a starting plan lists after its last arrival cost nothing, and are left out of the
   answer.
 - Which of several equally quick plans is returned may change between versions.

@@ -91,9 +91,9 @@ if routes.plan_with_slack(problem, 25) is :found(rated) {
 }
 ```
 A plan is known best only if no valid plan in which the kept movers keep their paths has a smaller
-total. With nobody kept, that's the least total of all. A plan whose total equals the floor is always
-known best, and a larger budget never takes that away. One that isn't known best may still be the
-best, since showing that can take far longer than finding it.
+total. With nobody kept, that's the least total of all. A plan whose total equals the floor is
+always known best. A larger budget never takes the word away, and a plan that lacks it may still be
+the best, since showing that can take far longer than finding it.
 
 ### On busy floors
 This is what bench/ measures on ten random problems, with the default budget. No call took over 2
@@ -117,10 +117,10 @@ seconds. The last two columns are the median and the worst of the plans that wer
 With 30 carts on the first floor and a slack of 50, the median call takes 10 ms.
 
 ### In queues and lanes
-Movers that only have to take turns usually get a plan within milliseconds, in whatever order they're
-listed. That covers a queue that waits for a closure, queues that merge, and a cart that has to get
-past others that are parked in a dead end. It has planned a line of 4,000, two queues of 200, and a
-lane with 100 parked carts, each on the default budget.
+With a generous slack, movers that only have to take turns usually get a plan within milliseconds,
+in whatever order they're listed. That covers a queue that waits for a closure, queues that merge,
+and a cart that has to get past others that are parked in a dead end. It has planned a line of
+4,000, two queues of 200, and a lane with 100 parked carts, each on the default budget.
 
 It can still run out if a long lane opens onto a crowded floor, or if the cart that's bound for the
 back of a lane starts on its mouth, and so has to back away first.
@@ -147,8 +147,8 @@ if routes.plan_with_slack(problem, 0, starting_plan: sent, kept_movers: [0]) is 
   kept mover. The floor stays at the sum of what each mover would need alone. So the best plan that
   the kept paths allow may be unmarked, as this one is. Look at `is_known_best`, which is true
   here, before you retry.
-- A kept mover that nobody runs into costs little more than reading its path. That's a step for each
-  tick to write it out, and 14 for each move that it makes while the others could still be moving.
+- A kept mover that nobody runs into costs little more than reading its path. Beyond setting out and
+  writing out, that's 14 steps for each move that it makes while the others could still be moving.
 - The list's order and any repeats make no difference, and an empty list is the same as none.
 - The call fails with `:no_such_mover(index)` for the first index that isn't a mover's, and otherwise
   with `:no_starting_plan` if you keep a mover without one. Whatever the budget, those come after a
@@ -168,8 +168,8 @@ if routes.plan_with_slack(problem, 0, starting_plan: sent, kept_movers: [0]) is 
 `plan` plans each mover separately, finds the first clash, and branches on who gives way. Movers
 that keep clashing are planned together as a team, which is also how it finds a deadlock.
 `plan_with_slack` takes turns between that search and one that plans a few movers again at a time,
-around all the others. That one plans a whole queue in an order that it works out from who starts and
-ends in whose way.
+around all the others. That one plans a whole queue in an order that it works out from who starts
+and ends in whose way.
 
 That can take exponential time, so a budget limits it. The budget counts steps of work and not
 seconds, so the outcome is the same on every machine. The default of 20 million steps usually runs
