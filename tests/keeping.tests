@@ -47,6 +47,15 @@ test "a plan can be known best without being close enough" {
   expect rating(hurried).0 <= 14 and (rating(hurried).0 == 11 or not is_known_best(hurried))
 }
 
+test "a mover is improved around a kept one and a closure together" {
+  problem = Problem { ..junction(), closures: [routes.Closure { place: :node(3), until: 4 }] }
+  start: List<List<Int>> = [[0, 0, 0, 0, 0, 1, 2], [2, 2, 2, 1, 3, 3, 3, 3, 1, 0]]
+  outcome = routes.plan_with_slack(problem, 0, starting_plan: start, kept_movers: [0])
+  expect paths_in(outcome)[0] == start[0]
+  expect outcome is :found(rated) and rated.plan.arrival_time(1) == 7
+  expect rating(outcome) == (13, 4, false) and is_known_best(outcome)
+}
+
 fn crossroads() -> Problem { corridor(1, [0, 0, 0, 0], [(1, 2), (3, 4)]) }
 
 fn crossroads_start() -> List<List<Int>> { [[1, 1, 1, 1, 0, 2], [3, 3, 0, 4]] }
@@ -98,6 +107,13 @@ test "if everyone is kept, the starting plan comes back with its floor" {
   budget = each(routes.default_budget, huge_budget)
   outcome = routes.plan_with_slack(junction(), 0, budget, start, [0, 1])
   expect paths_in(outcome) == start and rating(outcome) == (7, 4, false) and is_known_best(outcome)
+}
+
+test "if everyone is kept, the plan is known best even with no budget left for a floor" {
+  start: List<List<Int>> = [[0, 0, 1, 2], [2, 1, 3, 1, 0]]
+  outcome = routes.plan_with_slack(junction(), 0, 10, start, [0, 1])
+  expect rating(outcome) == (7, 0, false) and is_known_best(outcome)
+  expect routes.plan_with_slack(junction(), 0, 9, start, [0, 1]) == :out_of_budget
 }
 
 test "a mistake in the list is refused whatever the budget" {

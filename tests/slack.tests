@@ -1,6 +1,6 @@
 // Tests of planning with slack, on problems that are small enough to know the least total.
 
-import routes { Closure, Mover, Problem, RatedPlan, Slack, SlackOutcome }
+import routes { Closure, Edge, Mover, Problem, RatedPlan, Slack, SlackOutcome }
 import ./model { corridor, least_total, small_problem }
 
 pub fn junction() -> Problem { corridor(3, [1], [(0, 2), (2, 0)]) }
@@ -32,6 +32,39 @@ test "no slack gets two movers past each other in a corridor" {
   expect routes.plan_with_slack(problem, slack, 0) == :out_of_budget
 }
 
+// Each node has a one-way edge to the next, and the last has one to the first.
+fn one_way_loop(length: Size, trips: [(Int, Int)]) -> Problem {
+  edges = List.filled_by(length, from => Edge { from, to: (from + 1) % length, is_one_way: true })
+  Problem { ..corridor(length, [], trips), edges }
+}
+
+test "a full ring turns, in both calls" {
+  problem = one_way_loop(3, [(0, 1), (1, 2), (2, 0)])
+  :planned(plan) = routes.plan(problem) else panic("expected a plan")
+  expect plan.paths == [[0, 1], [1, 2], [2, 0]] and plan.total_arrival_time() == 3
+  expect routes.plan_with_slack(problem, 0)
+    == :found(RatedPlan { plan, floor: 3, is_close_enough: true, is_known_best: true })
+}
+
+test "movers that are out of order on a one-way loop are a deadlock, in both calls" {
+  problem = one_way_loop(6, [(0, 3), (2, 2), (4, 4)])
+  expect routes.plan(problem) == :impossible(:deadlock([0, 1, 2]))
+  expect routes.plan_with_slack(problem, 0) == :impossible(:deadlock([0, 1, 2]))
+}
+
+test "a mover backs away first to let a parked one out, in both calls" {
+  problem = Problem {
+    node_count: 5,
+    edges: [(0, 1), (0, 2), (0, 3), (3, 4)].map(((from, to)) => Edge { from, to }),
+    movers: [Mover { start: 3, goal: 3 }, Mover { start: 0, goal: 4 }],
+  }
+
+  :planned(plan) = routes.plan(problem) else panic("expected a plan")
+  expect (plan.arrival_time(0), plan.arrival_time(1), plan.total_arrival_time()) == (4, 4, 8)
+  outcome = routes.plan_with_slack(problem, 0)
+  expect rating(outcome) == (8, 8, true) and is_known_best(outcome)
+}
+
 test "what plan settles with no budget at all is settled here too" {
   expect routes.plan_with_slack(corridor(3, [], [(0, 1), (0, 2)]), 5, 0)
     == :impossible(:same_start(0, 1))
@@ -59,6 +92,21 @@ test "a starting plan that's close enough is kept, however large the slack" {
   expect rating(routes.plan_with_slack(junction(), slack, starting_plan: slow_start()))
     == (11, 4, true)
   expect rating(routes.plan_with_slack(junction(), 174, starting_plan: slow_start())).0 < 11
+}
+
+test "a plan can be close enough without being known best" {
+  outcome = routes.plan_with_slack(junction(), 175, starting_plan: slow_start())
+  expect rating(outcome) == (11, 4, true) and not is_known_best(outcome)
+}
+
+test "a shared start is impossible, unless a starting plan shows it as a fault" {
+  problem = corridor(3, [1], [(0, 2), (0, 3)])
+  expect routes.plan_with_slack(problem, 0, 0) == :impossible(:same_start(0, 1))
+
+  start: List<List<Int>> = [[0, 1, 2], [0, 0, 1, 3]]
+  clash = routes.Clash { first: 0, second: 1, tick: 0, kind: :same_node(0) }
+  expect routes.plan_with_slack(problem, 0, 0, start) fails routes.Fault.clash(clash)
+  expect routes.Fault.clash(clash).text() == "movers 0 and 1 are both on node 0 at tick 0"
 }
 
 test "a starting plan's fault is reported whatever the budget" {
