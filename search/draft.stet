@@ -15,7 +15,6 @@ import ./layout { Layout }
 import ./precedence { Slot, Tactic }
 import ./progress { Progress }
 import ./solo { Limits }
-import ./timetable { forever }
 
 // Each path would be valid if its mover were alone. A draft is of no use once a method has run out
 // of budget, since that may leave some movers with no path.
@@ -27,6 +26,10 @@ pub type Draft {
 
 // The movers that are stuck have no plan even without the others.
 pub type Mended = plan(List<Itinerary>) | stuck(List<Int>)
+
+// A group that has been taken out of the traffic to be planned again. These are the routes that it
+// had, how often they clashed, and how much later they arrived in all than they would alone.
+type Lifted { routes: List<Route>, clashes: Int, delay: Int }
 
 // How many revisions around a mover have failed in a row, and the steps that all of them have
 // taken.
@@ -62,7 +65,13 @@ pub fn Draft.line_up(edit self, horizon: Int, edit budget: Budget) {
 
   var everyone = List.filled_by(@alone.size, mover => Int(mover))
   @rng.shuffle(edit everyone)
-  _ = @revise(precedence.slots(everyone, @alone, :push, 0, edit budget), horizon, edit budget)
+  slots = precedence.slots(everyone, @alone, :push, 0, edit budget)
+  before = @lift(slots, edit budget)
+  if before.clashes > 0 {
+    _ = @replan_clearer(slots, before, horizon, edit budget)
+  } else {
+    _ = @replan_quicker(slots, before, edit budget)
+  }
 }
 
 // Revises the plan until nobody clashes, and returns it. No mover arrives later than `horizon`.
@@ -74,7 +83,8 @@ pub fn Draft.mend(edit self, horizon: Int, edit budget: Budget) -> Mended {
   everyone = List.filled_by(@alone.size, mover => Int(mover))
   var clashing = everyone.filter(mover => not @movers_met(mover, edit budget).is_empty())
   @rng.shuffle(edit clashing)
-  _ = @revise(slots_of(clashing.sorted_by(mover => -@wait_of(mover))), horizon, edit budget)
+  slots = slots_of(clashing.sorted_by(mover => -@wait_of(mover)))
+  _ = @reduce_clashes(slots, horizon, edit budget)
 
   // One of the two movers in each clash is among the suspects.
   var is_suspect = List.filled(@alone.size, false)
@@ -92,7 +102,7 @@ pub fn Draft.mend(edit self, horizon: Int, edit budget: Budget) -> Mended {
     if efforts[mover].failures < failures_before_team {
       spent_before = budget.spent
       group = @group_around(mover, edit budget)
-      if @revise(slots_of(group), horizon, edit budget) {
+      if @reduce_clashes(slots_of(group), horizon, edit budget) {
         for member in group { efforts[member].failures = 0 }
       } else {
         efforts[mover].failures += 1
@@ -133,9 +143,7 @@ pub fn Draft.improve(edit self, edit progress: Progress, edit budget: Budget) {
 
     budget.spend(1)
     group = @group_around(@rng.below(@alone.size), edit budget)
-    delay = @delay_of(group)
-    _ = @revise(slots_of(group), forever, edit budget)
-    if @delay_of(group) < delay { @offer(edit progress, edit budget) }
+    if @reduce_delay(slots_of(group), edit budget) { @offer(edit progress, edit budget) }
   }
 }
 
@@ -149,9 +157,9 @@ pub fn Draft.offer(self, edit progress: Progress, edit budget: Budget) {
   progress.offer(plan, edit budget)
 }
 
-// How much later some movers arrive in all than they would alone.
-fn Draft.delay_of(self, movers: [Int]) -> Int {
-  movers.sum(mover => @fleet.traffic.itineraries[mover].tick_count() - @alone[mover].tick_count())
+// How much later a mover arrives than it would alone.
+fn Draft.delay_of(self, mover: Int) -> Int {
+  @fleet.traffic.itineraries[mover].tick_count() - @alone[mover].tick_count()
 }
 
 // The others that a mover runs into.
@@ -240,7 +248,7 @@ fn Draft.untangle(edit self, jam: [Int], horizon: Int, edit budget: Budget) -> B
     else => (Tactic.let_out, @rng.below(longest))
   }
 
-  @revise(precedence.slots(jam, @alone, tactic, pause, edit budget), horizon, edit budget)
+  @reduce_clashes(precedence.slots(jam, @alone, tactic, pause, edit budget), horizon, edit budget)
 }
 
 // How long closures would hold a mover up if it were alone.
@@ -250,37 +258,91 @@ fn Draft.wait_of(self, mover: Int) -> Int {
   @alone[mover].tick_count() - 1 - moves
 }
 
-// Plans a group again in the order given, and keeps the new paths unless they clash more. If the
-// old ones didn't clash at all, the new ones mustn't be slower either. Returns whether there are
-// now fewer clashes.
-fn Draft.revise(edit self, slots: [Slot], horizon: Int, edit budget: Budget) -> Bool {
+// Revises a group that clashes. Returns whether it now clashes less.
+fn Draft.reduce_clashes(edit self, slots: [Slot], horizon: Int, edit budget: Budget) -> Bool {
+  before = @lift(slots, edit budget)
+  @replan_clearer(slots, before, horizon, edit budget)
+}
+
+// Revises a group that doesn't clash. Returns whether it's now quicker.
+fn Draft.reduce_delay(edit self, slots: [Slot], edit budget: Budget) -> Bool {
+  before = @lift(slots, edit budget)
+  @replan_quicker(slots, before, edit budget)
+}
+
+// The movers are lifted one at a time, so that a clash between two of them counts once.
+fn Draft.lift(edit self, slots: [Slot], edit budget: Budget) -> Lifted {
   claim identical(@fleet.layout, old @fleet.layout)
   claim if succeeds { budget.has_paid(old budget, 0) }
 
-  group = slots.map(slot => slot.mover)
-  var before = List<Route>(), clashes = 0, delay = @delay_of(group)
-  for mover in group {
-    before.append(@fleet.lift([mover], edit budget))
-    clashes += @clash_count(before[before.size - 1].itinerary, edit budget)
+  var routes = List<Route>(), clashes = 0, delay = 0
+  for Slot { mover, .. } in slots {
+    delay += @delay_of(mover)
+    routes.append(@fleet.lift([mover], edit budget))
+    clashes += @clash_count(routes[routes.size - 1].itinerary, edit budget)
   }
 
+  Lifted { routes, clashes, delay }
+}
+
+// Plans a lifted group in the order given, and puts its old routes back if the new ones would clash
+// more. Returns whether it now clashes less.
+fn Draft.replan_clearer(
+  edit self,
+  slots: [Slot],
+  before: Lifted,
+  horizon: Int,
+  edit budget: Budget,
+) -> Bool {
+  claim identical(@fleet.layout, old @fleet.layout)
+  claim if succeeds { budget.has_paid(old budget, 0) }
+
   // Holding movers back loses time, so it has to get rid of half their clashes.
-  least_gain = if slots.any(slot => slot.departure > 0) { clashes.ceil_div(2) } else { 0 }
-  was_clear = clashes == 0
+  allowed = if slots.any(slot => slot.departure > 0) { before.clashes / 2 } else { before.clashes }
+  var clashes = 0
   for Slot { mover, departure } in slots {
-    arrival = if was_clear { @alone[mover].tick_count() - 1 + delay } else { horizon }
-    limits = Limits { clashes: clashes - least_gain, arrival, departure }
-    itinerary = solo.clearest_path(@fleet.layout, mover, @fleet.traffic, limits, edit budget) else {
-      @fleet.follow(before, edit budget)
+    limits = Limits { clashes: allowed - clashes, arrival: horizon, departure }
+    added = @place(mover, limits, edit budget) else {
+      @fleet.follow(before.routes, edit budget)
       return false
     }
 
-    clashes -= @clash_count(itinerary, edit budget)
-    @fleet.follow([Route { mover, itinerary }], edit budget)
-    if was_clear { delay -= @delay_of([mover]) }
+    clashes += added
   }
 
-  clashes > 0
+  clashes < before.clashes
+}
+
+// Plans a lifted group that had no clashes in the order given, and puts its old routes back if the
+// new ones would clash or be slower. Returns whether it's now quicker.
+fn Draft.replan_quicker(edit self, slots: [Slot], before: Lifted, edit budget: Budget) -> Bool {
+  claim identical(@fleet.layout, old @fleet.layout)
+  claim if succeeds { budget.has_paid(old budget, 0) }
+
+  var delay = 0
+  for Slot { mover, departure } in slots {
+    arrival = @alone[mover].tick_count() - 1 + before.delay - delay
+    if @place(mover, Limits { clashes: 0, arrival, departure }, edit budget) is none {
+      @fleet.follow(before.routes, edit budget)
+      return false
+    }
+
+    delay += @delay_of(mover)
+  }
+
+  delay < before.delay
+}
+
+// Puts a lifted mover on its clearest path, and returns how often that clashes. Returns none if
+// there's no path within the limits.
+fn Draft.place(edit self, mover: Int, limits: Limits, edit budget: Budget) -> Int? {
+  claim identical(@fleet.layout, old @fleet.layout)
+  claim if succeeds { budget.has_paid(old budget, 0) }
+
+  itinerary = try solo.clearest_path(@fleet.layout, mover, @fleet.traffic, limits, edit budget)
+  clashes = @clash_count(itinerary, edit budget)
+  @fleet.follow([Route { mover, itinerary }], edit budget)
+  clashes
 }
 
 // Gives a team the paths that it would take if it were alone, if about `allowance` steps find them.
