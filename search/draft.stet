@@ -15,6 +15,7 @@ import ./layout { Layout }
 import ./precedence { Slot, Tactic }
 import ./progress { Progress }
 import ./solo { Limits }
+import ./suspects { Suspects }
 
 // Each path would be valid if its mover were alone. A draft is of no use once a method has run out
 // of budget, since that may leave some movers with no path.
@@ -31,14 +32,9 @@ pub type Mended = plan(List<Itinerary>) | stuck(List<Int>)
 // had, how often they clashed, and how much later they arrived in all than they would alone.
 type Lifted { routes: List<Route>, clashes: Int, delay: Int }
 
-// How many revisions around a mover have failed in a row, and the steps that all of them have
-// taken.
-type Effort { failures: Int = 0, steps: Int = 0 }
-
 // These were tuned on the benchmark.
 const largest_group = 8
 const largest_team = 4
-const failures_before_team = 3
 
 // Copying this many stops takes about as long as a step of a search.
 const stops_per_step = 64
@@ -75,59 +71,23 @@ pub fn Draft.line_up(edit self, horizon: Int, edit budget: Budget) {
 }
 
 // Revises the plan until nobody clashes, and returns it. No mover arrives later than `horizon`.
+// A mover that goes on clashing gets three remedies in turn: small groups, its jam, and a team.
 pub fn Draft.mend(edit self, horizon: Int, edit budget: Budget) -> Mended {
   claim if succeeds and result is :stuck(movers) { are_stuck((old @fleet).layout.problem, movers) }
 
-  // At first, all who clash are planned again. Those who reach a closed door first go first, since
-  // a long queue would seldom fall into that order by chance.
-  everyone = List.filled_by(@alone.size, mover => Int(mover))
-  var clashing = everyone.filter(mover => not @movers_met(mover, edit budget).is_empty())
-  @rng.shuffle(edit clashing)
-  slots = slots_of(clashing.sorted_by(mover => -@wait_of(mover)))
-  _ = @reduce_clashes(slots, horizon, edit budget)
-
-  // One of the two movers in each clash is among the suspects.
-  var is_suspect = List.filled(@alone.size, false)
-  for mover in clashing { is_suspect[mover] = true }
-  var suspects = Deque.of(clashing)
-  var efforts = List.filled(@alone.size, Effort {})
-  while suspects.pop_front() is some(mover) {
+  var suspects = Suspects.new(@alone.size)
+  @mend_everyone(horizon, edit suspects, edit budget)
+  while suspects.pop() is some(mover) {
     decreases budget.steps_left()
 
     budget.spend(1)
-    is_suspect[mover] = false
-    if @movers_met(mover, edit budget).is_empty() { continue }
-
-    var group = List<Int>()
-    if efforts[mover].failures < failures_before_team {
-      spent_before = budget.spent
-      group = @group_around(mover, edit budget)
-      if @reduce_clashes(slots_of(group), horizon, edit budget) {
-        for member in group { efforts[member].failures = 0 }
-      } else {
-        efforts[mover].failures += 1
+    if not @is_clashing(mover, edit budget) { continue }
+    if not suspects.is_stubborn(mover) {
+      @mend_group(mover, horizon, edit suspects, edit budget)
+    } else if not @mend_jam(mover, horizon, edit suspects, edit budget) {
+      if @mend_team(mover, horizon, edit suspects, edit budget) is some(team) {
+        return :stuck(team)
       }
-
-      efforts[mover].steps += budget.spent - spent_before
-    } else {
-      group = @jam_around(mover, edit budget)
-      if not @untangle(group, horizon, edit budget) {
-        size = @rng.between(2, largest_team)
-        team = @movers_near(mover, size, edit budget).sorted()
-
-        // allow(slow-guard): A team has only a few movers.
-        if not @plan_as_team(team, efforts[mover].steps, horizon, edit budget) {
-          return :stuck(team)
-        }
-
-        group.extend(team)
-      }
-
-      efforts[mover].failures = 0
-    }
-
-    for member in group {
-      if not replace(edit is_suspect[member], true) { suspects.push_back(member) }
     }
   }
 
@@ -157,9 +117,88 @@ pub fn Draft.offer(self, edit progress: Progress, edit budget: Budget) {
   progress.offer(plan, edit budget)
 }
 
+// Plans all who clash again. Those who reach a closed door first go first, since a long queue would
+// seldom fall into that order by chance.
+fn Draft.mend_everyone(edit self, horizon: Int, edit suspects: Suspects, edit budget: Budget) {
+  claim identical(@fleet.layout, old @fleet.layout)
+
+  everyone = List.filled_by(@alone.size, mover => Int(mover))
+  var clashing = everyone.filter(mover => @is_clashing(mover, edit budget))
+  @rng.shuffle(edit clashing)
+  suspects.add(clashing)
+  slots = slots_of(clashing.sorted_by(mover => -@wait_of(mover)))
+  _ = @reduce_clashes(slots, horizon, edit budget)
+}
+
+// Plans a mover and a few others again, in a random order.
+fn Draft.mend_group(
+  edit self,
+  mover: Int,
+  horizon: Int,
+  edit suspects: Suspects,
+  edit budget: Budget,
+) {
+  claim identical(@fleet.layout, old @fleet.layout)
+  claim if succeeds { budget.has_paid(old budget, 0) }
+
+  spent_before = budget.spent
+  group = @group_around(mover, edit budget)
+  suspects.add(group)
+  if @reduce_clashes(slots_of(group), horizon, edit budget) {
+    suspects.forget_failures(group)
+  } else {
+    suspects.count_failure(mover)
+  }
+
+  suspects.count_steps(mover, budget.spent - spent_before)
+}
+
+// Plans a mover's whole jam again, in order of precedence. Returns whether it now clashes less.
+fn Draft.mend_jam(
+  edit self,
+  mover: Int,
+  horizon: Int,
+  edit suspects: Suspects,
+  edit budget: Budget,
+) -> Bool {
+  claim identical(@fleet.layout, old @fleet.layout)
+  claim if succeeds { budget.has_paid(old budget, 0) }
+
+  jam = @jam_around(mover, edit budget)
+  suspects.add(jam)
+  suspects.forget_failures([mover])
+  @untangle(jam, horizon, edit budget)
+}
+
+// Plans a mover and a few in its way as a team, in about as many steps as its groups have taken.
+// Returns the team if it's stuck.
+fn Draft.mend_team(
+  edit self,
+  mover: Int,
+  horizon: Int,
+  edit suspects: Suspects,
+  edit budget: Budget,
+) -> List<Int>? {
+  claim identical(@fleet.layout, old @fleet.layout)
+  claim if succeeds { budget.has_paid(old budget, 0) }
+  claim if succeeds and result is some(team) { are_stuck(@fleet.layout.problem, team) }
+
+  size = @rng.between(2, largest_team)
+  team = @movers_near(mover, size, edit budget).sorted()
+  suspects.add(team)
+
+  // allow(slow-guard): A team has only a few movers.
+  if @plan_as_team(team, suspects.steps_spent_on(mover), horizon, edit budget) { return none }
+  team
+}
+
 // How much later a mover arrives than it would alone.
 fn Draft.delay_of(self, mover: Int) -> Int {
   @fleet.traffic.itineraries[mover].tick_count() - @alone[mover].tick_count()
+}
+
+fn Draft.is_clashing(self, mover: Int, edit budget: Budget) -> Bool {
+  not @movers_met(mover, edit budget).is_empty()
 }
 
 // The others that a mover runs into.
