@@ -32,6 +32,15 @@ pub type Mended = plan(List<Itinerary>) | stuck(List<Int>)
 // had, how often they clashed, and how much later they arrived in all than they would alone.
 type Lifted { routes: List<Route>, clashes: Int, delay: Int }
 
+// The ways to untangle a jam. In those that pause, everyone stays put for a random time at first.
+// If that's until the way is open, nobody is crushed against what's blocking it.
+table Untangling    | tactic: Tactic | pauses: Bool {
+  follow            | :follow        | false
+  push              | :push          | false
+  pause_and_push    | :push          | true
+  pause_and_let_out | :let_out       | true
+}
+
 // These were tuned on the benchmark.
 const largest_group = 8
 const largest_team = 4
@@ -273,21 +282,16 @@ fn Draft.jam_around(edit self, mover: Int, edit budget: Budget) -> List<Int> {
   jam
 }
 
-// Plans a jam again by a random tactic. Returns whether there are now fewer clashes.
+// Plans a jam again in a way that's chosen at random. Returns whether it now clashes less.
 fn Draft.untangle(edit self, jam: [Int], horizon: Int, edit budget: Budget) -> Bool {
   claim identical(@fleet.layout, old @fleet.layout)
   claim if succeeds { budget.has_paid(old budget, 0) }
 
-  // If everyone stays put until the way is open, nobody is crushed against what's blocking it.
+  way = @rng.choice(Untangling.all) else panic("there are ways to choose from")
   longest = jam.map(mover => @alone[mover].tick_count()).max() else panic("a jam has a mover")
-  (tactic, pause) = match @rng.below(4) {
-    0 => (Tactic.follow, 0)
-    1 => (Tactic.push, 0)
-    2 => (Tactic.push, @rng.below(longest))
-    else => (Tactic.let_out, @rng.below(longest))
-  }
-
-  @reduce_clashes(precedence.slots(jam, @alone, tactic, pause, edit budget), horizon, edit budget)
+  pause = if way.pauses { @rng.below(longest) } else { 0 }
+  slots = precedence.slots(jam, @alone, way.tactic, pause, edit budget)
+  @reduce_clashes(slots, horizon, edit budget)
 }
 
 // How long closures would hold a mover up if it were alone.
