@@ -1,7 +1,7 @@
 // A finished plan, with a position for every mover at every tick.
 
 import ./clash
-import ./rules { arrival_of, is_same_route, total_arrival }
+import ./rules { arrival_of, is_same_route, total_arrival, total_duration }
 import ./search/budget { Budget }
 
 // `paths[mover][tick]` is a node. The paths all run from tick 0 until the last mover arrives.
@@ -11,10 +11,7 @@ pub type Plan { pub readonly paths: List<List<Int>> }
 // Makes the paths one length, by keeping each mover on its last node.
 pub fn from_paths(take paths: List<List<Int>>, edit budget: Budget) -> Plan {
   require paths.all(path => path.size > 0)
-  claim if succeeds {
-    total_arrival(result.paths) + paths.size <= paths.sum(path => path.size)
-  }
-
+  claim if succeeds { total_arrival(result.paths) <= total_duration(paths) }
   claim if succeeds {
     budget.has_paid(old budget, result.paths.sum(path => path.size))
   }
@@ -29,7 +26,7 @@ pub fn from_paid_paths(take paths: List<List<Int>>) -> Plan {
   require paths.all(path => path.size > 0)
   claim result.paths.size == paths.size
     and every mover, path in paths { is_same_route(result.paths[mover], path) }
-  claim total_arrival(result.paths) + paths.size <= paths.sum(path => path.size)
+  claim total_arrival(result.paths) <= total_duration(paths)
   claim result.paths.sum(path => path.size)
     == paths.size * (paths.map(path => path.size).max() else 0)
 

@@ -9,7 +9,7 @@ import ./plan as output
 import ./problem as input
 import ./rules {
   arrival_of, can_keep, is_floor, is_valid_plan, is_well_formed, keeps_routes, total_arrival,
-  trimmed, trimming_keeps_valid, valid_for_any,
+  total_duration, trimmed, trimming_keeps_valid, valid_for_any,
 }
 import ./search/budget { Budget, OutOfBudget, has_run_out }
 import ./search/itinerary { Itinerary, paths_of }
@@ -99,7 +99,7 @@ fn plan_within(problem: Problem, steps: Size) -> Outcome {
     if is_valid_plan(problem, rival) { total_arrival(made.paths) <= total_arrival(rival) }
   } by {
     trimming_keeps_valid(problem, rival)
-    prove total_arrival(made.paths) + rival.size <= trimmed(rival).sum(path => path.size)
+    prove total_arrival(made.paths) <= total_duration(trimmed(rival))
   }
 
   :planned(made)
@@ -299,8 +299,7 @@ fn search_within(
       path.size == arrival_of(so_far.kept.free_part(paths)[index]) + 1
     }
 
-    prove paths_of(free_plan).sum(path => path.size)
-      == total_arrival(so_far.kept.free_part(paths)) + free_plan.size
+    prove total_duration(paths_of(free_plan)) == total_arrival(so_far.kept.free_part(paths))
     so_far.offer(free_plan, edit budget)
   }
 

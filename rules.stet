@@ -108,6 +108,10 @@ pub spec fn arrival_of(path: [Int]) -> Int {
 
 pub spec fn total_arrival(paths: [List<Int>]) -> Int { paths.sum(path => arrival_of(path)) }
 
+// The sum of some paths' last ticks. A search ends each path on the tick that its mover parks, so
+// this is how it counts a total.
+pub spec fn total_duration(paths: [List<Int>]) -> Int { paths.sum(path => path.size) - paths.size }
+
 // Whether no valid plan has a total below this.
 pub spec fn is_floor(problem: Problem, floor: Int) -> Bool {
   every paths: List<List<Int>> {
@@ -134,7 +138,7 @@ pub spec fn trimmed(paths: [List<Int>]) -> [List<Int>] {
 pub proof fn trimming_keeps_valid(problem: Problem, paths: [List<Int>]) {
   require is_valid_plan(problem, paths)
   claim is_valid_plan(problem, trimmed(paths))
-  claim trimmed(paths).sum(path => path.size) == total_arrival(paths) + paths.size
+  claim total_duration(trimmed(paths)) == total_arrival(paths)
 
   prove every i in 0..paths.size {
     every tick: Int {
@@ -144,10 +148,10 @@ pub proof fn trimming_keeps_valid(problem: Problem, paths: [List<Int>]) {
   }
 }
 
-// A search compares plans by their sizes, and a path has one more node than its arrival time.
-pub proof fn sizes_give_floor(problem: Problem, floor: Int) {
+// A search compares plans by their durations, and any plan can be cut off at its arrivals.
+pub proof fn durations_give_floor(problem: Problem, floor: Int) {
   require every paths: List<List<Int>> {
-    if is_valid_plan(problem, paths) { floor + problem.movers.size <= paths.sum(path => path.size) }
+    if is_valid_plan(problem, paths) { floor <= total_duration(paths) }
   }
 
   claim is_floor(problem, floor)
@@ -156,7 +160,7 @@ pub proof fn sizes_give_floor(problem: Problem, floor: Int) {
     if is_valid_plan(problem, paths) { floor <= total_arrival(paths) }
   } by {
     trimming_keeps_valid(problem, paths)
-    prove floor + problem.movers.size <= trimmed(paths).sum(path => path.size)
+    prove floor <= total_duration(trimmed(paths))
   }
 }
 

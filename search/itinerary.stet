@@ -1,7 +1,7 @@
 // A path in which a long wait takes no more room than a short one. The search keeps its paths like
 // this, since it considers many that it never takes, and those may wait for any length of time.
 
-import ../rules { arrival_of }
+import ../rules { arrival_of, total_duration }
 import ./budget { Budget, has_run_out }
 
 // A mover is on a node from the end of its previous stop until just before the tick `until`.
@@ -87,7 +87,7 @@ pub fn Itinerary.nodes(self) -> List<Int> {
 
 // The sum of the ticks on which some movers park.
 pub fn total_of(itineraries: [Itinerary]) -> i128 {
-  claim result == paths_of(itineraries).sum(path => path.size) - itineraries.size
+  claim result == total_duration(paths_of(itineraries))
 
   itineraries.sum(itinerary => i128(itinerary.tick_count()) - 1)
 }

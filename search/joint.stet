@@ -9,6 +9,7 @@
 part proofs/joint
 
 import ../clash { collide_at, node_at }
+import ../rules { total_duration }
 import ./access { Access }
 import ./budget { Budget, has_run_out }
 import ./itinerary { Itinerary, Stop, paths_of }
@@ -336,12 +337,12 @@ fn Search.offer(edit self, take state: State, edit budget: Budget) {
 // Each path ends on the tick that its member parks.
 fn Search.trace_back(self, last: Int) -> List<Itinerary> {
   claim end_at_goals(@layout, @team, paths_of(result))
-  claim paths_of(result).sum(path => path.size) == parked_total_of(@states[last].spots) + @team.size
+  claim total_duration(paths_of(result)) == parked_total_of(@states[last].spots)
 
   var itineraries = List<Itinerary>()
   for member, spot in @states[last].spots {
-    invariant paths_of(itineraries).sum(path => path.size)
-      == parked_total_of(@states[last].spots[..member]) + member
+    invariant total_duration(paths_of(itineraries))
+      == parked_total_of(@states[last].spots[..member])
 
     parking = spot.parked_at else panic("every member has parked")
     goal = @layout.movers[@team[member].mover].goal

@@ -7,7 +7,7 @@ import ../clash { collide_at, node_at }
 import ../problem { Closure, Problem }
 import ../rules {
   arrival_of, is_floor, is_same_route, is_valid_path, is_valid_plan, keeps_routes, total_arrival,
-  trespasses,
+  total_duration, trespasses,
 }
 import ./budget { Budget }
 import ./itinerary { arrival_in }
@@ -20,7 +20,7 @@ pub type Kept {
   pub readonly tick_count: Int,  // The longest kept path's.
 }
   claim @free_movers == range_list(0, @paths.size).filter(mover => @paths[mover].size == 0)
-  claim @total == @paths.sum(path => path.size) - (@paths.size - @free_movers.size)
+  claim @total == total_duration(@paths) + @free_movers.size  // An empty path counts as -1.
   claim @tick_count == (@paths.map(path => path.size).max() else 0)
 
 // Making a move's two closures and listing them takes about as much memory as this many steps.

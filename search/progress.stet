@@ -1,5 +1,6 @@
 // What a search with slack has to show for its work, whenever its budget runs out.
 
+import ../rules { total_duration }
 import ./budget { Budget }
 import ./itinerary { Itinerary, longest_of, paths_of, total_of }
 import ./kept { Kept }
@@ -17,7 +18,7 @@ pub type Progress {
   pub readonly paid_ticks: Int,         // This many ticks of each mover's path have been paid for.
 }
   claim if @best is some(plan) {
-    @total == @kept.total + paths_of(plan).sum(path => path.size) - plan.size
+    @total == @kept.total + total_duration(paths_of(plan))
       and every itinerary in plan { itinerary.path().size <= @paid_ticks }
       and @kept.tick_count <= @paid_ticks
   }
@@ -32,8 +33,7 @@ pub fn Progress.offer(edit self, take plan: List<Itinerary>, edit budget: Budget
   spec mover_count = (old plan).size + (old @kept).count()
   claim @is_as_good_as(old self) and @has_floors_of(old self)
   claim if succeeds {
-    @best is not none
-      and @total <= @kept.total + paths_of(old plan).sum(path => path.size) - (old plan).size
+    @best is not none and @total <= @kept.total + total_duration(paths_of(old plan))
   }
 
   // It pays for each new tick of each mover, and no more.

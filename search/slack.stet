@@ -5,7 +5,7 @@
 part proofs/slack
 
 import ../problem { Problem }
-import ../rules { are_stuck, is_floor, is_valid_for, sizes_give_floor }
+import ../rules { are_stuck, durations_give_floor, is_floor, is_valid_for, total_duration }
 import ./budget { Budget }
 import ./draft { Draft }
 import ./fleet { Fleet }
@@ -125,7 +125,7 @@ fn take_turns(
   edit budget: Budget,
 ) -> Obstacle? {
   proved require progress.free_floor == 0
-    and is_floor(layout.problem, paths_of(alone).sum(path => path.size) - alone.size)
+    and is_floor(layout.problem, total_duration(paths_of(alone)))
   proved require every closure in reservations.closures { layout.problem.closures.has(closure) }
   claim progress.is_as_good_as(old progress) and progress.floor == old progress.floor
   claim is_floor(layout.problem, progress.free_floor)
@@ -152,7 +152,7 @@ fn take_turns(
     match budget.within(turn, portion => reservations.search(layout, edit portion)) {
       some(:impossible(obstacle)) => return obstacle
       some(:paths(paths)) => {
-        proof sizes_give_floor(layout.problem, paths.sum(path => path.size) - paths.size)
+        proof durations_give_floor(layout.problem, total_duration(paths))
         finish_with(paths, edit progress, edit budget)
         break
       }
@@ -212,8 +212,7 @@ fn take_drafts_turn(
 // Takes the planner's paths, whose total is the least that there is.
 fn finish_with(paths: [List<Int>], edit progress: Progress, edit budget: Budget) {
   claim progress.is_as_good_as(old progress) and progress.floor == old progress.floor
-  claim progress.free_floor
-    <= max(old progress.free_floor, paths.sum(path => path.size) - paths.size)
+  claim progress.free_floor <= max(old progress.free_floor, total_duration(paths))
   claim if succeeds { progress.is_done() }
 
   quickest = paths.map(path => Itinerary.of(path))

@@ -13,7 +13,7 @@ proof fn alone_gives_floor(problem: Problem, alone: [Itinerary]) {
     }
   }
 
-  claim is_floor(problem, paths.sum(path => path.size) - alone.size)
+  claim is_floor(problem, total_duration(paths))
 
-  sizes_give_floor(problem, paths.sum(path => path.size) - alone.size)
+  durations_give_floor(problem, total_duration(paths))
 }
