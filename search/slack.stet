@@ -18,6 +18,26 @@ import ./reservations { Reservations }
 import ./timetable { forever }
 import ./totals { size_of }
 
+// One round of both searches. The planner gets `length` steps.
+type Turn { length: Int, is_first: Bool }
+
+fn Turn.next(self) -> Turn { Turn { length: 2 * @length, is_first: false } }
+
+fn Turn.drafts_steps(self) -> Int { @length + @length / 2 }
+
+// The latest arrival that mending may choose. Without one, a mover might avoid a clash by a wait
+// that no budget could write out. This adds at most half the turn's length to writing out.
+fn Turn.horizon(self, alone: [Itinerary]) -> Int {
+  longest_of(alone) - 1 + @length / 2 / max(alone.size, 1)
+}
+
+// A new draft would repeat the last one's choices if it had the same seed. Any number would do that
+// differs from turn to turn, and doesn't depend on how much budget is left.
+fn Turn.seed(self) -> Int { @length }
+
+// Lining up makes a slower plan where there's room to go round, and one turn is enough there.
+fn Turn.lines_up(self) -> Bool { not @is_first }
+
 // Works until `progress` is done, or returns why there's no plan. If it runs out of budget,
 // `progress` still has what it found. The problem has to be valid.
 //
@@ -135,28 +155,25 @@ fn take_turns(
   progress.raise_free_floor(total_of(alone))
 
   // The first turn is as long as setting out took, whatever a starting plan cost.
-  first_turn = max(budget.spent - spent_at_start, 1)
-  var turn = first_turn
+  var turn = Turn { length: max(budget.spent - spent_at_start, 1), is_first: true }
   while not progress.is_done() {
-    invariant turn > 0 and progress.is_as_good_as(old progress)
+    invariant turn.length > 0 and progress.is_as_good_as(old progress)
     invariant progress.floor == old progress.floor and is_floor(layout.problem, progress.free_floor)
     decreases budget.steps_left()
 
-    // Lining up makes a slower plan where there's room to go round, and one turn is enough there.
-    lines_up = turn > first_turn
-    if take_drafts_turn(layout, alone, turn, lines_up, edit progress, edit budget) is some(stuck) {
+    if take_drafts_turn(layout, alone, turn, edit progress, edit budget) is some(stuck) {
       return :deadlock(stuck)
     }
 
     if progress.is_done() { break }
-    match budget.within(turn, portion => reservations.search(layout, edit portion)) {
+    match budget.within(turn.length, portion => reservations.search(layout, edit portion)) {
       some(:impossible(obstacle)) => return obstacle
       some(:paths(paths)) => {
         proof durations_give_floor(layout.problem, total_duration(paths))
         finish_with(paths, edit progress, edit budget)
         break
       }
-      none => turn *= 2
+      none => turn = turn.next()
     }
   }
 
@@ -168,8 +185,7 @@ fn take_turns(
 fn take_drafts_turn(
   layout: Layout,
   alone: [Itinerary],
-  turn: Int,
-  lines_up: Bool,
+  turn: Turn,
   edit progress: Progress,
   edit budget: Budget,
 ) -> List<Int>? {
@@ -177,14 +193,12 @@ fn take_drafts_turn(
   claim if succeeds { budget.has_paid(old budget, 0) }
   claim if succeeds and result is some(movers) { are_stuck(layout.problem, movers) }
 
-  steps = turn + turn / 2
-  end = budget.spent + steps
+  end = budget.spent + turn.drafts_steps()
   if progress.best is none {
-    // Without a horizon, a mover might avoid a clash by a wait that no budget could write out.
-    horizon = longest_of(alone) - 1 + turn / 2 / max(alone.size, 1)
-    mended = budget.within(steps, portion => {
-      var draft = Draft.new(layout, alone, alone, turn, edit portion)
-      if lines_up { draft.line_up(horizon, edit portion) }
+    horizon = turn.horizon(alone)
+    mended = budget.within(turn.drafts_steps(), portion => {
+      var draft = Draft.new(layout, alone, alone, turn.seed(), edit portion)
+      if turn.lines_up() { draft.line_up(horizon, edit portion) }
       draft.mend(horizon, edit portion)
     })
 
@@ -197,8 +211,8 @@ fn take_drafts_turn(
   if progress.is_done() or budget.spent >= end { return none }
   _ = budget.within(end - budget.spent, portion => {
     best = progress.best else panic("there's a plan by now")
-    var draft = Draft.new(layout, alone, best, turn, edit portion)
-    if lines_up {
+    var draft = Draft.new(layout, alone, best, turn.seed(), edit portion)
+    if turn.lines_up() {
       draft.line_up(forever, edit portion)
       draft.offer(edit progress, edit portion)
     }
