@@ -13,7 +13,7 @@ import ./rules {
 }
 import ./search/budget { Budget, OutOfBudget, has_run_out }
 import ./search/itinerary { Itinerary, paths_of }
-import ./search/kept { Kept, is_free_floor, total_splits, zero_is_free_floor }
+import ./search/kept { Kept, total_splits, zero_is_free_floor }
 import ./search/planner
 import ./search/progress { Progress, is_close_enough }
 import ./search/slack as slack_search
@@ -278,7 +278,7 @@ fn search_within(
   proved require so_far.kept.paths.size == problem.movers.size
   proved require if starting_plan is some(paths) { so_far.kept.is_kept_by(paths) }
   claim so_far.slack == old so_far.slack and identical(so_far.kept, old so_far.kept)
-  claim is_floor(problem, so_far.floor) and is_free_floor(problem, so_far.kept, so_far.free_floor)
+  claim so_far.has_true_floors(problem)
   claim if succeeds and result is some(obstacle) { planner.is_real_obstacle(problem, obstacle) }
   claim if succeeds and result is none { so_far.is_done() }
   claim if succeeds and result is none and so_far.kept.count() == 0 {

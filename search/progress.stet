@@ -1,9 +1,10 @@
 // What a search with slack has to show for its work, whenever its budget runs out.
 
-import ../rules { total_duration }
+import ../problem { Problem }
+import ../rules { is_floor, total_duration }
 import ./budget { Budget }
 import ./itinerary { Itinerary, longest_of, paths_of, total_of }
-import ./kept { Kept }
+import ./kept { Kept, is_free_floor }
 
 pub type Slack = Int where it >= 0
 
@@ -85,6 +86,10 @@ pub spec fn Progress.is_as_good_as(self, earlier: Progress) -> Bool {
   @slack == earlier.slack
     and identical(@kept, earlier.kept)
     and (earlier.best is none or (@best is not none and @total <= earlier.total))
+}
+
+pub spec fn Progress.has_true_floors(self, problem: Problem) -> Bool {
+  is_floor(problem, @floor) and is_free_floor(problem, @kept, @free_floor)
 }
 
 pub spec fn Progress.has_floors_of(self, earlier: Progress) -> Bool {

@@ -2,21 +2,17 @@
 // A draft soon comes to a valid plan, but can't show that it's the best. The planner starts afresh
 // at each turn, and settles the problem once a turn is long enough.
 
-part proofs/slack
-
 import ../problem { Problem }
-import ../rules { are_stuck, durations_give_floor, is_floor, is_valid_for, total_duration }
+import ../rules { are_stuck, is_floor, total_duration }
 import ./budget { Budget }
 import ./draft { Draft }
-import ./fleet { Fleet }
-import ./itinerary { Itinerary, longest_of, paths_of, total_of }
-import ./kept { floor_carries_over, is_free_floor, zero_is_free_floor }
+import ./itinerary { Itinerary, longest_of, total_of }
+import ./kept { floor_carries_over, zero_is_free_floor }
 import ./layout { Layout }
-import ./planner { Obstacle, is_real_obstacle }
+import ./planner { Answer, Obstacle, is_real_obstacle }
 import ./progress { Progress, is_close_enough }
-import ./reservations { Reservations }
+import ./setup { Setup, set_out }
 import ./timetable { forever }
-import ./totals { size_of }
 
 // One round of both searches. The planner gets `length` steps.
 type Turn { length: Int, is_first: Bool }
@@ -48,8 +44,7 @@ pub fn search(problem: Problem, edit progress: Progress, edit budget: Budget) ->
   proved require progress.floor == progress.free_floor == 0
     and progress.kept.paths.size == problem.movers.size
   claim progress.is_as_good_as(old progress)
-  claim is_floor(problem, progress.floor)
-    and is_free_floor(problem, progress.kept, progress.free_floor)
+  claim progress.has_true_floors(problem)
   claim if succeeds and result is some(obstacle) { is_real_obstacle(problem, obstacle) }
   claim if succeeds and result is none { progress.is_done() }
   claim if succeeds and result is none and progress.kept.count() == 0 {
@@ -58,123 +53,69 @@ pub fn search(problem: Problem, edit progress: Progress, edit budget: Budget) ->
 
   prove is_floor(problem, 0)
   proof zero_is_free_floor(problem, progress.kept)
+  prove if progress.kept.count() == 0 { progress.kept.total == 0 }
   if planner.find_twins(problem) is some(obstacle) { return obstacle }
-  spent_at_start = budget.spent
-  layout = Layout.new(problem, edit budget)
-  var fleet = Fleet.new(layout)
-  if planner.plan_alone(edit fleet, edit budget) is some(obstacle) { return obstacle }
-  alone = copy fleet.traffic.itineraries
-  proof alone_gives_floor(problem, alone)
-  progress.raise_floor(total_of(alone))
 
+  spent_before = budget.spent
+  var setup = match take set_out(Layout.new(problem, edit budget), edit budget) {
+    :ready(ready) => ready
+    :impossible(obstacle) => return obstacle
+  }
+
+  progress.raise_floor(total_of(setup.alone))
+  if progress.is_done() { return none }
   if progress.kept.count() > 0 {
-    if not progress.is_done() {
-      search_around_kept(problem, layout, alone, spent_at_start, edit progress, edit budget)
-    }
-
-    return none
+    // In any plan that's no slower, the free movers have all parked by the tick of their total.
+    // From then on they're where the starting plan has them, which is in no kept mover's way.
+    last_tick = progress.total - progress.kept.total
+    setup = setup.around(progress.kept, last_tick, problem.closures, edit budget)
+    record_floor(problem, setup, total_of(setup.alone), edit progress)
   }
-
-  // Everyone is free, so a floor for the free movers is one for every plan.
-  prove every path in progress.kept.paths { path.size == 0 }
-  prove progress.kept.total == 0
-  var reservations = Reservations.new(problem.closures, [])
-  obstacle =
-    take_turns(layout, edit reservations, alone, spent_at_start, edit progress, edit budget)
-  progress.raise_floor(progress.free_floor)
-  obstacle
-}
-
-// Searches a smaller problem, which has only the free movers, and closures where the kept ones go.
-// Its least total says nothing of plans that reroute a kept mover, so it never raises the floor.
-// `unhindered` has the path that each mover of the whole layout would take alone.
-fn search_around_kept(
-  problem: Problem,
-  take whole: Layout,
-  unhindered: [Itinerary],
-  spent_at_start: Int,
-  edit progress: Progress,
-  edit budget: Budget,
-) {
-  proved require whole.problem == problem and progress.kept.paths.size == problem.movers.size
-  proved require progress.free_floor == 0
-  claim progress.is_as_good_as(old progress) and progress.floor == old progress.floor
-  claim is_free_floor(problem, progress.kept, progress.free_floor)
-  claim if succeeds { progress.is_done() }
-
-  proof zero_is_free_floor(problem, progress.kept)
-
-  // In any plan that's no slower, the free movers have all parked by the tick of their total. From
-  // then on they're where the starting plan has them, which is in no kept mover's way.
-  reserved = progress.kept.closures(progress.total - progress.kept.total, edit budget)
-  layout = whole.narrowed(progress.kept.free_movers, reserved + problem.closures, edit budget)
-
-  // A kept mover that's plainly in the way is heeded at once, since a jam may be harder without it.
-  var reservations = Reservations.new(problem.closures, reserved)
-  direct = progress.kept.free_movers.map(mover => unhindered[mover].write_out(edit budget))
-  _ = reservations.heed_along(direct, layout.closures, edit budget)
-
-  var fleet = Fleet.new(layout)
-  if planner.plan_alone(edit fleet, edit budget) is not none {
-    panic("the starting plan has a path for each")
-  }
-
-  alone = fleet.traffic.itineraries
-  proof alone_gives_floor(layout.problem, alone)
-
-  // The budget may run out with any floor.
-  prove every floor: i128 {
-    if is_floor(layout.problem, floor) { is_free_floor(problem, progress.kept, floor) }
-  } by {
-    floor_carries_over(problem, layout.problem, progress.kept, floor)
-  }
-
-  if take_turns(layout, edit reservations, alone, spent_at_start, edit progress, edit budget)
-      is not none {
-    panic("the starting plan gets them all past one another")
-  }
-}
-
-// The layout has the free movers, and `alone` has the quickest path for each of them.
-fn take_turns(
-  layout: Layout,
-  edit reservations: Reservations,
-  alone: [Itinerary],
-  spent_at_start: Int,
-  edit progress: Progress,
-  edit budget: Budget,
-) -> Obstacle? {
-  proved require progress.free_floor == 0
-    and is_floor(layout.problem, total_duration(paths_of(alone)))
-  proved require every closure in reservations.closures { layout.problem.closures.has(closure) }
-  claim progress.is_as_good_as(old progress) and progress.floor == old progress.floor
-  claim is_floor(layout.problem, progress.free_floor)
-  claim if succeeds and result is some(obstacle) { is_real_obstacle(layout.problem, obstacle) }
-  claim if succeeds and result is none { progress.is_done() }
-
-  progress.raise_free_floor(total_of(alone))
 
   // The first turn is as long as setting out took, whatever a starting plan cost.
-  var turn = Turn { length: max(budget.spent - spent_at_start, 1), is_first: true }
+  first_turn = Turn { length: max(budget.spent - spent_before, 1), is_first: true }
+  answer = try take_turns(edit setup, first_turn, edit progress, edit budget)
+  match take answer {
+    :paths(paths) => finish_with(problem, setup, paths, edit progress, edit budget)
+    :impossible(obstacle) if progress.kept.count() == 0 => return obstacle
+    :impossible(_) => panic("the starting plan gets them all past one another")
+  }
+
+  none
+}
+
+// Returns paths with the least total, or why there are none. Returns none if a draft will do.
+fn take_turns(
+  edit setup: Setup,
+  first_turn: Turn,
+  edit progress: Progress,
+  edit budget: Budget,
+) -> Answer? {
+  proved require first_turn.length > 0
+  spec problem = (old setup).layout.problem
+  claim setup.layout.problem == problem
+  claim progress.is_as_good_as(old progress) and progress.has_floors_of(old progress)
+  claim if succeeds and result is none { progress.is_done() }
+  claim if succeeds and result is some(:impossible(obstacle)) {
+    is_real_obstacle(problem, obstacle)
+  }
+
+  claim if succeeds and result is some(:paths(paths)) { is_floor(problem, total_duration(paths)) }
+
+  var turn = first_turn
   while not progress.is_done() {
-    invariant turn.length > 0 and progress.is_as_good_as(old progress)
-    invariant progress.floor == old progress.floor and is_floor(layout.problem, progress.free_floor)
+    invariant turn.length > 0 and setup.layout.problem == problem
+    invariant progress.is_as_good_as(old progress) and progress.has_floors_of(old progress)
     decreases budget.steps_left()
 
-    if take_drafts_turn(layout, alone, turn, edit progress, edit budget) is some(stuck) {
-      return :deadlock(stuck)
+    if take_drafts_turn(setup, turn, edit progress, edit budget) is some(stuck) {
+      return :impossible(:deadlock(stuck))
     }
 
     if progress.is_done() { break }
-    match budget.within(turn.length, portion => reservations.search(layout, edit portion)) {
-      some(:impossible(obstacle)) => return obstacle
-      some(:paths(paths)) => {
-        proof durations_give_floor(layout.problem, total_duration(paths))
-        finish_with(paths, edit progress, edit budget)
-        break
-      }
-      none => turn = turn.next()
-    }
+    answer = budget.within(turn.length, portion => setup.search(edit portion))
+    if answer is not none { return answer }
+    turn = turn.next()
   }
 
   none
@@ -183,21 +124,20 @@ fn take_turns(
 // Mends a draft if there's no plan yet, and improves the best one with the steps that are left.
 // Returns some movers if it finds that they're stuck.
 fn take_drafts_turn(
-  layout: Layout,
-  alone: [Itinerary],
+  setup: Setup,
   turn: Turn,
   edit progress: Progress,
   edit budget: Budget,
 ) -> List<Int>? {
   claim progress.is_as_good_as(old progress) and progress.has_floors_of(old progress)
   claim if succeeds { budget.has_paid(old budget, 0) }
-  claim if succeeds and result is some(movers) { are_stuck(layout.problem, movers) }
+  claim if succeeds and result is some(movers) { are_stuck(setup.layout.problem, movers) }
 
   end = budget.spent + turn.drafts_steps()
   if progress.best is none {
-    horizon = turn.horizon(alone)
+    horizon = turn.horizon(setup.alone)
     mended = budget.within(turn.drafts_steps(), portion => {
-      var draft = Draft.new(layout, alone, alone, turn.seed(), edit portion)
+      var draft = Draft.new(setup.layout, setup.alone, setup.alone, turn.seed(), edit portion)
       if turn.lines_up() { draft.line_up(horizon, edit portion) }
       draft.mend(horizon, edit portion)
     })
@@ -211,7 +151,7 @@ fn take_drafts_turn(
   if progress.is_done() or budget.spent >= end { return none }
   _ = budget.within(end - budget.spent, portion => {
     best = progress.best else panic("there's a plan by now")
-    var draft = Draft.new(layout, alone, best, turn.seed(), edit portion)
+    var draft = Draft.new(setup.layout, setup.alone, best, turn.seed(), edit portion)
     if turn.lines_up() {
       draft.line_up(forever, edit portion)
       draft.offer(edit progress, edit portion)
@@ -224,12 +164,37 @@ fn take_drafts_turn(
 }
 
 // Takes the planner's paths, whose total is the least that there is.
-fn finish_with(paths: [List<Int>], edit progress: Progress, edit budget: Budget) {
-  claim progress.is_as_good_as(old progress) and progress.floor == old progress.floor
-  claim progress.free_floor <= max(old progress.free_floor, total_duration(paths))
+fn finish_with(
+  problem: Problem,
+  setup: Setup,
+  paths: [List<Int>],
+  edit progress: Progress,
+  edit budget: Budget,
+) {
+  proved require setup.is_for(problem, progress.kept) and progress.has_true_floors(problem)
+  proved require is_floor(setup.layout.problem, total_duration(paths))
+  claim progress.is_as_good_as(old progress) and progress.has_true_floors(problem)
   claim if succeeds { progress.is_done() }
+  claim if succeeds and progress.kept.count() == 0 { progress.total <= progress.floor }
+  claim if progress.kept.count() > 0 { progress.floor == old progress.floor }
 
   quickest = paths.map(path => Itinerary.of(path))
   progress.offer(quickest, edit budget)
-  progress.raise_free_floor(total_of(quickest))
+  record_floor(problem, setup, total_of(quickest), edit progress)
+}
+
+// Records that no plan for a setup's movers has a total below this. If some movers are kept, that
+// says nothing of plans that reroute them, so it only raises the free movers' floor.
+fn record_floor(problem: Problem, setup: Setup, floor: i128, edit progress: Progress) {
+  proved require setup.is_for(problem, progress.kept) and is_floor(setup.layout.problem, floor)
+  proved require progress.has_true_floors(problem)
+  claim progress.has_true_floors(problem)
+  claim if progress.kept.count() > 0 { progress.floor == old progress.floor }
+
+  if progress.kept.count() == 0 {
+    progress.raise_floor(floor)
+  } else {
+    proof floor_carries_over(problem, setup.layout.problem, progress.kept, floor)
+    progress.raise_free_floor(floor)
+  }
 }

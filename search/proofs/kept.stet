@@ -3,7 +3,7 @@
 part of kept
 
 // Whether a small problem is a whole one with closures in place of its kept movers.
-spec fn is_free_problem(whole: Problem, small: Problem, kept: Kept) -> Bool {
+pub spec fn is_free_problem(whole: Problem, small: Problem, kept: Kept) -> Bool {
   is_narrowed(small, whole, kept.free_movers, small.closures)
     and every closure in small.closures { whole.closures.has(closure) or kept.justifies(closure) }
 }

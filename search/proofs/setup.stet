@@ -1,6 +1,6 @@
 // Why the movers' quickest paths alone add up to a floor.
 
-part of slack
+part of setup
 
 // This requires what `planner.plan_alone` claims.
 proof fn alone_gives_floor(problem: Problem, alone: [Itinerary]) {
