@@ -222,48 +222,31 @@ pub fn plan_with_slack(
   claim Budget.new.calls.size <= 1
   claim before Budget.new(steps) { steps == budget }
 
-  problem.validate()
-  problem.validate_kept(kept_movers, starting_plan is not none)
-  if starting_plan is some(paths) and checker.find_fault(problem, paths) is some(fault) {
-    fail fault
-  }
-
-  kept = match starting_plan {
-    some(paths) => Kept.new(paths, kept_movers)
-    none => Kept.nobody(problem.movers.size)
-  }
-
-  prove if kept_movers.is_empty() { kept.count() == 0 }
-  var so_far = Progress.new(slack, kept)
+  check_request(problem, starting_plan, kept_movers)
+  var so_far = Progress.new(slack, kept_from(problem, starting_plan, kept_movers))
   obstacle = search_within(problem, budget, starting_plan, edit so_far) catch OutOfBudget(_) {
     none
   }
 
   if obstacle is some(found) { return :impossible(found) }
-  best = so_far.best else return :out_of_budget
-  free_paths = best.map(itinerary => itinerary.nodes())
-  prove free_paths == paths_of(best)
-  made = output.from_paid_paths(so_far.kept.joined_with(free_paths))
+  if so_far.best is none { return :out_of_budget }
+  :found(rate_best(problem, so_far))
+}
 
-  // A search that ended by itself reached one of its two floors, and no rival is below either.
-  spec total = total_arrival(made.paths)
-  prove total <= so_far.total
-  prove if so_far.is_done() and (slack == 0 or 100 * total > (100 + slack) * so_far.floor) {
-    total <= so_far.floor or total <= so_far.kept.total + so_far.free_floor
+// Fails at a request's first mistake, which takes no budget.
+fn check_request(problem: Problem, starting_plan: [List<Int>]?, kept_movers: [Int]) {
+  problem.validate()
+  problem.validate_kept(kept_movers, starting_plan is not none)
+  if starting_plan is some(paths) and checker.find_fault(problem, paths) is some(fault) {
+    fail fault
   }
+}
 
-  prove if starting_plan is some(paths)
-      and (total <= so_far.floor or total <= so_far.kept.total + so_far.free_floor) {
-    is_least_keeping(problem, total, paths, kept_movers)
-  }
+fn kept_from(problem: Problem, starting_plan: [List<Int>]?, kept_movers: [Int]) -> Kept {
+  claim if starting_plan is none or kept_movers.is_empty() { result.count() == 0 }
 
-  check_own_plan(problem, made)
-  :found(RatedPlan {
-    plan: made,
-    floor: Int(so_far.floor),
-    is_close_enough: is_close_enough(made.total_arrival_time(), so_far.floor, slack),
-    is_known_best: so_far.is_known_best(made.total_arrival_time()),
-  })
+  paths = starting_plan else return Kept.nobody(problem.movers.size)
+  Kept.new(paths, kept_movers)
 }
 
 fn search_within(
@@ -304,6 +287,32 @@ fn search_within(
   }
 
   slack_search.search(problem, edit so_far, edit budget)
+}
+
+// Writes out the best plan, with the kept movers' paths, and compares its total with the floors.
+fn rate_best(problem: Problem, so_far: Progress) -> RatedPlan {
+  proved require so_far.has_true_floors(problem)
+  claim total_arrival(result.plan.paths) <= so_far.total
+  claim every rival: List<List<Int>> {
+    if result.is_known_best and is_valid_plan(problem, rival) and so_far.kept.is_kept_by(rival) {
+      total_arrival(result.plan.paths) <= total_arrival(rival)
+    }
+  }
+
+  claim if so_far.is_done() { result.is_close_enough or result.is_known_best }
+
+  best = so_far.best else panic("there's a plan to rate")
+  free_paths = best.map(itinerary => itinerary.nodes())
+  prove free_paths == paths_of(best)
+  made = output.from_paid_paths(so_far.kept.joined_with(free_paths))
+  check_own_plan(problem, made)
+  total = made.total_arrival_time()
+  RatedPlan {
+    plan: made,
+    floor: Int(so_far.floor),
+    is_close_enough: is_close_enough(total, so_far.floor, so_far.slack),
+    is_known_best: so_far.is_known_best(total),
+  }
 }
 
 // Checks a plan that was made elsewhere. It returns none if the plan is valid, even if a quicker
