@@ -125,8 +125,8 @@ pub fn plan_with_slack(
   starting_plan: [List<Int>]? = none,
   kept_movers: [Int] = [],
 ) -> SlackOutcome fails InvalidProblem | InvalidKeptMovers | Fault {
+  // Refusals. It fails just for a mistake, and names the first that there is.
   spec may_keep = can_keep(problem, kept_movers, starting_plan is not none)
-  claim terminates
   claim (fails InvalidProblem) == not is_well_formed(problem)
   claim (fails InvalidKeptMovers) == (is_well_formed(problem) and not may_keep)
   claim if is_well_formed(problem) and may_keep {
@@ -139,25 +139,7 @@ pub fn plan_with_slack(
       and checker.is_first_fault(problem, paths, fault)
   }
 
-  claim if succeeds and result is :found(rated) {
-    is_valid_plan(problem, rated.plan.paths) and keeps_apart(rated.plan, problem.movers.size)
-  }
-
-  claim if succeeds and result is :found(rated) { is_floor(problem, rated.floor) }
-  claim if succeeds and result is :found(rated) {
-    rated.is_close_enough == (100 * total_arrival(rated.plan.paths) <= (100 + slack) * rated.floor)
-  }
-
-  // Whatever the floor is, a marked plan is never more than the slack above any other.
-  claim every rival: List<List<Int>> {
-    if succeeds
-        and result is :found(rated)
-        and rated.is_close_enough
-        and is_valid_plan(problem, rival) {
-      100 * total_arrival(rated.plan.paths) <= (100 + slack) * total_arrival(rival)
-    }
-  }
-
+  // Obstacles. They're real, and a problem that has a plan is never called impossible.
   claim if succeeds and result is :impossible(obstacle) {
     planner.is_real_obstacle(problem, obstacle)
   }
@@ -170,57 +152,56 @@ pub fn plan_with_slack(
     }
   }
 
-  // A starting plan is never lost or made slower, if the budget covers writing it out.
-  claim if succeeds and starting_plan is some(paths) and covers(budget, paths) {
-    result is :found(rated) and total_arrival(rated.plan.paths) <= total_arrival(paths)
+  // The plan and its mark. Whatever the floor is, a marked plan is within the slack of any other.
+  spec answer = if succeeds and result is :found(rated) { some(rated) } else { none }
+  spec total = if answer is some(rated) { total_arrival(rated.plan.paths) } else { 0 }
+  claim if answer is some(rated) {
+    is_valid_plan(problem, rated.plan.paths) and keeps_apart(rated.plan, problem.movers.size)
   }
 
-  // A kept mover is at every tick where the starting plan has it.
-  claim if succeeds and starting_plan is some(paths) and result is :found(rated) {
+  claim if answer is some(rated) { is_floor(problem, rated.floor) }
+  claim if answer is some(rated) {
+    rated.is_close_enough == (100 * total <= (100 + slack) * rated.floor)
+  }
+
+  claim every rival: List<List<Int>> {
+    if answer is some(rated) and rated.is_close_enough and is_valid_plan(problem, rival) {
+      100 * total <= (100 + slack) * total_arrival(rival)
+    }
+  }
+
+  // The starting plan. It's never lost or made slower, if the budget covers writing it out. A kept
+  // mover follows it at every tick, and nobody else is sent to its node, even after it has parked.
+  claim if succeeds and starting_plan is some(paths) and covers(budget, paths) {
+    result is :found(_) and total <= total_arrival(paths)
+  }
+
+  claim if answer is some(rated) and starting_plan is some(paths) {
     keeps_routes(rated.plan.paths, paths, kept_movers)
   }
 
-  // Nobody is sent to a node that a kept mover's old route has it on, even after it has parked.
-  claim if succeeds and starting_plan is some(paths) and result is :found(rated) {
+  claim if answer is some(rated) and starting_plan is some(paths) {
     every sent in kept_movers { gives_way_to(rated.plan, sent, paths[sent]) }
   }
 
-  // A plan is only called known best if the kept paths allow no smaller total.
-  claim if succeeds
-      and result is :found(rated)
-      and rated.is_known_best
-      and starting_plan is some(paths) {
-    is_least_keeping(problem, total_arrival(rated.plan.paths), paths, kept_movers)
+  // Known best. It's always said at the floor, and only if the kept paths allow no smaller total.
+  // With nobody kept, a user who stops at that word never misses a quicker plan of any kind.
+  claim if answer is some(rated) and total == rated.floor { rated.is_known_best }
+  claim if answer is some(rated) and rated.is_known_best and starting_plan is some(paths) {
+    is_least_keeping(problem, total, paths, kept_movers)
   }
 
-  // With nobody kept, a user who stops at that word never misses a quicker plan of any kind.
-  claim if succeeds and result is :found(rated) and rated.is_known_best and kept_movers.is_empty() {
+  claim if answer is some(rated) and rated.is_known_best and kept_movers.is_empty() {
     is_least(problem, rated.plan.paths)
   }
 
-  claim if succeeds and result is :found(rated) and total_arrival(rated.plan.paths) == rated.floor {
-    rated.is_known_best
-  }
-
-  // With nobody kept, it only settles for less than a marked plan or an obstacle if it ran out of
-  // budget.
-  claim if succeeds
-      and (result is :out_of_budget
-        or (result is :found(rated) and not rated.is_close_enough and kept_movers.is_empty())) {
-    search_within failed OutOfBudget {}
-  }
-
-  // Unless the budget ran out, a plan that's unmarked or had no slack is known best.
-  claim if succeeds
-      and result is :found(rated)
-      and (slack == 0 or not rated.is_close_enough)
-      and not rated.is_known_best {
-    search_within failed OutOfBudget {}
-  }
-
-  // All the work is charged to one budget, which is the caller's.
+  // The budget. There's only the caller's, and an answer falls short only if the search ran out.
+  claim terminates
   claim Budget.new.calls.size <= 1
   claim before Budget.new(steps) { steps == budget }
+  claim if succeeds and falls_short(result, slack, kept_movers) {
+    search_within failed OutOfBudget {}
+  }
 
   check_request(problem, starting_plan, kept_movers)
   var so_far = Progress.new(slack, kept_from(problem, starting_plan, kept_movers))
@@ -362,6 +343,18 @@ spec fn is_least_keeping(problem: Problem, total: Int, start: [List<Int>], mover
     if is_valid_plan(problem, rival) and keeps_routes(rival, start, movers) {
       total <= total_arrival(rival)
     }
+  }
+}
+
+// Whether an answer is less than a finished search gives. A plan may go without its mark only if
+// some movers are kept and it's known best, and a marked one has to be known best if it had no
+// slack.
+spec fn falls_short(outcome: SlackOutcome, slack: Int, kept_movers: [Int]) -> Bool {
+  match outcome {
+    :found(rated) if rated.is_close_enough => slack == 0 and not rated.is_known_best
+    :found(rated) => kept_movers.is_empty() or not rated.is_known_best
+    :impossible(_) => false
+    :out_of_budget => true
   }
 }
 
