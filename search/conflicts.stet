@@ -13,7 +13,7 @@ import ../problem { Problem }
 import ../rules { are_stuck, is_valid_for }
 import ./budget { Budget, has_run_out }
 import ./fleet { Fleet, Proposal, agrees_with, is_proposal_for, is_rival, with_routes }
-import ./giving_way { Concession, concessions, has_same_goals, is_kept }
+import ./giving_way { Concession, concessions, has_same_goals, obeys }
 import ./partition { Partition }
 import ./totals
 import ./tree { Case, Leaf, Tree }
@@ -173,12 +173,12 @@ fn branch(
   second = Concession { ..offers[1], mover: group[offers[1].mover] }
   prove every rival: List<List<Int>> {
     if is_valid_for(fleet.layout.problem, rival, group) {
-      is_kept(rival, first) or is_kept(rival, second)
+      obeys(rival, first) or obeys(rival, second)
     }
   } by {
     plan = group.map(mover => rival[mover])
     group_plan(fleet.layout.problem, fleet.paths(), rival, group)
-    prove is_kept(plan, offers[0]) or is_kept(plan, offers[1])
+    prove obeys(plan, offers[0]) or obeys(plan, offers[1])
   }
 
   give_way(group, leaf, first, edit tree, edit fleet, edit budget)
@@ -206,7 +206,7 @@ fn give_way(
     if succeeds
         and is_valid_for(fleet.layout.problem, rival, group)
         and admits((old tree).case_of(leaf), fleet.teams, group, rival)
-        and is_kept(rival, concession) {
+        and obeys(rival, concession) {
       is_admitted(tree.open_cases(), fleet.teams, group, rival)
     }
   }
@@ -219,7 +219,7 @@ fn give_way(
   prove every rival: List<List<Int>> {
     if is_valid_for(problem, rival, group)
         and admits(case, fleet.teams, group, rival)
-        and is_kept(rival, concession) {
+        and obeys(rival, concession) {
       is_rival(problem, rival, team, made)
     }
   } by {
@@ -231,7 +231,7 @@ fn give_way(
   prove every rival: List<List<Int>> {
     if is_valid_for(problem, rival, group)
         and admits(case, fleet.teams, group, rival)
-        and is_kept(rival, concession) {
+        and obeys(rival, concession) {
       admits(case.after(concession, proposal), fleet.teams, group, rival)
     }
   } by {

@@ -6,7 +6,7 @@ import ../problem { Problem }
 import ../rules { is_valid_for, is_valid_path }
 import ./access { Access, keeps_ban }
 import ./budget { Budget, has_run_out }
-import ./giving_way { Concession, is_kept }
+import ./giving_way { Concession, obeys }
 import ./itinerary { Itinerary, paths_of }
 import ./joint
 import ./layout { Layout }
@@ -226,7 +226,7 @@ pub spec fn is_rival(
 ) -> Bool {
   are_movers(problem, team)
     and is_valid_for(problem, plan, team)
-    and every made in concessions { is_kept(plan, made) }
+    and every made in concessions { obeys(plan, made) }
 }
 
 pub spec fn Fleet.is_like(self, other: Fleet) -> Bool {

@@ -9,13 +9,13 @@ pub data Concession { mover: Size, ban: Ban }
 pub fn concessions(paths: [List<Int>], clash: Clash) -> [Concession; 2] {
   // Neither case allows these paths again.
   claim if is_real_clash(paths, clash) and paths.all(path => path.size > 0) {
-    not is_kept(paths, result[0]) and not is_kept(paths, result[1])
+    not obeys(paths, result[0]) and not obeys(paths, result[1])
   }
 
   // No plan is lost between the two cases, so neither is the best one.
   claim every plan: List<List<Int>> {
     if is_real_clash(paths, clash) and has_same_goals(plan, paths) and never_collide(plan) {
-      is_kept(plan, result[0]) or is_kept(plan, result[1])
+      obeys(plan, result[0]) or obeys(plan, result[1])
     }
   }
 
@@ -65,7 +65,7 @@ fn over_a_goal(parked: Size, passing: Size, goal: Int, tick: Size) -> [Concessio
   ]
 }
 
-pub spec fn is_kept(paths: [List<Int>], concession: Concession) -> Bool {
+pub spec fn obeys(paths: [List<Int>], concession: Concession) -> Bool {
   concession.mover < paths.size and keeps_ban(paths[concession.mover], concession.ban)
 }
 

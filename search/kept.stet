@@ -26,7 +26,9 @@ pub type Kept {
 // Making a move's two closures and listing them takes about as much memory as this many steps.
 const steps_per_move = 12
 
-pub fn Kept.nobody(mover_count: Size) -> Kept { from_paths(List.filled(mover_count, List<Int>())) }
+pub fn Kept.nobody(mover_count: Size) -> Kept {
+  from_trimmed(List.filled(mover_count, List<Int>()))
+}
 
 // The movers may be in any order, and may repeat.
 pub fn Kept.new(plan: [List<Int>], movers: [Int]) -> Kept {
@@ -51,10 +53,11 @@ pub fn Kept.new(plan: [List<Int>], movers: [Int]) -> Kept {
     if paths[mover].is_empty() { paths[mover] = plan[mover][..arrival_in(plan[mover]) + 1] }
   }
 
-  from_paths(paths)
+  from_trimmed(paths)
 }
 
-fn from_paths(take paths: List<List<Int>>) -> Kept {
+// Each kept path has to end at its arrival, and each free one has to be empty.
+fn from_trimmed(take paths: List<List<Int>>) -> Kept {
   claim result.paths == old paths
 
   everyone = List.filled_by(paths.size, mover => Int(mover))

@@ -7,7 +7,7 @@
 part of conflicts
 
 spec fn admits(case: Case, teams: Partition, group: [Int], rival: [List<Int>]) -> Bool {
-  (every made in case.made { is_kept(rival, made) })
+  (every made in case.made { obeys(rival, made) })
     and totals.is_as_quick_by_part(teams, case.paths, rival, group)
 }
 
