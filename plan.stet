@@ -3,6 +3,7 @@
 import ./clash
 import ./rules { arrival_of, is_same_route, total_arrival, total_duration }
 import ./search/budget { Budget }
+import ./search/itinerary { arrival_in }
 
 // `paths[mover][tick]` is a node. The paths all run from tick 0 until the last mover arrives.
 pub type Plan { pub readonly paths: List<List<Int>> }
@@ -52,8 +53,7 @@ pub fn Plan.arrival_time(self, mover: Size) -> Size {
       == every later in tick..@paths[mover].size { @paths[mover][later] == @paths[mover].last() }
   }
 
-  path = @paths[mover]
-  path.find_last_where(node => node != path[path.size - 1]).map(tick => tick + 1) else 0
+  arrival_in(@paths[mover])
 }
 
 pub fn Plan.total_arrival_time(self) -> Int {

@@ -11,7 +11,7 @@ import ../rules { are_stuck }
 import ./budget { Budget }
 import ./fleet { Fleet, Route }
 import ./itinerary { Itinerary, longest_of }
-import ./layout { Layout }
+import ./layout { Layout, all_movers }
 import ./precedence { Slot, Tactic }
 import ./progress { Progress }
 import ./solo { Limits }
@@ -68,7 +68,7 @@ pub fn Draft.new(
 pub fn Draft.line_up(edit self, horizon: Int, edit budget: Budget) {
   claim identical(@fleet.layout, old @fleet.layout)
 
-  var everyone = List.filled_by(@alone.size, mover => Int(mover))
+  var everyone = all_movers(@alone.size)
   @rng.shuffle(edit everyone)
   slots = precedence.slots(everyone, @alone, :push, 0, edit budget)
   before = @lift(slots, edit budget)
@@ -131,8 +131,7 @@ pub fn Draft.offer(self, edit progress: Progress, edit budget: Budget) {
 fn Draft.mend_everyone(edit self, horizon: Int, edit suspects: Suspects, edit budget: Budget) {
   claim identical(@fleet.layout, old @fleet.layout)
 
-  everyone = List.filled_by(@alone.size, mover => Int(mover))
-  var clashing = everyone.filter(mover => @is_clashing(mover, edit budget))
+  var clashing = all_movers(@alone.size).filter(mover => @is_clashing(mover, edit budget))
   @rng.shuffle(edit clashing)
   suspects.add(clashing)
   slots = slots_of(clashing.sorted_by(mover => -@wait_of(mover)))

@@ -11,7 +11,7 @@ import ../rules {
 }
 import ./budget { Budget }
 import ./itinerary { arrival_in }
-import ./layout { is_narrowed }
+import ./layout { all_movers, is_narrowed }
 
 pub type Kept {
   pub readonly paths: List<List<Int>>,  // For each mover, until it arrives. A free one's is empty.
@@ -60,8 +60,7 @@ pub fn Kept.new(plan: [List<Int>], movers: [Int]) -> Kept {
 fn from_trimmed(take paths: List<List<Int>>) -> Kept {
   claim result.paths == old paths
 
-  everyone = List.filled_by(paths.size, mover => Int(mover))
-  free_movers = everyone.filter(mover => paths[mover].is_empty())
+  free_movers = all_movers(paths.size).filter(mover => paths[mover].is_empty())
   total = paths.sum(path => i128(path.size)) - (paths.size - free_movers.size)
   tick_count = paths.map(path => path.size).max() else 0
   Kept { paths, free_movers, total, tick_count }

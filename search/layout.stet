@@ -125,6 +125,13 @@ pub fn Layout.with_closures(self, closures: [Closure], edit budget: Budget) -> L
   Layout { ..self, closures: Timetable.new(closures), problem: proof_only(problem) }
 }
 
+// The index of each of this many movers, in order.
+pub fn all_movers(count: Size) -> List<Int> {
+  claim result == range_list(0, count)
+
+  List.filled_by(count, mover => Int(mover))
+}
+
 // The fewest moves from a node to a mover's goal if nothing were closed, or none if there's no way.
 pub fn Layout.distance(self, mover: Int, node: Int) -> Int? {
   claim (result else -1) == @moves_to_goal(mover, node)

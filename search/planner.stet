@@ -11,7 +11,7 @@ import ../rules { are_stuck, is_valid_for, is_valid_plan, valid_for_any }
 import ./budget { Budget, has_run_out }
 import ./conflicts
 import ./fleet { Fleet, is_rival }
-import ./layout { Layout }
+import ./layout { Layout, all_movers }
 import ./partition { Partition }
 import ./totals
 
@@ -63,7 +63,7 @@ pub fn search_layout(layout: Layout, edit budget: Budget) -> Answer {
 
   var fleet = Fleet.new(layout)
   if plan_alone(edit fleet, edit budget) is some(obstacle) { return :impossible(obstacle) }
-  everyone = List.filled_by(layout.movers.size, mover => Int(mover))
+  everyone = all_movers(layout.movers.size)
   prove everyone == range_list(0, problem.movers.size) and totals.are_movers(problem, everyone)
   var groups = Partition.new(layout.movers.size)
   loop {

@@ -1,7 +1,8 @@
+import ./layout { all_movers }
+
 fn slots_for(paths: [List<Int>], tactic: Tactic, pause: Int) -> List<Slot> {
   var budget = Budget.new(1_000)
-  everyone = List.filled_by(paths.size, mover => Int(mover))
-  slots(everyone, paths.map(path => Itinerary.of(path)), tactic, pause, edit budget)
+  slots(all_movers(paths.size), paths.map(path => Itinerary.of(path)), tactic, pause, edit budget)
 }
 
 fn order_of(paths: [List<Int>], tactic: Tactic = :push) -> List<Int> {
