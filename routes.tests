@@ -1,4 +1,5 @@
-import ./tests/model { corridor, least_total, small_problem }
+import ./tests/model { least_total }
+import ./tests/problems { corridor, only, small_problem }
 
 fn plan_for(problem: Problem) -> Plan {
   :planned(made) = plan(problem) else panic("expected a plan")
@@ -105,11 +106,6 @@ test "movers queue at a door that's closed for a long time" {
   problem = Problem { ..corridor(7, [2, 5], [(0, 6), (1, 8), (7, 5)]), closures }
   expect plan(problem, 2_000_000) is :planned(made)
     and made.total_arrival_time() == 5_003 + 5_004 + 5_004
-}
-
-// The same problem, with only these movers.
-fn only(problem: Problem, movers: [Int]) -> Problem {
-  Problem { ..problem, movers: movers.map(mover => problem.movers[mover]) }
 }
 
 test "every small problem is decided as the model decides it" (seed: u64) {

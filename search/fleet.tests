@@ -1,4 +1,4 @@
-import ../tests/model { corridor }
+import ../tests/problems { corridor }
 import ./layout { all_movers }
 
 test "a large team may be asked to wait until the last tick that there is" {

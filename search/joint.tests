@@ -1,6 +1,7 @@
 import ../checker { find_fault }
 import ../problem { Closure, Edge, Problem }
-import ../tests/model { corridor, least_total, locked_floor, small_problem }
+import ../tests/model { least_total }
+import ../tests/problems { corridor, locked_floor, small_problem }
 import ./access { Ban }
 
 // Plans all of a problem's movers as one team, each with the same bans.

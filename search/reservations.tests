@@ -1,5 +1,6 @@
 import ../checker
-import ../tests/model { least_total, small_problem }
+import ../tests/model { least_total }
+import ../tests/problems { small_problem }
 
 test "ignoring closures at first doesn't change the least total" (seed: u64) {
   set_time_limit(120s)

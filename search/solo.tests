@@ -2,7 +2,8 @@ import random
 import ../checker { find_fault }
 import ../clash { first_clash, position }
 import ../problem { Closure, Edge, Place, Problem }
-import ../tests/model { corridor, least_total, locked_floor, small_problem }
+import ../tests/model { least_total }
+import ../tests/problems { corridor, locked_floor, small_problem }
 import ./access { Ban }
 import ./budget { OutOfBudget }
 import ./itinerary { itinerary_of }

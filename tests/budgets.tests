@@ -1,10 +1,9 @@
 // Tests of what a budget may and may not change.
 
-import routes { Closure, Edge, Mover, Outcome, Problem, Slack, SlackOutcome }
-import ./jams { busy_warehouse }
-import ./keeping { Request, expect_kept, small_request }
-import ./model { corridor, small_problem }
-import ./slack { is_known_best, rating, total_alone }
+import routes { Closure, Mover, Outcome, Problem, Slack, SlackOutcome }
+import ./answers { expect_kept, is_known_best, rating }
+import ./model { total_alone }
+import ./problems { Request, busy_warehouse, corridor, small_problem, small_request }
 
 // Finds the least budget that settles a problem, and tries others on both sides of it.
 fn least_budget(problem: Problem) -> Int {

@@ -1,9 +1,8 @@
 // Tests that a kept mover which nobody runs into costs little more than reading its path.
 
 import routes { Edge, Problem }
-import ./keeping { ending_with, expect_kept }
-import ./model { corridor }
-import ./slack { is_known_best, rating }
+import ./answers { expect_kept, is_known_best, rating }
+import ./problems { corridor, ending_with }
 
 // The nodes from one to another, up or down.
 fn drive(from: Int, to: Int) -> List<Int> {

@@ -1,21 +1,8 @@
 // Tests on floors that are too large for the model, by rules that every best plan has to keep.
 
 import random
-import routes { Closure, Edge, Mover, Problem }
-
-pub fn open_floor(
-  side: Size,
-  take movers: List<Mover>,
-  take closures: List<Closure> = [],
-) -> Problem {
-  var edges = List<Edge>()
-  for node in 0..side * side {
-    if (node + 1) % side != 0 { edges.push(Edge { from: node, to: node + 1 }) }
-    if node + side < side * side { edges.push(Edge { from: node, to: node + side }) }
-  }
-
-  Problem { node_count: side * side, edges, movers, closures }
-}
+import routes { Closure, Mover, Problem }
+import ./problems { open_floor }
 
 // One of the random floors below is a jam that takes more than the default budget.
 fn total_for(problem: Problem) -> Int {

@@ -2,40 +2,8 @@
 
 import random
 import routes { Closure, Edge, Mover, Problem }
-import ./floors { open_floor }
-import ./model { corridor }
-import ./slack { rating }
-
-// Shelves, with aisles that are one cart wide.
-fn warehouse(take movers: List<Mover>) -> Problem {
-  var nodes = Map<(Int, Int), Int>(), edges = List<Edge>()
-  for y in 0..=15 {
-    for x in 0..=33 {
-      if x % 11 == 0 or y % 3 == 0 { nodes[(x, y)] = nodes.size }
-    }
-  }
-
-  for (x, y), from in nodes {
-    for next in [(x + 1, y), (x, y + 1)] {
-      if nodes.get(next) is some(to) { edges.push(Edge { from, to }) }
-    }
-  }
-
-  Problem { node_count: nodes.size, edges, movers }
-}
-
-pub fn busy_warehouse() -> Problem {
-  warehouse(List.filled_by(30, i => Mover { start: 37 * i % 244, goal: (101 * i + 50) % 244 }))
-}
-
-pub fn queue_at_door() -> Problem {
-  Problem {
-    node_count: 21,
-    edges: List.filled_by(20, i => Edge { from: 10, to: if i < 10 { i } else { i + 1 } }),
-    movers: List.filled_by(10, i => Mover { start: i, goal: i + 11 }),
-    closures: [Closure { place: :node(10), until: 30 }],
-  }
-}
+import ./answers { rating }
+import ./problems { busy_warehouse, corridor, open_floor, queue_at_door, warehouse }
 
 test "two movers cross an open floor within 1% of the best" {
   movers: List<Mover> = [

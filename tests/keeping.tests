@@ -1,23 +1,16 @@
 // Tests of keeping some movers on their paths from a starting plan.
 
-import random
-import routes { Edge, Mover, Problem, SlackOutcome }
-import ./floors { open_floor }
-import ./jams { busy_warehouse, queue_at_door }
-import ./model { corridor, least_total, small_problem }
-import ./slack { is_known_best, junction, rating, total_alone }
+import routes { Edge, Mover, Problem }
+import ./answers { expect_kept, is_known_best, paths_in, rating }
+import ./model { least_total, total_alone }
+import ./problems {
+  Request, busy_warehouse, corridor, junction, open_floor, queue_at_door, small_request,
+}
 
 // A call that went on until it had spent this would never end.
 const huge_budget = 1 << 56
 
 fn junction_start() -> List<List<Int>> { [[0, 0, 1, 2], [2, 1, 3, 3, 3, 1, 0]] }
-
-// An answer's paths, each up to its arrival.
-fn paths_in(outcome: SlackOutcome) -> List<List<Int>> {
-  :found(rated) = outcome else panic("expected a plan")
-  plan = rated.plan
-  List.filled_by(plan.paths.size, mover => copy plan.paths[mover][..plan.arrival_time(mover) + 1])
-}
 
 test "a mover is improved around a kept one at a junction" {
   outcome = routes.plan_with_slack(junction(), 0, starting_plan: junction_start(), kept_movers: [0])
@@ -140,49 +133,6 @@ test "a mistake in the list says what's wrong" {
   expect routes.InvalidKeptMovers.no_such_mover(-1).text() == "there's no mover -1 to keep"
   expect routes.InvalidKeptMovers.no_starting_plan.text()
     == "there's no starting plan to keep a mover's path from"
-}
-
-pub data Request { problem: Problem, start: List<List<Int>>, kept: List<Int> }
-
-// The movers of a small problem wander at random, and their goals are where they end up. Only the
-// closures that they happen to keep out of are left. At least one mover is kept.
-pub fn small_request(seed: u64, mover_count: Size) -> Request {
-  var rng = random.new(seed)
-  drawn = small_problem(seed, mover_count)
-  open = Problem { ..drawn, closures: [] }
-  var start: List<List<Int>> = drawn.movers.map(mover => [mover.start])
-  for _ in 0..rng.below(10) {
-    for edit path in start { path.push(path[path.size - 1]) }
-    for mover in 0..mover_count {
-      var tried = start
-      tried[mover][start[mover].size - 1] = rng.below(drawn.node_count)
-      if routes.find_fault(ending_with(open, tried), tried) is none { start = tried }
-    }
-  }
-
-  problem = ending_with(open, start)
-  closures = drawn.closures.filter(closure => {
-    routes.find_fault(Problem { ..problem, closures: [closure] }, start) is none
-  })
-
-  kept = List.filled_by(rng.between(1, mover_count - 1), _ => Int(rng.below(mover_count)))
-  Request { problem: Problem { ..problem, closures }, start, kept }
-}
-
-pub fn ending_with(problem: Problem, paths: [List<Int>]) -> Problem {
-  movers = paths.map(path => Mover { start: path[0], goal: path[path.size - 1] })
-  Problem { ..problem, movers }
-}
-
-// Compares positions until after both plans have ended.
-pub fn expect_kept(outcome: SlackOutcome, start: [List<Int>], kept: [Int]) {
-  :found(rated) = outcome else panic("expected a plan")
-  for mover in kept {
-    path = start[mover]
-    for tick in 0..=path.size + rated.plan.last_tick() {
-      expect rated.plan.position(mover, tick) == path[min(tick, path.size - 1)]
-    }
-  }
 }
 
 test "with no slack, the total is the least that the model finds around the kept paths" (

@@ -1,8 +1,7 @@
-// A slow, plain planner that's written from the spec's words, and small problems to try on it. It
-// calls nothing of the package's.
+// A slow, plain planner that's written from the spec's words. It calls nothing of the package's.
 
-import random
-import ../problem { Closure, Edge, Mover, Place, Problem }
+import ../problem { Place, Problem }
+import ./problems { corridor }
 
 // Ticks are counted only up to the last one that a closure or a kept path names, since the rest are
 // all alike.
@@ -49,6 +48,13 @@ pub fn least_total(problem: Problem, kept: [(Int, List<Int>)] = []) -> Int? {
   }
 
   none
+}
+
+// What the model says that the movers would need if each were alone.
+pub fn total_alone(problem: Problem) -> Int {
+  problem.movers.sum(mover => {
+    least_total(Problem { ..problem, movers: [mover] }) else panic("each mover has a route")
+  })
 }
 
 fn is_cheaper(a: (Int, World), b: (Int, World)) -> Bool { a.0 < b.0 }
@@ -102,69 +108,6 @@ fn is_closed(problem: Problem, place: Place, tick: Int) -> Bool {
   problem.closures.any(closure => {
     closure.place == place and closure.from <= tick < (closure.until else tick + 1)
   })
-}
-
-// A cramped, connected graph of up to seven nodes. Movers have distinct starts and distinct goals.
-pub fn small_problem(seed: u64, mover_count: Size) -> Problem {
-  var rng = random.new(seed)
-  node_count = rng.between(max(mover_count, 2), 7)
-  var edges = List<Edge>()
-  for node in 1..node_count { edges.push(Edge { from: rng.below(node), to: node }) }
-  for _ in 0..rng.below(4) {
-    from = rng.below(node_count)
-    edges.push(Edge { from, to: rng.below(node_count), is_one_way: rng.chance(0.5) })
-  }
-
-  nodes = List.filled_by(node_count, node => Int(node))
-  starts = rng.sample(nodes, mover_count)
-  goals = rng.sample(nodes, mover_count)
-  movers = List.filled_by(mover_count, i => Mover { start: starts[i], goal: goals[i] })
-
-  var closures = List<Closure>()
-  for _ in 0..rng.below(5) {
-    edge = edges[rng.below(edges.size)]
-    place: Place = match rng.below(4) {
-      0 => :edge(edge.to, edge.from)
-      1 => :direction(edge.from, edge.to)
-      else => :node(rng.below(node_count))
-    }
-
-    from = rng.below(7)
-    until: Size? = if rng.chance(0.1) { none } else { from + rng.below(5) }
-    closures.push(Closure { place, from, until })
-  }
-
-  Problem { node_count, edges, movers, closures }
-}
-
-// The nodes from 0 to `length - 1` in a row, and after them a dead end beside each of `bays`.
-pub fn corridor(length: Size, bays: [Int], trips: [(Int, Int)]) -> Problem {
-  var edges = List.filled_by(length - 1, node => Edge { from: node, to: node + 1 })
-  for i, node in bays { edges.push(Edge { from: node, to: length + i }) }
-  movers = trips.map(((start, goal)) => Mover { start, goal })
-  Problem { node_count: length + bays.size, edges, movers }
-}
-
-// A square floor with about a tenth of its edges missing. Each mover's goal is beyond a door that
-// never opens, so a search has to look everywhere.
-pub fn locked_floor(seed: u64, side: Size, mover_count: Size) -> Problem {
-  var rng = random.new(seed), edges = List<Edge>()
-  door = side * side
-  for node in 0..door {
-    if (node + 1) % side != 0 and rng.chance(0.9) { edges.push(Edge { from: node, to: node + 1 }) }
-    if node + side < door and rng.chance(0.9) { edges.push(Edge { from: node, to: node + side }) }
-  }
-
-  edges.push(Edge { from: rng.below(door), to: door })
-  starts = rng.sample(List.filled_by(door, node => Int(node)), mover_count)
-  movers = List.filled_by(mover_count, i => Mover { start: starts[i], goal: door + 1 + i })
-  for mover in movers { edges.push(Edge { from: door, to: mover.goal }) }
-  Problem {
-    node_count: door + 1 + mover_count,
-    edges,
-    movers,
-    closures: [Closure { place: :node(door) }],
-  }
 }
 
 test "the model agrees with cases that were worked out by hand" {

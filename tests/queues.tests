@@ -3,11 +3,8 @@
 
 import random
 import routes { Closure, Edge, Mover, Problem }
-import ./floors { open_floor }
-import ./jams { busy_warehouse }
-import ./keeping { ending_with }
-import ./model { corridor }
-import ./slack { rating }
+import ./answers { rating }
+import ./problems { busy_warehouse, corridor, ending_with, open_floor }
 
 // Each mover has `distance` nodes to go, and the node ahead of the line is closed until tick 5.
 fn held_up_line(count: Size, distance: Size) -> Problem {

@@ -2,7 +2,7 @@
 // minutes, so each of these tests would run out of time.
 
 import routes { Closure, Edge, Mover, Problem }
-import ./model { corridor }
+import ./problems { corridor }
 
 // Two nodes that take turns to close, so that a mover has to cross between them at every tick.
 fn seesaw(turns: Size) -> Problem {

@@ -1,21 +1,11 @@
 // Tests of planning with slack, on problems that are small enough to know the least total.
 
-import routes { Closure, Edge, Mover, Problem, RatedPlan, Slack, SlackOutcome }
-import ./model { corridor, least_total, small_problem }
-
-pub fn junction() -> Problem { corridor(3, [1], [(0, 2), (2, 0)]) }
+import routes { Closure, Edge, Mover, Problem, RatedPlan }
+import ./answers { is_known_best, rating }
+import ./model { least_total, total_alone }
+import ./problems { corridor, junction, only, small_problem }
 
 fn slow_start() -> List<List<Int>> { [[0, 0, 0, 1, 3, 1, 2], [2, 2, 2, 2, 1, 0]] }
-
-// An answer's total, floor and mark.
-pub fn rating(outcome: SlackOutcome) -> (Int, Int, Bool) {
-  :found(rated) = outcome else panic("expected a plan")
-  (rated.plan.total_arrival_time(), rated.floor, rated.is_close_enough)
-}
-
-pub fn is_known_best(outcome: SlackOutcome) -> Bool {
-  outcome is :found(rated) and rated.is_known_best
-}
 
 test "two movers pass at a junction" {
   expect rating(routes.plan_with_slack(junction(), 0)) == (7, 7, true)
@@ -123,17 +113,6 @@ test "a mistake in the problem is reported before any fault" {
   problem = corridor(2, [], [(0, 2)])
   expect routes.plan_with_slack(problem, 0) fails :mover_off_graph(0)
   expect routes.plan_with_slack(problem, 0, 0, []) fails :mover_off_graph(0)
-}
-
-fn only(problem: Problem, movers: [Int]) -> Problem {
-  Problem { ..problem, movers: movers.map(mover => problem.movers[mover]) }
-}
-
-// What the model says that the movers would need if each were alone.
-pub fn total_alone(problem: Problem) -> Int {
-  problem.movers.sum(mover => {
-    least_total(Problem { ..problem, movers: [mover] }) else panic("each mover has a route")
-  })
 }
 
 test "every small problem gets a plan within the slack of the model's, or has none" (seed: u64) {
