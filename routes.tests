@@ -1,5 +1,5 @@
 import ./tests/model { least_total }
-import ./tests/problems { corridor, only, small_problem }
+import ./tests/problems { add_beside, corridor, only, small_problem }
 
 fn plan_for(problem: Problem) -> Plan {
   :planned(made) = plan(problem) else panic("expected a plan")
@@ -36,18 +36,8 @@ test "an impossible problem names the movers that are stuck" {
 
 // Pairs of movers that each have a corridor of their own to pass in, for a total of 8 a pair.
 fn separate_jams(count: Size) -> Problem {
-  one = corridor(4, [1], [(0, 3), (3, 0)])
-  var problem = Problem { node_count: count * one.node_count, edges: [], movers: [] }
-  for shift in 0..problem.node_count by one.node_count {
-    for edge in one.edges {
-      problem.edges.push(Edge { from: edge.from + shift, to: edge.to + shift })
-    }
-
-    for mover in one.movers {
-      problem.movers.push(Mover { start: mover.start + shift, goal: mover.goal + shift })
-    }
-  }
-
+  var problem = Problem { node_count: 0, edges: [], movers: [] }
+  for _ in 0..count { add_beside(edit problem, corridor(4, [1], [(0, 3), (3, 0)])) }
   problem
 }
 

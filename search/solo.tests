@@ -8,6 +8,17 @@ import ./access { Ban }
 import ./budget { OutOfBudget }
 import ./itinerary { itinerary_of }
 
+// The problem's mover is number 0, and the others are in its traffic.
+fn scene_for(problem: Problem, others: [List<Int>], edit budget: Budget) -> (Layout, Traffic) {
+  layout = Layout.new(problem, edit budget)
+  var traffic = Traffic.new(problem.node_count, others.size + 1)
+  for index, path in others {
+    traffic.set_itinerary(index + 1, itinerary_of(path), edit budget)
+  }
+
+  (layout, traffic)
+}
+
 fn path_for(
   problem: Problem,
   bans: [Ban] = [],
@@ -15,12 +26,7 @@ fn path_for(
   others: [List<Int>] = [],
 ) -> List<Int>? {
   var budget = Budget.new(steps)
-  layout = Layout.new(problem, edit budget)
-  var traffic = Traffic.new(problem.node_count, others.size + 1)
-  for index, path in others {
-    traffic.set_itinerary(index + 1, itinerary_of(path), edit budget)
-  }
-
+  (layout, traffic) = scene_for(problem, others, edit budget)
   found = try quickest_path(layout, Access.new(layout, 0, bans), traffic, edit budget)
   found.write_out(edit budget)
 }
@@ -122,12 +128,7 @@ fn clearest_for(
   limits: Limits = Limits { clashes: 99, arrival: 99 },
 ) -> List<Int>? {
   var budget = Budget.new(1_000_000)
-  layout = Layout.new(problem, edit budget)
-  var traffic = Traffic.new(problem.node_count, others.size)
-  for index, path in others {
-    traffic.set_itinerary(index, itinerary_of(path), edit budget)
-  }
-
+  (layout, traffic) = scene_for(problem, others, edit budget)
   found = try clearest_path(layout, 0, traffic, limits, edit budget)
   found.write_out(edit budget)
 }

@@ -3,7 +3,9 @@
 import random
 import routes { Closure, Edge, Mover, Problem }
 import ./answers { rating }
-import ./problems { busy_warehouse, corridor, open_floor, queue_at_door, warehouse }
+import ./problems {
+  add_beside, busy_warehouse, corridor, junction, open_floor, queue_at_door, warehouse,
+}
 
 test "two movers cross an open floor within 1% of the best" {
   movers: List<Mover> = [
@@ -72,21 +74,12 @@ test "twenty movers that are held up in single file go through in order" {
 // The busy warehouse, with a small problem apart from it.
 fn warehouse_beside(small: Problem) -> Problem {
   var problem = busy_warehouse()
-  shift = problem.node_count
-  problem.node_count += small.node_count
-  for edge in small.edges {
-    problem.edges.push(Edge { from: edge.from + shift, to: edge.to + shift })
-  }
-
-  for mover in small.movers {
-    problem.movers.push(Mover { start: mover.start + shift, goal: mover.goal + shift })
-  }
-
+  add_beside(edit problem, small)
   problem
 }
 
 test "a warehouse gets a plan though neither mover at a junction can simply go first" {
-  problem = warehouse_beside(corridor(3, [1], [(0, 2), (2, 0)]))
+  problem = warehouse_beside(junction())
   (_, floor, is_close_enough) = rating(routes.plan_with_slack(problem, 50))
   expect is_close_enough and 544 <= floor <= 700
 }

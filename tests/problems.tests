@@ -60,6 +60,21 @@ pub fn queue_at_door() -> Problem {
   }
 }
 
+// Adds another problem's nodes, edges and movers, numbered on from this one's and not joined to it.
+pub fn add_beside(edit problem: Problem, other: Problem) {
+  require other.closures.is_empty()
+
+  shift = problem.node_count
+  problem.node_count += other.node_count
+  for edge in other.edges {
+    problem.edges.push(Edge { ..edge, from: edge.from + shift, to: edge.to + shift })
+  }
+
+  for mover in other.movers {
+    problem.movers.push(Mover { start: mover.start + shift, goal: mover.goal + shift })
+  }
+}
+
 // The same problem, with only these movers.
 pub fn only(problem: Problem, movers: [Int]) -> Problem {
   Problem { ..problem, movers: movers.map(mover => problem.movers[mover]) }

@@ -26,6 +26,15 @@ fn add_lane(edit problem: Problem, joined_to: Int, length: Size) -> List<Int> {
   lane
 }
 
+// Adds a lane that's full of parked movers, but for its last node. One more mover goes from there
+// to a node outside, or the other way.
+fn add_dead_end(edit problem: Problem, mouth: Int, parked: Size, outside: Int, is_leaving: Bool) {
+  lane = add_lane(edit problem, mouth, parked + 1)
+  for node in lane[..parked] { problem.movers.push(Mover { start: node, goal: node }) }
+  (start, goal) = if is_leaving { (lane[parked], outside) } else { (outside, lane[parked]) }
+  problem.movers.push(Mover { start, goal })
+}
+
 fn two_queues() -> Problem {
   firsts = List.filled_by(7, i => (Int(i), 15 + 2 * i))
   seconds = List.filled_by(7, i => (7 + i, 16 + 2 * i))
@@ -36,8 +45,7 @@ fn two_queues() -> Problem {
 
 fn dead_end() -> Problem {
   var problem = open_floor(5, [])
-  lane = add_lane(edit problem, 2, 9)
-  problem.movers = lane.map(node => Mover { start: node, goal: if node == 33 { 24 } else { node } })
+  add_dead_end(edit problem, 2, 8, 24, is_leaving: true)
   problem
 }
 
@@ -156,15 +164,6 @@ test "a queue waits at a closed door, and then spreads out over a floor" {
   problem.movers = List.filled_by(goals.size, i => Mover { start: lane[i + 1], goal: goals[i] })
   problem.closures.push(Closure { place: :node(lane[0]), until: 20 })
   expect_planned(problem, edit rng)
-}
-
-// Adds a lane that's full of parked movers, but for its last node. One more mover goes from there
-// to a node outside, or the other way.
-fn add_dead_end(edit problem: Problem, mouth: Int, parked: Size, outside: Int, is_leaving: Bool) {
-  lane = add_lane(edit problem, mouth, parked + 1)
-  for node in lane[..parked] { problem.movers.push(Mover { start: node, goal: node }) }
-  (start, goal) = if is_leaving { (lane[parked], outside) } else { (outside, lane[parked]) }
-  problem.movers.push(Mover { start, goal })
 }
 
 test "a mover gets into or out of the back of a dead end, even one that's closed at first" {
