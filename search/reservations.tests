@@ -1,4 +1,5 @@
 import ../checker
+import ../tests/answers { total_duration }
 import ../tests/model { least_total }
 import ../tests/problems { small_problem }
 
@@ -9,7 +10,7 @@ test "ignoring closures at first doesn't change the least total" (seed: u64) {
   var budget = Budget.new(1 << 56), reservations = Reservations.new([], problem.closures)
   layout = Layout.new(problem, edit budget)
   :paths(paths) = reservations.search(layout, edit budget) else panic("the model has a plan")
-  expect paths.sum(path => path.size - 1) == least and checker.find_fault(problem, paths) is none
+  expect total_duration(paths) == least and checker.find_fault(problem, paths) is none
 }
 
 test "a path that runs into a closure heeds those along it, and those at the same ticks" {

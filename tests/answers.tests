@@ -1,15 +1,19 @@
-// Ways for tests to read the answers of `plan_with_slack`.
+// Ways for tests to read plans, and the answers of `plan_with_slack`.
 
-import routes { SlackOutcome }
+import routes { RatedPlan, SlackOutcome }
 
-// An answer's total, floor and mark.
-pub fn rating(outcome: SlackOutcome) -> (Int, Int, Bool) {
+// A RatedPlan, with its total in place of its plan.
+pub data Rating { total: Int, floor: Int, is_close_enough: Bool, is_known_best: Bool }
+
+pub fn rating(outcome: SlackOutcome) -> Rating {
   :found(rated) = outcome else panic("expected a plan")
-  (rated.plan.total_arrival_time(), rated.floor, rated.is_close_enough)
+  RatedPlan { plan, floor, is_close_enough, is_known_best } = rated
+  Rating { total: plan.total_arrival_time(), floor, is_close_enough, is_known_best }
 }
 
-pub fn is_known_best(outcome: SlackOutcome) -> Bool {
-  outcome is :found(rated) and rated.is_known_best
+// The rating of a plan whose total is its floor.
+pub fn at_floor(total: Int) -> Rating {
+  Rating { total, floor: total, is_close_enough: true, is_known_best: true }
 }
 
 // An answer's paths, each up to its arrival.
@@ -18,6 +22,9 @@ pub fn paths_in(outcome: SlackOutcome) -> List<List<Int>> {
   plan = rated.plan
   List.filled_by(plan.paths.size, mover => copy plan.paths[mover][..plan.arrival_time(mover) + 1])
 }
+
+// The total of paths that each end on arrival. Tests can't run the spec function of this name.
+pub fn total_duration(paths: [List<Int>]) -> Int { paths.sum(path => path.size - 1) }
 
 // Compares positions until after both plans have ended.
 pub fn expect_kept(outcome: SlackOutcome, start: [List<Int>], kept: [Int]) {

@@ -1,7 +1,7 @@
 // Tests of what a budget may and may not change.
 
 import routes { Closure, Mover, Outcome, Problem, Slack, SlackOutcome }
-import ./answers { expect_kept, is_known_best, rating }
+import ./answers { Rating, expect_kept, rating }
 import ./model { total_alone }
 import ./problems { Request, busy_warehouse, corridor, small_problem, small_request }
 
@@ -92,18 +92,16 @@ fn expect_steady_gains(
   while budget <= largest {
     outcome = routes.plan_with_slack(problem, slack, budget, starting_plan, kept)
     if is_settled(earlier) { expect outcome == earlier }
-    if is_known_best(earlier) {
-      expect is_known_best(outcome) and rating(outcome).0 == rating(earlier).0
-    }
-
     if earlier is :found(_) {
-      expect rating(outcome).0 <= rating(earlier).0 and rating(outcome).1 >= rating(earlier).1
+      (before, after) = (rating(earlier), rating(outcome))
+      expect after.total <= before.total and after.floor >= before.floor
+      if before.is_known_best { expect after.is_known_best and after.total == before.total }
     }
 
     if outcome is :found(_) {
-      (total, floor, is_close_enough) = rating(outcome)
+      Rating { total, floor, is_close_enough, is_known_best } = rating(outcome)
       expect is_close_enough == (100 * total <= (100 + slack) * floor)
-      if total == floor { expect is_known_best(outcome) }
+      if total == floor { expect is_known_best }
       if starting_plan is some(start) { expect_kept(outcome, start, kept) }
     }
 
@@ -131,15 +129,15 @@ test "a starting plan is never lost or made slower, once the budget covers it" (
   problem = Problem { ..closed, closures: [] }
   cost = 3 * (start.last_tick() + 1)
   expect routes.plan_with_slack(problem, 0, cost - 1, start.paths) == :out_of_budget
-  expect rating(routes.plan_with_slack(problem, 0, cost, start.paths)).0
+  expect rating(routes.plan_with_slack(problem, 0, cost, start.paths)).total
     == start.total_arrival_time()
   outcome = expect_steady_gains(problem, each(0, 1_000), 20_000, start.paths)
-  expect rating(outcome).1 >= total_alone(problem)
+  expect rating(outcome).floor >= total_alone(problem)
 }
 
 test "no slack or budget changes a kept path, and a larger budget never hurts" (seed: u64) {
   set_time_limit(120s)
   Request { problem, start, kept } = small_request(seed, 4)
   outcome = expect_steady_gains(problem, each(0, 50, 1_000), 20_000, start, kept)
-  expect rating(outcome).1 >= total_alone(problem)
+  expect rating(outcome).floor >= total_alone(problem)
 }

@@ -1,7 +1,7 @@
 // Tests that a kept mover which nobody runs into costs little more than reading its path.
 
 import routes { Edge, Problem }
-import ./answers { expect_kept, is_known_best, rating }
+import ./answers { expect_kept, rating, total_duration }
 import ./problems { corridor, ending_with }
 
 // The nodes from one to another, up or down.
@@ -36,15 +36,15 @@ test "keeping a far-off mover doesn't spoil the rest, even on one floor" {
   if each(false, true) { floor.edges.push(Edge { from: 0, to: 101 }) }
   start = slow_trade(100) + [drive(101, 301)]
   problem = ending_with(floor, start)
-  expect start.sum(path => path.size - 1) == 602
+  expect total_duration(start) == 602
 
   outcome = routes.plan_with_slack(problem, 0, starting_plan: start, kept_movers: [2])
   expect_kept(outcome, start, [2])
-  expect rating(outcome).0 == 594
+  expect rating(outcome).total == 594
 
   // A huge budget gives the same as this one, so it stops within a few seconds too.
-  settled = routes.plan_with_slack(problem, 0, 100_000_000, start, [2])
-  expect rating(settled).0 == 594 and is_known_best(settled)
+  settled = rating(routes.plan_with_slack(problem, 0, 100_000_000, start, [2]))
+  expect settled.total == 594 and settled.is_known_best
 }
 
 // The first budget, doubling from 1,000, on which a plan is known best, and its total.
@@ -52,7 +52,7 @@ fn cost_of_settling(floor: Problem, start: [List<Int>], kept: [Int]) -> (Int, In
   var budget = 1_000
   loop {
     outcome = routes.plan_with_slack(ending_with(floor, start), 0, budget, start, kept)
-    if is_known_best(outcome) { return (budget, rating(outcome).0) }
+    if outcome is :found(rated) and rated.is_known_best { return (budget, rating(outcome).total) }
     budget *= 2
   }
 }
@@ -89,5 +89,5 @@ test "a kept mover that's in nobody's way costs little more than reading its pat
   // It takes a step for each mover at each tick to write a plan out, and the search's turns double.
   allowed = 2 * budget + start.size * path.size
   outcome = routes.plan_with_slack(ending_with(floor, start), 0, allowed, start, kept)
-  expect is_known_best(outcome) and rating(outcome).0 == total + path.size - 1
+  expect rating(outcome).is_known_best and rating(outcome).total == total + path.size - 1
 }

@@ -2,7 +2,7 @@
 
 import random
 import routes { Closure, Edge, Mover, Problem }
-import ./answers { rating }
+import ./answers { Rating, rating }
 import ./problems {
   add_beside, busy_warehouse, corridor, junction, open_floor, queue_at_door, warehouse,
 }
@@ -13,17 +13,18 @@ test "two movers cross an open floor within 1% of the best" {
     Mover { start: 1, goal: 39 * 40 + 38 },
   ]
 
-  (total, floor, is_close_enough) = rating(routes.plan_with_slack(open_floor(40, movers), 1))
+  Rating { total, floor, is_close_enough, .. } =
+    rating(routes.plan_with_slack(open_floor(40, movers), 1))
   expect is_close_enough and 152 <= floor <= 153 <= total <= 154
 }
 
 test "ten movers queue at a door within 15% of the best" {
-  (_, floor, is_close_enough) = rating(routes.plan_with_slack(queue_at_door(), 15))
+  Rating { floor, is_close_enough, .. } = rating(routes.plan_with_slack(queue_at_door(), 15))
   expect is_close_enough and 310 <= floor <= 355
 }
 
 test "thirty carts cross a warehouse within 50% of the best" {
-  (_, floor, is_close_enough) = rating(routes.plan_with_slack(busy_warehouse(), 50))
+  Rating { floor, is_close_enough, .. } = rating(routes.plan_with_slack(busy_warehouse(), 50))
   expect is_close_enough and 540 <= floor <= 693
 }
 
@@ -39,14 +40,14 @@ test "thirty carts that are placed at random in a warehouse get a plan" {
 
 test "with no slack, a queue gets its best plan, which is marked only if that's known" {
   set_time_limit(120s)
-  (total, floor, is_close_enough) = rating(routes.plan_with_slack(queue_at_door(), 0))
+  Rating { total, floor, is_close_enough, .. } = rating(routes.plan_with_slack(queue_at_door(), 0))
   expect total == 355 and is_close_enough == (floor == 355)
 }
 
 test "with no slack, a warehouse's first plan is improved" {
   set_time_limit(120s)
-  (total, _, _) = rating(routes.plan_with_slack(busy_warehouse(), 0))
-  (first_total, _, _) = rating(routes.plan_with_slack(busy_warehouse(), 1_000))
+  total = rating(routes.plan_with_slack(busy_warehouse(), 0)).total
+  first_total = rating(routes.plan_with_slack(busy_warehouse(), 1_000)).total
   expect total <= 750 and total < first_total
 }
 
@@ -57,8 +58,8 @@ test "plan is still out of budget in that warehouse" {
 
 test "an earlier answer can be improved further" {
   :found(first) = routes.plan_with_slack(busy_warehouse(), 1_000) else panic("expected a plan")
-  (total, floor, _) = rating(routes.plan_with_slack(busy_warehouse(), 0, 500_000, first.plan.paths))
-  expect total < first.plan.total_arrival_time() and floor >= 540
+  second = rating(routes.plan_with_slack(busy_warehouse(), 0, 500_000, first.plan.paths))
+  expect second.total < first.plan.total_arrival_time() and second.floor >= 540
 }
 
 // The first is through the door at tick 101, and each of the others a tick after the one in front.
@@ -66,9 +67,8 @@ test "twenty movers that are held up in single file go through in order" {
   var rng = random.new(each(0..3))
   trips = rng.sample(List.filled_by(20, i => (Int(i), i + 40)), 20)
   closures: List<Closure> = [Closure { place: :edge(29, 30), until: 100 }]
-  (total, _, _) =
-    rating(routes.plan_with_slack(Problem { ..corridor(60, [], trips), closures }, 10))
-  expect total == 20 * 130
+  outcome = routes.plan_with_slack(Problem { ..corridor(60, [], trips), closures }, 10)
+  expect rating(outcome).total == 20 * 130
 }
 
 // The busy warehouse, with a small problem apart from it.
@@ -80,7 +80,7 @@ fn warehouse_beside(small: Problem) -> Problem {
 
 test "a warehouse gets a plan though neither mover at a junction can simply go first" {
   problem = warehouse_beside(junction())
-  (_, floor, is_close_enough) = rating(routes.plan_with_slack(problem, 50))
+  Rating { floor, is_close_enough, .. } = rating(routes.plan_with_slack(problem, 50))
   expect is_close_enough and 544 <= floor <= 700
 }
 

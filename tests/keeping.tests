@@ -1,7 +1,7 @@
 // Tests of keeping some movers on their paths from a starting plan.
 
 import routes { Edge, Mover, Problem }
-import ./answers { expect_kept, is_known_best, paths_in, rating }
+import ./answers { Rating, at_floor, expect_kept, paths_in, rating }
 import ./model { least_total, total_alone }
 import ./problems {
   Request, busy_warehouse, corridor, junction, open_floor, queue_at_door, small_request,
@@ -14,12 +14,12 @@ fn junction_start() -> List<List<Int>> { [[0, 0, 1, 2], [2, 1, 3, 3, 3, 1, 0]] }
 
 test "a mover is improved around a kept one at a junction" {
   outcome = routes.plan_with_slack(junction(), 0, starting_plan: junction_start(), kept_movers: [0])
-  expect paths_in(outcome) == [[0, 0, 1, 2], [2, 1, 3, 1, 0]] and rating(outcome).0 == 7
+  expect paths_in(outcome) == [[0, 0, 1, 2], [2, 1, 3, 1, 0]] and rating(outcome).total == 7
 }
 
 test "keeping a mover adds nothing to the cost of writing out a starting plan" {
   outcome = routes.plan_with_slack(junction(), 0, 14, junction_start(), [0])
-  expect paths_in(outcome)[0] == [0, 0, 1, 2] and rating(outcome).0 <= 9
+  expect paths_in(outcome)[0] == [0, 0, 1, 2] and rating(outcome).total <= 9
   expect routes.find_fault(junction(), paths_in(outcome)) is none
   expect routes.plan_with_slack(junction(), 0, 13, junction_start(), [each(0, 1)]) == :out_of_budget
 }
@@ -27,17 +27,17 @@ test "keeping a mover adds nothing to the cost of writing out a starting plan" {
 test "the other mover at the junction can be kept instead" {
   start: List<List<Int>> = [[0, 1, 3, 3, 3, 1, 2], [2, 2, 1, 0]]
   outcome = routes.plan_with_slack(junction(), 0, starting_plan: start, kept_movers: [1])
-  expect paths_in(outcome) == [[0, 1, 3, 1, 2], [2, 2, 1, 0]] and rating(outcome).0 == 7
+  expect paths_in(outcome) == [[0, 1, 3, 1, 2], [2, 2, 1, 0]] and rating(outcome).total == 7
 }
 
 test "a plan can be known best without being close enough" {
   start: List<List<Int>> = [[0, 0, 0, 0, 1, 2], [2, 2, 1, 3, 3, 3, 3, 3, 1, 0]]
   outcome = routes.plan_with_slack(junction(), 0, starting_plan: start, kept_movers: [0])
-  (total, floor, is_close_enough) = rating(outcome)
-  expect total == 11 and is_known_best(outcome) and 4 <= floor <= 7 and not is_close_enough
+  Rating { total, floor, is_close_enough, is_known_best } = rating(outcome)
+  expect total == 11 and is_known_best and 4 <= floor <= 7 and not is_close_enough
 
-  hurried = routes.plan_with_slack(junction(), 0, 20, start, [0])
-  expect rating(hurried).0 <= 14 and (rating(hurried).0 == 11 or not is_known_best(hurried))
+  hurried = rating(routes.plan_with_slack(junction(), 0, 20, start, [0]))
+  expect hurried.total <= 14 and (hurried.total == 11 or not hurried.is_known_best)
 }
 
 test "a mover is improved around a kept one and a closure together" {
@@ -46,7 +46,8 @@ test "a mover is improved around a kept one and a closure together" {
   outcome = routes.plan_with_slack(problem, 0, starting_plan: start, kept_movers: [0])
   expect paths_in(outcome)[0] == start[0]
   expect outcome is :found(rated) and rated.plan.arrival_time(1) == 7
-  expect rating(outcome) == (13, 4, false) and is_known_best(outcome)
+  expect rating(outcome)
+    == Rating { total: 13, floor: 4, is_close_enough: false, is_known_best: true }
 }
 
 fn crossroads() -> Problem { corridor(1, [0, 0, 0, 0], [(1, 2), (3, 4)]) }
@@ -56,7 +57,7 @@ fn crossroads_start() -> List<List<Int>> { [[1, 1, 1, 1, 0, 2], [3, 3, 0, 4]] }
 test "a mover may be listed twice, and an empty list is the same as none" {
   start = crossroads_start()
   outcome = routes.plan_with_slack(crossroads(), 0, starting_plan: start, kept_movers: [1, 1])
-  expect paths_in(outcome) == [[1, 0, 2], [3, 3, 0, 4]] and rating(outcome).0 == 5
+  expect paths_in(outcome) == [[1, 0, 2], [3, 3, 0, 4]] and rating(outcome).total == 5
   expect routes.plan_with_slack(crossroads(), 0, starting_plan: start, kept_movers: [])
     == routes.plan_with_slack(crossroads(), 0, starting_plan: start)
 }
@@ -64,18 +65,19 @@ test "a mover may be listed twice, and an empty list is the same as none" {
 // A plan with a total of 5 exists, so a floor of 7 would be false.
 test "a slow kept mover doesn't raise the floor, and the call stops with an unmarked plan" {
   outcome = routes.plan_with_slack(crossroads(), 0, huge_budget, crossroads_start(), [0])
-  expect paths_in(outcome) == [[1, 1, 1, 1, 0, 2], [3, 0, 4]] and rating(outcome) == (7, 4, false)
+  expect paths_in(outcome) == [[1, 1, 1, 1, 0, 2], [3, 0, 4]]
+  expect rating(outcome) is Rating { total: 7, floor: 4, is_close_enough: false, .. }
   expect rating(routes.plan_with_slack(crossroads(), 75, huge_budget, crossroads_start(), [0]))
-    == (7, 4, true)
+    is Rating { total: 7, floor: 4, is_close_enough: true, .. }
   expect rating(routes.plan_with_slack(crossroads(), 100, huge_budget, crossroads_start(), [0]))
-    == (8, 4, true)
+    is Rating { total: 8, floor: 4, is_close_enough: true, .. }
 }
 
 test "a kept mover that's parked from the start is never asked to step aside" {
   var ring = corridor(4, [], [(1, 1), (0, 2)])
   ring.edges.push(Edge { from: 3, to: 0 })
   outcome = routes.plan_with_slack(ring, 0, starting_plan: [[1], [0, 0, 0, 3, 2]], kept_movers: [0])
-  expect paths_in(outcome) == [[1], [0, 3, 2]] and rating(outcome) == (2, 2, true)
+  expect paths_in(outcome) == [[1], [0, 3, 2]] and rating(outcome) == at_floor(2)
 }
 
 test "a queue fills the gap between two kept movers" {
@@ -92,20 +94,23 @@ test "a queue fills the gap between two kept movers" {
 
   outcome = routes.plan_with_slack(queue_at_door(), 0, starting_plan: start, kept_movers: [9, 0])
   paths = paths_in(outcome)
-  expect paths[9] == start[9] and paths[0] == start[0] and rating(outcome).0 == 355
+  expect paths[9] == start[9] and paths[0] == start[0] and rating(outcome).total == 355
 }
 
 test "if everyone is kept, the starting plan comes back with its floor" {
   start: List<List<Int>> = [[0, 0, 1, 2], [2, 1, 3, 1, 0]]
   budget = each(routes.default_budget, huge_budget)
   outcome = routes.plan_with_slack(junction(), 0, budget, start, [0, 1])
-  expect paths_in(outcome) == start and rating(outcome) == (7, 4, false) and is_known_best(outcome)
+  expect paths_in(outcome) == start
+  expect rating(outcome)
+    == Rating { total: 7, floor: 4, is_close_enough: false, is_known_best: true }
 }
 
 test "if everyone is kept, the plan is known best even with no budget left for a floor" {
   start: List<List<Int>> = [[0, 0, 1, 2], [2, 1, 3, 1, 0]]
   outcome = routes.plan_with_slack(junction(), 0, 10, start, [0, 1])
-  expect rating(outcome) == (7, 0, false) and is_known_best(outcome)
+  expect rating(outcome)
+    == Rating { total: 7, floor: 0, is_close_enough: false, is_known_best: true }
   expect routes.plan_with_slack(junction(), 0, 9, start, [0, 1]) == :out_of_budget
 }
 
@@ -144,10 +149,10 @@ test "with no slack, the total is the least that the model finds around the kept
   expect_kept(outcome, start, kept)
   expect routes.find_fault(problem, paths_in(outcome)) is none
 
-  (total, floor, is_close_enough) = rating(outcome)
+  Rating { total, floor, is_close_enough, is_known_best } = rating(outcome)
   expect total == least_total(problem, kept.map(mover => (mover, start[mover])))
   expect least_total(problem) is some(least) and total_alone(problem) <= floor <= least
-  expect is_close_enough == (total == floor) and is_known_best(outcome)
+  expect is_close_enough == (total == floor) and is_known_best
 }
 
 test "the list's order and repeats make no difference, whatever the budget" (seed: u64) {
@@ -179,7 +184,7 @@ test "a warehouse's quick plan is improved around the carts that have their rout
   kept = List.filled_by(each(3, 15), i => 2 * i)
   outcome = routes.plan_with_slack(busy_warehouse(), 0, 500_000, quick.paths, kept)
   expect_kept(outcome, quick.paths, kept)
-  expect rating(outcome).0 < quick.total_arrival_time() and rating(outcome).1 == 540
+  expect rating(outcome).total < quick.total_arrival_time() and rating(outcome).floor == 540
 }
 
 test "the call stops in a warehouse that's too busy to settle, if most carts are kept" {
@@ -195,5 +200,5 @@ test "keeping a mover doesn't double the cost of setting out" {
   movers = List.filled_by(50, x => Mover { start: x, goal: x + 50 })
   start: List<List<Int>> = movers.map(mover => [mover.start, mover.start, mover.goal])
   expect rating(routes.plan_with_slack(open_floor(50, movers), 0, 200_000, start, [0]))
-    == (51, 50, false)
+    is Rating { total: 51, floor: 50, is_close_enough: false, .. }
 }

@@ -3,7 +3,7 @@
 
 import random
 import routes { Closure, Edge, Mover, Problem }
-import ./answers { rating }
+import ./answers { rating, total_duration }
 import ./problems { busy_warehouse, corridor, ending_with, open_floor }
 
 // Each mover has `distance` nodes to go, and the node ahead of the line is closed until tick 5.
@@ -79,7 +79,7 @@ test "queues and a dead end get a plan, however their movers are listed" {
   problem = Problem { ..listed, movers: in_each_order(listed.movers) }
 
   expect routes.plan_with_slack(problem, 10_000) is :found(_)
-  expect rating(routes.plan_with_slack(problem, 0, small_budget)).0 <= total
+  expect rating(routes.plan_with_slack(problem, 0, small_budget)).total <= total
 }
 
 // The problem of following some paths, which have to be a valid plan on a floor.
@@ -93,7 +93,7 @@ fn problem_for(floor: Problem, take paths: List<List<Int>>, edit rng: random.Rng
 
 fn expect_as_quick_as(floor: Problem, paths: [List<Int>], edit rng: random.Rng) {
   outcome = routes.plan_with_slack(problem_for(floor, paths, edit rng), 0, small_budget)
-  expect rating(outcome).0 <= paths.sum(path => path.size - 1)
+  expect rating(outcome).total <= total_duration(paths)
 }
 
 // Some of the places in a row of this length, in order.

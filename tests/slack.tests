@@ -1,16 +1,15 @@
 // Tests of planning with slack, on problems that are small enough to know the least total.
 
 import routes { Closure, Edge, Mover, Problem, RatedPlan }
-import ./answers { is_known_best, rating }
+import ./answers { Rating, at_floor, rating }
 import ./model { least_total, total_alone }
 import ./problems { corridor, junction, only, small_problem }
 
 fn slow_start() -> List<List<Int>> { [[0, 0, 0, 1, 3, 1, 2], [2, 2, 2, 2, 1, 0]] }
 
 test "two movers pass at a junction" {
-  expect rating(routes.plan_with_slack(junction(), 0)) == (7, 7, true)
-  expect is_known_best(routes.plan_with_slack(junction(), 0))
-  (_, floor, is_close_enough) = rating(routes.plan_with_slack(junction(), 100))
+  expect rating(routes.plan_with_slack(junction(), 0)) == at_floor(7)
+  Rating { floor, is_close_enough, .. } = rating(routes.plan_with_slack(junction(), 100))
   expect is_close_enough and 4 <= floor <= 7
   expect routes.plan_with_slack(junction(), 0, 0) == :out_of_budget
 }
@@ -51,22 +50,21 @@ test "a mover backs away first to let a parked one out, in both calls" {
 
   :planned(plan) = routes.plan(problem) else panic("expected a plan")
   expect (plan.arrival_time(0), plan.arrival_time(1), plan.total_arrival_time()) == (4, 4, 8)
-  outcome = routes.plan_with_slack(problem, 0)
-  expect rating(outcome) == (8, 8, true) and is_known_best(outcome)
+  expect rating(routes.plan_with_slack(problem, 0)) == at_floor(8)
 }
 
 test "what plan settles with no budget at all is settled here too" {
   expect routes.plan_with_slack(corridor(3, [], [(0, 1), (0, 2)]), 5, 0)
     == :impossible(:same_start(0, 1))
   expect rating(routes.plan_with_slack(Problem { node_count: 0, edges: [], movers: [] }, 0, 0))
-    == (0, 0, true)
+    == at_floor(0)
 }
 
 test "a slow starting plan is improved, or given back if that's all the budget covers" {
-  expect rating(routes.plan_with_slack(junction(), 0, starting_plan: slow_start())) == (7, 7, true)
-  outcome = routes.plan_with_slack(junction(), 0, 14, slow_start())
-  (total, floor, _) = rating(outcome)
-  expect total <= 11 and floor <= 7 and (total == 7 or not is_known_best(outcome))
+  expect rating(routes.plan_with_slack(junction(), 0, starting_plan: slow_start())) == at_floor(7)
+  hurried = rating(routes.plan_with_slack(junction(), 0, 14, slow_start()))
+  expect hurried.total <= 11 and hurried.floor <= 7
+  expect hurried.total == 7 or not hurried.is_known_best
   expect routes.plan_with_slack(junction(), 0, 13, slow_start()) == :out_of_budget
 }
 
@@ -80,13 +78,14 @@ test "the ticks after a starting plan's last arrival cost nothing" {
 test "a starting plan that's close enough is kept, however large the slack" {
   slack = each(175, Int.max_value())
   expect rating(routes.plan_with_slack(junction(), slack, starting_plan: slow_start()))
-    == (11, 4, true)
-  expect rating(routes.plan_with_slack(junction(), 174, starting_plan: slow_start())).0 < 11
+    is Rating { total: 11, floor: 4, is_close_enough: true, .. }
+  expect rating(routes.plan_with_slack(junction(), 174, starting_plan: slow_start())).total < 11
 }
 
 test "a plan can be close enough without being known best" {
   outcome = routes.plan_with_slack(junction(), 175, starting_plan: slow_start())
-  expect rating(outcome) == (11, 4, true) and not is_known_best(outcome)
+  expect rating(outcome)
+    == Rating { total: 11, floor: 4, is_close_enough: true, is_known_best: false }
 }
 
 test "a shared start is impossible, unless a starting plan shows it as a fault" {
@@ -149,7 +148,7 @@ test "a closure that needn't be waited for doesn't defeat the search, however lo
     total = least_total(Problem { ..problem, closures: problem.closures + [door] }) else continue
     closures = problem.closures + [Closure { ..door, until: 1 << 56 }]
     expect rating(routes.plan_with_slack(Problem { ..problem, closures }, 0, 10_000_000_000))
-      == (total, total, true)
+      == at_floor(total)
   }
 }
 
@@ -157,5 +156,5 @@ test "a closure that needn't be waited for doesn't defeat the search, however lo
 test "a very slow starting plan doesn't keep an easy problem from being settled" {
   dithering = List.filled_by(100_000, tick => tick % 2)
   expect rating(routes.plan_with_slack(corridor(2, [], [(0, 1)]), 0, 101_000, [dithering]))
-    == (1, 1, true)
+    == at_floor(1)
 }
