@@ -30,7 +30,8 @@ None.
     neither, the budget ran out. With a slack of 0 and enough budget, I therefore get the least
     total that the kept paths allow, even if that plan isn't marked.
 13. Movers that only have to take turns in a queue, a merge or a dead-end lane get a plan from
-    `plan_with_slack` on the default budget, in whatever order I list them. README.md has the limits.
+    `plan_with_slack` on the default budget, in whatever order I list them. README.md has the
+    limits.
 14. A kept mover that can't be in anybody's way costs little more than reading its path.
 
 ## Other rules
