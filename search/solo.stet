@@ -71,6 +71,7 @@ pub fn quickest_path(
   var search = Search { layout, access, traffic }
   _ = search.enter(mover.start, 0, 0, none)
   loop {
+    // The search has reached the start, and each visit is either waiting or has been expanded.
     invariant identical(search.layout, layout) and identical(search.access, access)
     invariant not search.puts_clashes_first
     invariant is_covered(layout, access, search.visits, mover.start, 0)
@@ -91,7 +92,7 @@ pub fn quickest_path(
     }
 
     candidate = try search.queue.pop(is_better)
-    prove every waiting in queued { candidate.estimate <= waiting.estimate }
+    prove every waiting in queued { candidate.estimate <= waiting.estimate }  // No rival is sooner.
     visit = search.visits[candidate.visit]
     if visit.node == mover.goal and visit.until > access.earliest_parking {
       return search.trace_back(candidate.visit, max(visit.tick, access.earliest_parking))
@@ -196,6 +197,7 @@ fn Search.expand(edit self, index: Int, edit budget: Budget) {
     var arrival = tick + 1
     spec earlier = @visits
     while arrival <= until and arrival < forever {
+      // Visits are only added, each is paid for, and they cover the moves before `arrival`.
       invariant budget.has_paid(old budget, max(1, @visits.size - old @visits.size))
       invariant @extends(noted)
         and identical(@expanded, noted.expanded)

@@ -59,6 +59,7 @@ proof fn free_part_is_valid(whole: Problem, small: Problem, kept: Kept, plan: Li
     }
   }
 
+  // So each free path is valid by itself in the small problem.
   prove every index, mover in kept.free_movers {
     is_valid_path(small, small.movers[index], plan[mover])
   }
